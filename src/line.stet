@@ -1,0 +1,44 @@
+// A production line, as the engineer describes it. Buffers are named by their positions in
+// `buffers`.
+import ./floor { Need }
+
+pub const second = 1_000_000
+pub const minute = 60 * second
+pub const hour = 60 * minute
+
+// These limits are far beyond any real line, and keep the arithmetic within an Int.
+pub const max_time = 100_000 * hour
+pub const max_count = 1_000_000_000
+
+// A time in microseconds.
+pub type Time = Int where 0 <= it <= max_time
+pub type PositiveTime = Int where 1 <= it <= max_time
+pub type Slots = Int where 0 <= it <= max_count
+pub type Count = Int where 1 <= it <= max_count
+pub type Percent = Decimal(4) where 0 <= it <= 100
+
+// Both are means. Only working time brings the next breakdown closer.
+pub data Breakdowns { uptime: PositiveTime, repair: PositiveTime }
+pub data Changeover { batch: Count, time: PositiveTime }
+
+pub data Station {
+  name: Text,
+  cycle: PositiveTime,
+  variation: Percent = 0,  // the standard deviation of the cycle time, as a share of its mean
+  breakdowns: Breakdowns? = none,
+  changeover: Changeover? = none,
+  scrap: Percent = 0,
+  rework: Percent = 0,
+  needs: List<Need> = [],   // With none, it starts from raw material.
+  gives_to: Size? = none,   // With none, it ships its good parts.
+  rework_to: Size? = none,  // With none, it does its own rework.
+}
+
+pub data NamedBuffer { name: Text, slots: Size }
+
+pub data Line {
+  shift: PositiveTime,
+  warmup: Time,
+  stations: List<Station>,
+  buffers: List<NamedBuffer>,
+}
