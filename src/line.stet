@@ -34,6 +34,14 @@ pub data Station {
   rework_to: Size? = none,  // With none, it does its own rework.
 }
 
+// The buffers that a station can put parts into.
+pub fn Station.outlets(self) -> List<Size> {
+  var buffers = List<Size>()
+  if @gives_to is some(buffer) { buffers.push(buffer) }
+  if @rework_to is some(buffer) and @rework > 0 { buffers.push_unique(buffer) }
+  buffers
+}
+
 pub data NamedBuffer { name: Text, slots: Size }
 
 pub data Line {

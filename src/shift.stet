@@ -1,0 +1,234 @@
+// Simulates one shift, after a warm-up that begins with an empty line. This module decides when
+// things happen, and the Floor moves the parts. Times are in microseconds from the warm-up's start.
+import ./dice { Dice }
+import ./floor { Destination, Floor }
+import ./ledger { Ledger }
+import ./line { Line, Station }
+import ./timesheet { Activity, Timesheet }
+
+// How a station's cycles ended.
+pub data Tally { good: Int = 0, scrapped: Int = 0, reworked: Int = 0 }
+
+pub data StationResult { timesheet: Timesheet, tally: Tally }
+
+pub data Shift {
+  ledger: Ledger,
+  stations: List<StationResult>,
+  is_jammed: Bool,  // No station could ever have moved again.
+}
+
+type StationState {
+  dice: Dice,
+  timesheet: Timesheet,
+  tally: Tally = Tally {},
+  work_left: Int = 0,
+  uptime_left: Int = 0,
+  batch_left: Int = 0,
+}
+
+// The stations on each side of a buffer.
+type Neighbors { feeders: List<Size> = [], takers: List<Size> = [] }
+
+// A station's place in a queue that's ordered by time, and then by position on the line.
+type Turn { time: Int, station: Size }
+
+fn is_earlier(a: Turn, b: Turn) -> Bool { (a.time, a.station) < (b.time, b.station) }
+
+type Simulation {
+  line: read Line,
+  neighbors: List<Neighbors>,
+  floor: Floor,
+  states: List<StationState>,
+  now: Int = 0,
+  // When each busy station's work, repair or changeover ends.
+  timers: Heap<Turn> = Heap(),
+  // The starved stations that may be able to start now, with when they began to wait.
+  hopeful: Heap<Turn> = Heap(),
+}
+
+pub fn run(line: Line, seed: u64, shift_number: Int) -> Shift {
+  var simulation = Simulation(line, dice.for_shift(line.stations, seed, shift_number))
+  simulation.run_until(line.warmup)
+  simulation.restart_counts()
+  simulation.run_until(line.warmup + line.shift)
+  simulation.result()
+}
+
+fn Simulation.new(line: Line, all_dice: [Dice]) -> Simulation {
+  var simulation = Simulation {
+    line,
+    neighbors: find_neighbors(line),
+    floor: Floor(line.buffers.map(buffer => buffer.slots), line.stations.map(each => each.needs)),
+    states: [],
+  }
+
+  for at, station in line.stations {
+    simulation.states.push(StationState(station, all_dice[at], line.warmup))
+    simulation.wake(at)
+  }
+
+  simulation
+}
+
+fn StationState.new(station: Station, take dice: Dice, warmup: Int) -> StationState {
+  var state = StationState { dice, timesheet: Timesheet(warmup) }
+  if station.breakdowns is some(breakdowns) { state.uptime_left = state.dice.uptime(breakdowns) }
+  if station.changeover is some(changeover) {
+    state.batch_left = state.dice.parts_before_first_changeover(changeover)
+  }
+
+  state
+}
+
+fn find_neighbors(line: Line) -> List<Neighbors> {
+  var neighbors = List.filled(line.buffers.size, Neighbors {})
+  for at, station in line.stations {
+    for need in station.needs { neighbors[need.buffer].takers.push(at) }
+    for buffer in station.outlets() { neighbors[buffer].feeders.push(at) }
+  }
+
+  neighbors
+}
+
+// What finishes exactly at `end` is included, and what starts then is left for the next period.
+fn Simulation.run_until(edit self, end: Int) {
+  while @now < end {
+    @start_stations()
+    @now = if @timers.peek() is some(next) { min(next.time, end) } else { end }
+    while @timers.peek() is some(next) and next.time == @now {
+      station = next.station
+      @timers.pop(is_earlier)
+      @end_activity(station)
+    }
+  }
+}
+
+fn Simulation.restart_counts(edit self) {
+  @floor.restart_ledger()
+  for edit state in @states { state.tally = Tally {} }
+}
+
+// Starts every station that can start. The one that has waited longest has first call on parts.
+fn Simulation.start_stations(edit self) {
+  while @hopeful.pop(is_earlier) is some(turn) {
+    if @floor.load(turn.station) {
+      @begin_job(turn.station)
+      @release_feeders(turn.station)
+    }
+  }
+}
+
+// Notes that a station may be able to start.
+fn Simulation.wake(edit self, station: Size) {
+  timesheet = @states[station].timesheet
+  if timesheet.activity is :starved {
+    @hopeful.push(Turn { time: timesheet.since, station }, is_earlier)
+  }
+}
+
+fn Simulation.begin_waiting(edit self, station: Size) {
+  activity: Activity = if @floor.blocked_on(station) is none { :starved } else { :blocked }
+  @states[station].timesheet.begin(activity, @now)
+  @wake(station)
+}
+
+// Frees the blocked stations whose parts went into the room that this one has just made.
+fn Simulation.release_feeders(edit self, station: Size) {
+  for need in @line.stations[station].needs {
+    for index in 0..@neighbors[need.buffer].feeders.size {
+      feeder = @neighbors[need.buffer].feeders[index]
+      if @states[feeder].timesheet.activity is :blocked and @floor.blocked_on(feeder) is none {
+        @begin_waiting(feeder)
+      }
+    }
+  }
+}
+
+fn Simulation.begin_activity(edit self, station: Size, activity: Activity, duration: Int) {
+  @states[station].timesheet.begin(activity, @now)
+  @timers.push(Turn { time: @now + duration, station }, is_earlier)
+}
+
+// Begins on the parts that a station has just taken, with a changeover if they open a new batch.
+fn Simulation.begin_job(edit self, station: Size) {
+  edit state = @states[station]
+  state.work_left = state.dice.cycle(@line.stations[station])
+  if @line.stations[station].changeover is some(changeover) {
+    if state.batch_left == 0 {
+      state.batch_left = changeover.batch - 1
+      return @begin_activity(station, :changing_over, changeover.time)
+    }
+
+    state.batch_left -= 1
+  }
+
+  @continue_work(station)
+}
+
+// Works until the part is done or the machine breaks down. After a repair, the same part goes on.
+fn Simulation.continue_work(edit self, station: Size) {
+  edit state = @states[station]
+  var stretch = state.work_left
+  if @line.stations[station].breakdowns is some(breakdowns) {
+    if state.uptime_left == 0 {
+      repair = state.dice.repair(breakdowns)
+      state.uptime_left = state.dice.uptime(breakdowns)
+      return @begin_activity(station, :broken, repair)
+    }
+
+    stretch = min(stretch, state.uptime_left)
+    state.uptime_left -= stretch
+  }
+
+  state.work_left -= stretch
+  @begin_activity(station, :working, stretch)
+}
+
+fn Simulation.end_activity(edit self, station: Size) {
+  if @states[station].work_left > 0 { @continue_work(station) } else { @end_cycle(station) }
+}
+
+fn Simulation.end_cycle(edit self, station: Size) {
+  design = @line.stations[station]
+  edit state = @states[station]
+  match state.dice.inspect(design) {
+    :good => {
+      state.tally.good += 1
+      @send(station, if design.gives_to is some(buffer) { :buffer(buffer) } else { :shipping })
+    }
+    :scrap => {
+      state.tally.scrapped += 1
+      @send(station, :scrap)
+    }
+    :rework => {
+      state.tally.reworked += 1
+      if design.rework_to is some(buffer) { return @send(station, :buffer(buffer)) }
+      state.work_left = state.dice.cycle(design)
+      @continue_work(station)
+    }
+  }
+}
+
+fn Simulation.send(edit self, station: Size, destination: Destination) {
+  @floor.finish(station, destination)
+  @begin_waiting(station)
+  if destination is :buffer(buffer) {
+    for index in 0..@neighbors[buffer].takers.size { @wake(@neighbors[buffer].takers[index]) }
+  }
+}
+
+// Ends the shift.
+fn Simulation.result(edit self) -> Shift {
+  ledger = @floor.ledger
+  @start_stations()  // If nothing can start now and nothing is under way, the line is jammed.
+  for edit state in @states { state.timesheet.close(@now) }
+
+  Shift {
+    ledger,
+    stations: @states.map(state => StationResult {
+      timesheet: state.timesheet,
+      tally: state.tally,
+    }),
+    is_jammed: @timers.is_empty(),
+  }
+}
