@@ -39,3 +39,12 @@ pub fn Buffer.withdraw(edit self, count: Size) {
   @blocked.remove_range(0, admitted)
   @parts -= count - admitted
 }
+
+// Makes a blocked station's part the next to go in.
+pub fn Buffer.move_to_front(edit self, station: Int) {
+  claim @capacity == old @capacity and @present() == old @present()
+
+  at = @blocked.find(station) else panic("only a blocked station is moved")
+  _ = @blocked.remove(at)
+  @blocked.insert(0, station)
+}

@@ -80,7 +80,35 @@ pub fn Floor.load(edit self, station: Size) -> Bool {
   true
 }
 
+// Frees a ring of blocked stations that are each waiting for the next to make room. They all put
+// their parts down and take new ones at the same moment, or else nothing changes.
+pub fn Floor.pass_around(edit self, ring: [Size]) -> Bool {
+  claim if result {
+    every station in ring, buffer in @buffers { not buffer.blocked.has(station) }
+  }
+
+  claim if not result { identical(self, old self) }
+
+  // This works on a copy, since two assemblies in the ring may be counting on the same side part.
+  var moved = copy self
+  for station in ring {
+    buffer = moved.blocked_on(station) else return false
+    moved.buffers[buffer].move_to_front(station)
+  }
+
+  for station in ring {
+    if not moved.has_parts_for(station) { return false }
+    moved.take_parts(station)
+  }
+
+  if ring.any(station => moved.blocked_on(station) is not none) { return false }
+  self = moved
+  true
+}
+
+// Every cycle on new parts begins here.
 fn Floor.take_parts(edit self, station: Size) {
+  proved require has_every_part(self, station)
   require not @machines[station].is_loaded
   claim took_exactly(@machines[station].needs, old @buffers, @buffers)
 

@@ -54,3 +54,33 @@ test "the ledger says where each part went" {
   floor.restart_ledger()
   expect (floor.ledger.opening, floor.ledger.started, floor.ledger.closing) == (1, 0, 1)
 }
+
+const tester = 1
+const repairer = 2
+
+// The tester and the repairer each hold a part for the other, and the cutter was waiting first.
+fn gridlocked_floor() -> Floor {
+  var floor = Floor([0, 0], [[], [Need { buffer: 0, count: 1 }], [Need { buffer: 1, count: 1 }]])
+  floor.make(cutter, :buffer(0))
+  floor.make(tester, :buffer(1))
+  expect floor.load(repairer)
+  floor.make(cutter, :buffer(0))
+  floor.make(tester, :buffer(1))
+  floor.make(cutter, :buffer(0))
+  floor.finish(repairer, :buffer(0))
+  floor
+}
+
+test "a ring of blocked machines swaps parts, and a machine outside it stays blocked" {
+  var floor = gridlocked_floor()
+  expect not floor.load(tester) and not floor.load(repairer)
+  expect floor.pass_around([tester, repairer])
+  expect floor.machines.map(machine => machine.is_loaded) == [false, true, true]
+  expect floor.buffers[0].blocked == [cutter] and floor.ledger.closing == 3
+}
+
+test "blocked machines that aren't a ring can't get rid of their parts" {
+  var floor = gridlocked_floor()
+  expect not floor.pass_around([each(cutter, tester, repairer)])
+  expect floor.buffers[0].blocked == [cutter, repairer] and floor.buffers[1].blocked == [tester]
+}

@@ -14,6 +14,7 @@ pub data StationResult { timesheet: Timesheet, tally: Tally }
 pub data Shift {
   ledger: Ledger,
   stations: List<StationResult>,
+  gridlocks: Int,   // how often a full loop had to pass all its parts on at once
   is_jammed: Bool,  // No station could ever have moved again.
 }
 
@@ -37,9 +38,12 @@ fn is_earlier(a: Turn, b: Turn) -> Bool { (a.time, a.station) < (b.time, b.stati
 type Simulation {
   line: read Line,
   neighbors: List<Neighbors>,
+  // The stations that feed themselves or an earlier station. Every loop has at least one.
+  loop_ends: List<Size>,
   floor: Floor,
   states: List<StationState>,
   now: Int = 0,
+  gridlocks: Int = 0,
   // When each busy station's work, repair or changeover ends.
   timers: Heap<Turn> = Heap(),
   // The starved stations that may be able to start now, with when they began to wait.
@@ -55,9 +59,11 @@ pub fn run(line: Line, seed: u64, shift_number: Int) -> Shift {
 }
 
 fn Simulation.new(line: Line, all_dice: [Dice]) -> Simulation {
+  neighbors = find_neighbors(line)
   var simulation = Simulation {
     line,
-    neighbors: find_neighbors(line),
+    neighbors,
+    loop_ends: find_loop_ends(line, neighbors),
     floor: Floor(line.buffers.map(buffer => buffer.slots), line.stations.map(each => each.needs)),
     states: [],
   }
@@ -90,6 +96,16 @@ fn find_neighbors(line: Line) -> List<Neighbors> {
   neighbors
 }
 
+fn find_loop_ends(line: Line, neighbors: [Neighbors]) -> List<Size> {
+  var ends = List<Size>()
+  for at, station in line.stations {
+    feeds_back = station.outlets().any(buffer => neighbors[buffer].takers.any(next => next <= at))
+    if feeds_back { ends.push(at) }
+  }
+
+  ends
+}
+
 // What finishes exactly at `end` is included, and what starts then is left for the next period.
 fn Simulation.run_until(edit self, end: Int) {
   while @now < end {
@@ -105,17 +121,64 @@ fn Simulation.run_until(edit self, end: Int) {
 
 fn Simulation.restart_counts(edit self) {
   @floor.restart_ledger()
+  @gridlocks = 0
   for edit state in @states { state.tally = Tally {} }
 }
 
 // Starts every station that can start. The one that has waited longest has first call on parts.
 fn Simulation.start_stations(edit self) {
-  while @hopeful.pop(is_earlier) is some(turn) {
-    if @floor.load(turn.station) {
-      @begin_job(turn.station)
-      @release_feeders(turn.station)
+  loop {
+    while @hopeful.pop(is_earlier) is some(turn) {
+      if @floor.load(turn.station) {
+        @begin_job(turn.station)
+        @release_feeders(turn.station)
+      }
     }
+
+    if not @clear_gridlock() { return }
   }
+}
+
+// Frees one ring of stations that block each other, and returns false if there's none.
+fn Simulation.clear_gridlock(edit self) -> Bool {
+  for index in 0..@loop_ends.size {
+    ring = @find_ring(@loop_ends[index]) else continue
+    if not @floor.pass_around(ring) { continue }
+
+    for station in ring { @begin_job(station) }
+    for station in ring { @release_feeders(station) }
+    @gridlocks += 1
+    return true
+  }
+
+  false
+}
+
+// Returns the buffer that a station is blocked on, if nothing else keeps it from starting.
+fn Simulation.only_obstacle(self, station: Size) -> Size? {
+  is_held_up = @states[station].timesheet.activity is :blocked and @floor.has_parts_for(station)
+  if is_held_up { @floor.blocked_on(station) } else { none }
+}
+
+// Searches breadth first for a ring through this station, with no buffer in it twice.
+fn Simulation.find_ring(self, first: Size) -> List<Size>? {
+  buffer = try @only_obstacle(first)
+  var chains: List<(List<Size>, Size)> = [([first], buffer)]  // each with the buffer at its end
+  var tried = 0
+  while tried < chains.size {
+    (chain, last_buffer) = copy chains[tried]
+    if @neighbors[last_buffer].takers.has(first) { return chain }
+    for taker in @neighbors[last_buffer].takers {
+      next_buffer = @only_obstacle(taker) else continue
+      if chains.all(((_, seen)) => seen != next_buffer) {
+        chains.push((chain + [taker], next_buffer))
+      }
+    }
+
+    tried += 1
+  }
+
+  none
 }
 
 // Notes that a station may be able to start.
@@ -219,7 +282,7 @@ fn Simulation.send(edit self, station: Size, destination: Destination) {
 
 // Ends the shift.
 fn Simulation.result(edit self) -> Shift {
-  ledger = @floor.ledger
+  (ledger, gridlocks) = (@floor.ledger, @gridlocks)
   @start_stations()  // If nothing can start now and nothing is under way, the line is jammed.
   for edit state in @states { state.timesheet.close(@now) }
 
@@ -229,6 +292,7 @@ fn Simulation.result(edit self) -> Shift {
       timesheet: state.timesheet,
       tally: state.tally,
     }),
+    gridlocks,
     is_jammed: @timers.is_empty(),
   }
 }

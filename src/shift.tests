@@ -81,3 +81,21 @@ test "a line that can never move again is jammed" {
   expect shift.is_jammed and shift.ledger.shipped == 0
   expect shift.minutes(0) == [0.0, 0.0, 60.0, 0.0, 0.0]
 }
+
+test "a full rework loop keeps moving, and its parts are tested again" {
+  tester = Station { ..machine(10, [0], none), rework: 25, rework_to: 1 }
+  stations = [machine(1, [], 0), tester, machine(8, [1], 0)]
+  shift = run(line_of([each(0, 2), each(0, 2)], stations, 100 * hour), 1, 0)
+  expect shift.gridlocks > 0 and not shift.is_jammed
+
+  // The repairer is quicker than the tester, so the tester never waits.
+  expect shift.minutes(1)[0] == 6000.0
+  expect_near(shift.ledger.shipped, 27_000.0)
+  expect_near(shift.stations[2].tally.good, 9000.0)
+}
+
+test "a station can send rework to its own full buffer" {
+  tester = Station { ..machine(10, [0], none), rework: 50, rework_to: 0 }
+  shift = run(line_of([each(0, 2)], [machine(1, [], 0), tester], 100 * hour), 1, 0)
+  expect_near(shift.ledger.shipped, 18_000.0)
+}
