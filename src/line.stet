@@ -15,7 +15,8 @@ pub type Time = Int where 0 <= it <= max_time
 pub type PositiveTime = Int where 1 <= it <= max_time
 pub type Slots = Int where 0 <= it <= max_count
 pub type Count = Int where 1 <= it <= max_count
-pub type Percent = Decimal(4) where 0 <= it <= 100
+pub type FourPlaces = Decimal(4)
+pub type Percent = FourPlaces where 0 <= it <= 100
 
 // Both are means. Only working time brings the next breakdown closer.
 pub data Breakdowns { uptime: PositiveTime, repair: PositiveTime }

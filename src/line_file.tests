@@ -1,0 +1,96 @@
+const full = """
+  # Every kind of line.
+  shift 7.5h
+  warmup 0s
+
+  station Press #2  # the old one
+    starts
+    cycle 4.25s
+    variation 10%
+    breaks every 1.5h for 6m
+    changeover every 200 parts for 10m
+    scrap 0.5%
+    gives bolts
+  buffer bolts 8
+  buffer frames 0
+
+  station Assemble
+    takes 4 bolts
+    takes frames
+    cycle 1m
+    rework 5% to frames
+    ships
+  """
+
+test "every setting is read" {
+  press = Station {
+    name: "Press #2",
+    cycle: 4_250_000,
+    variation: 10,
+    breakdowns: Breakdowns { uptime: 90 * minute, repair: 6 * minute },
+    changeover: Changeover { batch: 200, time: 10 * minute },
+    scrap: 0.5,
+    gives_to: 0,
+  }
+
+  needs: List<Need> = [Need { buffer: 0, count: 4 }, Need { buffer: 1, count: 1 }]
+  expect parse(full) == Line {
+    shift: 450 * minute,
+    warmup: 0,
+    stations: [press, Station { name: "Assemble", cycle: minute, rework: 5, needs, rework_to: 1 }],
+    buffers: [NamedBuffer { name: "bolts", slots: 8 }, NamedBuffer { name: "frames", slots: 0 }],
+  }
+}
+
+test "a file from Notepad reads the same" {
+  expect parse("\u{FEFF}" + full.replace("\n", "\r\n").replace("  ", "\t")) == parse(full)
+}
+
+test "a shift lasts eight hours, and the warm-up as long as a shift" {
+  expect (parse("").shift, parse("").warmup) == (8 * hour, 8 * hour)
+  expect parse("shift 6h").warmup == 6 * hour
+}
+
+// Returns the mistake that's reported after this edit to the full example.
+fn after(old_text: Str, new_text: Str) -> Text {
+  _ = parse(full.replace(old_text, new_text)) catch e { return "{e.line_number}: {e.message}" }
+  "accepted"
+}
+
+test "a bad number is refused" {
+  expect after("4.25s", each("4.25", "-1s", "0.0001s", "100001h", "9999999999999999h", "s", "4ms"))
+    .contains("isn't a time like 42s")
+  expect after("4.25s", "0s") == "7: a time here has to be more than zero"
+  expect after("0.5%", each("0.5", "-1%", "101%")).contains("isn't a percentage")
+  expect after("200", "0") == "10: `0` isn't a number of parts from 1 to 1,000,000,000"
+  expect after("bolts 8", "bolts -1") == "13: `-1` isn't a number of slots from 0 to 1,000,000,000"
+  expect after("rework 5%", "scrap 96%\nrework 5%")
+    == "16: Assemble's scrap and rework add up to more than 100%"
+}
+
+test "a line that's missing, repeated or misspelled is refused" {
+  expect after("cycle 1m", "") == "16: Assemble needs a `cycle`"
+  expect after("starts", "") == "5: Press #2 needs either `starts` or `takes`, and not both"
+  expect after("ships", "") == "16: Assemble needs either `gives` or `ships`, and not both"
+  expect after("variation 10%", "cycle 3s") == "8: `cycle` is given twice for Press #2"
+  expect after("warmup 0s", "shift 1h") == "3: `shift` is given twice"
+  expect after("warmup 0s", "cycle 1s") == "3: `cycle` belongs below a `station` line"
+  expect after("for 6m", "6m") == "9: expected `breaks every 90m for 6m`"
+  expect after("scrap", "scarp").starts_with("11: `scarp` isn't one of shift, warmup,")
+}
+
+test "names have to be clear" {
+  expect after("takes frames", "takes frame")
+    == "18: there's no buffer named frame: add `buffer frame SLOTS`"
+  expect after("takes frames", "takes bolts").starts_with("18: Assemble already takes from")
+  expect after("frames 0", "bolts 0") == "14: there's already a buffer named bolts"
+  expect after("Assemble", "Press  #2") == "16: there's already a station named Press #2"
+  expect after("Assemble", "\u{1B}[2J") == "16: there's a control character in this line"
+}
+
+test "damaged text is read or refused, and never panics" (at: u16, length: u8, inserted: Text) {
+  start = Int(at) % full.size
+  _ = parse(full[..start] + inserted + full[min(start + length % 8, full.size)..]) catch _ {
+    return
+  }
+}
