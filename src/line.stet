@@ -39,7 +39,7 @@ pub data Station {
 pub fn Station.outlets(self) -> List<Size> {
   var buffers = List<Size>()
   if @gives_to is some(buffer) { buffers.push(buffer) }
-  if @rework_to is some(buffer) and @rework > 0 { buffers.push_unique(buffer) }
+  if @rework_to is some(buffer) { buffers.push_unique(buffer) }
   buffers
 }
 
