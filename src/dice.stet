@@ -4,7 +4,7 @@
 // third breakdown are the same whatever else changes on the line, and trials can be compared shift
 // by shift with much less noise.
 import random
-import ./line { Breakdowns, Changeover, Percent, Station }
+import ./line { Breakdowns, Changeover, Line, Percent, Station }
 
 pub type Quality = good | scrap | rework
 
@@ -19,11 +19,18 @@ pub type Dice {
 
 const all_parts: Percent = 100
 
-// Returns the dice for each station in one of a seed's shifts.
-pub fn for_shift(stations: [Station], seed: u64, shift_number: Int) -> List<Dice> {
+// All that chance decides in one shift.
+pub data Luck { warmup: Int, dice: List<Dice> }
+
+pub fn for_shift(line: Line, seed: u64, shift_number: Int) -> Luck {
   var seeds = random.stream(seed, shift_number)
+
+  // The warm-up runs up to twice its length. A steady line would otherwise begin every shift at the
+  // same point in its cycles, and one part that just made it or just missed would look like a gain.
+  warmup = line.warmup + seeds.below(line.warmup + 1)
+
   var all_dice = List<Dice>()
-  for station in stations {
+  for station in line.stations {
     variation = F64(station.variation.units) / F64(all_parts.units)
     all_dice.push(Dice {
       cycles: random.new(seeds.next()),
@@ -34,7 +41,7 @@ pub fn for_shift(stations: [Station], seed: u64, shift_number: Int) -> List<Dice
     })
   }
 
-  all_dice
+  Luck { warmup, dice: all_dice }
 }
 
 // Cycle times are lognormal, so they're never negative and have a tail of slow ones.

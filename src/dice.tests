@@ -3,7 +3,11 @@ import ./line { minute, second }
 const draws = 40_000
 
 fn dice_for(station: Station, shift_number: Int = 0) -> Dice {
-  for_shift([station], 1, shift_number)[0]
+  for_shift(
+    Line { shift: minute, warmup: 0, stations: [station], buffers: [] },
+    1,
+    shift_number,
+  ).dice[0]
 }
 
 // Expects this mean and standard deviation, each to within 3%.

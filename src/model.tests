@@ -30,8 +30,8 @@ type Model {
   now: Int = 0,
 }
 
-fn Model.new(line: Line, seed: u64) -> Model {
-  var machines = dice.for_shift(line.stations, seed, 0).map(each => ModelMachine { dice: each })
+fn Model.new(line: Line, all_dice: [Dice]) -> Model {
+  var machines = all_dice.map(each => ModelMachine { dice: each })
   for at, station in line.stations {
     edit machine = machines[at]
     if station.breakdowns is some(given) { machine.uptime = machine.dice.uptime(given) }
@@ -194,8 +194,9 @@ fn Model.run(edit self, ticks: Int) {
 }
 
 fn expect_same_as_model(line: Line, seed: u64) {
-  var model = Model(line, seed)
-  model.run(line.warmup)
+  luck = dice.for_shift(line, seed, 0)
+  var model = Model(line, luck.dice)
+  model.run(luck.warmup)
   opening = model.on_line()
   model.run(line.shift)
 

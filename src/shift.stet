@@ -1,6 +1,6 @@
 // Simulates one shift, after a warm-up that begins with an empty line. This module decides when
 // things happen, and the Floor moves the parts. Times are in microseconds from the warm-up's start.
-import ./dice { Dice }
+import ./dice { Dice, Luck }
 import ./floor { Destination, Floor }
 import ./ledger { Ledger }
 import ./line { Line, Station }
@@ -51,14 +51,15 @@ type Simulation {
 }
 
 pub fn run(line: Line, seed: u64, shift_number: Int) -> Shift {
-  var simulation = Simulation(line, dice.for_shift(line.stations, seed, shift_number))
-  simulation.run_until(line.warmup)
+  luck = dice.for_shift(line, seed, shift_number)
+  var simulation = Simulation(line, luck)
+  simulation.run_until(luck.warmup)
   simulation.restart_counts()
-  simulation.run_until(line.warmup + line.shift)
+  simulation.run_until(luck.warmup + line.shift)
   simulation.result()
 }
 
-fn Simulation.new(line: Line, all_dice: [Dice]) -> Simulation {
+fn Simulation.new(line: Line, luck: Luck) -> Simulation {
   neighbors = find_neighbors(line)
   var simulation = Simulation {
     line,
@@ -69,7 +70,7 @@ fn Simulation.new(line: Line, all_dice: [Dice]) -> Simulation {
   }
 
   for at, station in line.stations {
-    simulation.states.push(StationState(station, all_dice[at], line.warmup))
+    simulation.states.push(StationState(station, luck.dice[at], luck.warmup))
     simulation.wake(at)
   }
 

@@ -99,3 +99,9 @@ test "a station can send rework to its own full buffer" {
   shift = run(line_of([each(0, 2)], [machine(1, [], 0), tester], 100 * hour), 1, 0)
   expect_near(shift.ledger.shipped, 18_000.0)
 }
+
+test "on a steady line, the parts that straddle a shift's ends average out" {
+  // This takes a warm-up of many cycles. One of 22.5 cycles leaves a bias of 0.01 parts a shift.
+  line = Line { ..line_of([], [machine(24 * 60, [], none)]), warmup: 9 * hour }
+  expect_near(List.filled_by(1000, number => run(line, 1, number).ledger.shipped).sum(), 2500.0)
+}
