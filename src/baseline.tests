@@ -1,0 +1,23 @@
+import ./helpers { read_line }
+
+const ten_shifts = Trials { seed: 1, shifts: 10 }
+
+test "the rating leaves out every loss, and counts finished assemblies" {
+  line = read_line("""
+    buffer pins 6, station Pins, starts, cycle 20s, breaks every 1h for 10m, scrap 5%, gives pins
+    station Join, takes 3 pins, cycle 40s, variation 20%, rework 9%, ships
+    """)
+  baseline = measure(line, ten_shifts)
+  expect baseline.rating == Estimate { mean: 480, noise: 0 }
+  expect 370 < baseline.output.mean < 400
+}
+
+test "shares add up to 100% even when they don't round well" {
+  expect shares_of([1, 1, 0, 1, 0]) == [33.4, 33.3, 0, 33.3, 0]
+}
+
+test "a buffer that hasn't filled by the end of the warm-up is noticed" {
+  stations = "station A, starts, cycle 30s, gives a, station B, takes a, cycle 60s, ships"
+  expect measure(read_line("buffer a 5000, {stations}"), ten_shifts).is_still_filling()
+  expect not measure(read_line("buffer a 50, {stations}"), ten_shifts).is_still_filling()
+}
