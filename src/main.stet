@@ -5,13 +5,14 @@ import cli
 import io
 import system
 import ./baseline
+import ./bottleneck
 import ./layout
 import ./line { Line }
 import ./line_file
 import ./report
 import ./trials { ShiftCount, Trials }
 
-// Simulates a production line, and shows who is starved or blocked.
+// Simulates a production line, shows who is starved or blocked, and names the bottleneck.
 data Options {
   file: cli.FileOrDash,     // the line's description, or - for standard input
   shifts: ShiftCount = 50,  // how many shifts each trial runs; more give less noise
@@ -46,6 +47,7 @@ fn run(options: Options) {
   print(report.output(line, trials, today))
   print("\n" + report.time(line, today))
   print("\n" + report.parts(line, today))
+  print("\n" + report.limit(line, bottleneck.find(line, trials, today)))
 }
 
 fn report_error(exit_code: u8, message: Str) -> u8 {

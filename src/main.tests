@@ -2,7 +2,8 @@
 import server/scenarios { CommandResult, run_command, start_command }
 
 // Nothing here is random, so the whole report can be worked out by hand. Fit takes a minute, and
-// each of its parts costs Cut 30 seconds and Pins two lots of 6.
+// each of its parts costs Cut 30 seconds and Pins two lots of 6. At 54 seconds, Fit would make 6 or
+// 7 more in each shift.
 const steady = """
   shift 1h
   buffer frames 2
@@ -57,6 +58,14 @@ test "the report on a steady line" with scenarios {
       - Scrapped                         0
       - Shipped                        600
       = On the line as shifts ended     70
+
+    Bottleneck: Fit
+      Speeding up Fit adds the most output.
+
+      With 10% less time at  Gain a shift   Noise
+      Cut                           +0.00  ± 0.47  inconclusive
+      Pins                          +0.00  ± 0.47  inconclusive
+      Fit                           +6.60  ± 0.48  clear gain
 
     """
   with_tool(() => {

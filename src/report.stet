@@ -1,8 +1,9 @@
 // Words the findings. Each section is a heading and some indented lines.
 import unicode { Align }
 import ./baseline { Baseline }
+import ./bottleneck { Finding, speedup_percent }
 import ./line { Line, hour, minute, second }
-import ./noise { Estimate }
+import ./noise { Amount, Estimate, Verdict }
 import ./timesheet { Activity }
 import ./trials { Trials }
 
@@ -69,6 +70,38 @@ pub fn parts(line: Line, baseline: Baseline) -> Text {
   section("Where the parts go, in all the shifts together", grid(rows) + "\n" + grid(account))
 }
 
+pub fn limit(line: Line, finding: Finding) -> Text {
+  name = line.stations[finding.station].name
+  var body = match finding.evidence {
+    :speedup => "Speeding up {name} adds the most output.\n"
+    :busy_time => "{name} is starved or blocked the least, but speeding up "
+      + "one station showed no clear gain.\n"
+  }
+
+  if not finding.rivals.is_empty() {
+    rivals = finding.rivals.map(at => line.stations[at].name).join(", ")
+    body += "The trials can't tell it apart from: {rivals}.\n"
+  }
+
+  var rows: List<List<Text>> = [["With {speedup_percent}% less time at", "Gain a shift", "Noise"]]
+  for at, gain in finding.gains { rows.push([line.stations[at].name] + gain_cells(gain)) }
+  section("Bottleneck: {name}", body + "\n" + grid(rows))
+}
+
+fn gain_cells(gain: Estimate) -> List<Text> {
+  [signed(gain.mean), "± {gain.noise}", verdict_word(gain.verdict())]
+}
+
+table verdict_word(verdict: Verdict) -> Str {
+  :gain         => "clear gain"
+  :loss         => "clear loss"
+  :inconclusive => "inconclusive"
+}
+
+fn signed(amount: Amount) -> Text {
+  if amount >= 0 { "+{amount}" } else { "{amount}" }
+}
+
 fn section(heading: Str, body: Str) -> Text {
   var text = "{heading}\n"
   for row in body.lines() {
@@ -78,7 +111,7 @@ fn section(heading: Str, body: Str) -> Text {
   text
 }
 
-// Lays out a table that has names in its first column, and numbers in the rest.
+// Lays out a table that has names in its first column, and numbers under its other headings.
 fn grid(rows: [List<Text>]) -> Text {
   alignments = List.filled_by(rows[0].size, at => if at == 0 { Align.left } else { Align.right })
   unicode.format_table(rows, alignments)

@@ -1,0 +1,73 @@
+// Finds the station that limits the line, by trying each one a little quicker. Being busy isn't
+// enough: a slow spare machine beside a fast one is always busy, and hardly matters.
+import ./baseline { Baseline }
+import ./line { Breakdowns, Changeover, Line, PositiveTime, Station }
+import ./noise { Estimate }
+import ./shift { Shift }
+import ./trials { Trials }
+
+pub const speedup_percent = 10
+
+// Where stations tie, speeding up just one gains nothing, so the busiest is named instead.
+pub type Evidence = speedup | busy_time
+
+pub data Finding {
+  station: Size,
+  evidence: Evidence,
+  rivals: List<Size>,     // the stations that the trials couldn't tell apart from it
+  gains: List<Estimate>,  // what speeding up each station adds
+}
+
+pub fn find(line: Line, trials: Trials, baseline: Baseline) -> Finding {
+  count = line.stations.size
+  before = baseline.outputs()
+  outputs = List.filled_by(count, at => trials.outputs(with_quicker_station(line, at)))
+  gains = outputs.map(after => noise.gain(before, after, count))
+
+  helpful = List.filled_by(count, at => Size(at)).filter(at => gains[at].verdict() is :gain)
+  if helpful.max_by(at => outputs[at].sum()) is some(best) {
+    return Finding { station: best, evidence: :speedup, rivals: close_to(outputs, best), gains }
+  }
+
+  busy = List.filled_by(count, at => baseline.shifts.map(shift => busy_share(shift, at, line)))
+  busiest = busy.find_max_by(shares => shares.sum()) else panic("a line has a station")
+  Finding { station: busiest, evidence: :busy_time, rivals: close_to(busy, busiest), gains }
+}
+
+// Returns the other stations that the best one doesn't clearly beat. `scores` has each station's
+// score in each shift.
+fn close_to(scores: [List<Int>], best: Size) -> List<Size> {
+  var found = List<Size>()
+  for at, shifts in scores {
+    lead = noise.gain(shifts, scores[best], scores.size)
+    if at != best and lead.verdict() is not :gain { found.push(at) }
+  }
+
+  found
+}
+
+// The part of a shift in which a station was neither starved nor blocked, in ten-thousandths.
+fn busy_share(shift: Shift, station: Size, line: Line) -> Int {
+  timesheet = shift.stations[station].timesheet
+  waiting = timesheet.time_spent(:starved) + timesheet.time_spent(:blocked)
+  (line.shift - waiting) * 10_000 / line.shift
+}
+
+// All of the station's times shrink together, so it breaks down on the same parts as before.
+fn with_quicker_station(line: Line, at: Size) -> Line {
+  station = line.stations[at]
+  var changed = copy line
+  changed.stations[at] = Station {
+    ..station,
+    cycle: shorter(station.cycle),
+    breakdowns: station.breakdowns.map(each => Breakdowns {
+      uptime: shorter(each.uptime),
+      repair: shorter(each.repair),
+    }),
+    changeover: station.changeover.map(each => Changeover { ..each, time: shorter(each.time) }),
+  }
+
+  changed
+}
+
+fn shorter(time: PositiveTime) -> PositiveTime { time - time * speedup_percent / 100 }
