@@ -1,0 +1,42 @@
+import ./helpers { read_line }
+
+const few_shifts = Trials { seed: 1, shifts: 6 }
+
+// Four stations in a row, with no slots between them.
+fn row_of(a: Str, b: Str, c: Str, d: Str) -> Line {
+  read_line("""
+    shift 4h, warmup 1h, buffer ab 0, buffer bc 0, buffer cd 0
+    station A, starts, gives ab, {a}
+    station B, takes ab, gives bc, {b}
+    station C, takes bc, gives cd, {c}
+    station D, takes cd, ships, {d}
+    """)
+}
+
+const quick = "cycle 5s"
+const unsteady = "cycle 60s, variation 60%"
+
+test "slots go between the two stations that hold each other up" {
+  expect search(row_of(quick, unsteady, unsteady, quick), few_shifts, 3) == [0, 3, 0]
+  expect search(row_of(quick, quick, unsteady, unsteady), few_shifts, 3)[0] == 0
+}
+
+test "slots are shared out along a balanced line" {
+  expect search(row_of(unsteady, unsteady, unsteady, unsteady), few_shifts, 3) == [1, 1, 1]
+}
+
+test "it comes within 1% of the best of all placements" {
+  line = row_of(unsteady, "cycle 45s, breaks every 20m for 4m", each(quick, unsteady), unsteady)
+  output = few_shifts.outputs(with_extra_slots(line, search(line, few_shifts, 5))).sum()
+  for first in 0..=5 {
+    for second in 0..=5 - first {
+      other = with_extra_slots(line, [first, second, 5 - first - second])
+      expect output * 100 >= few_shifts.outputs(other).sum() * 99
+    }
+  }
+}
+
+test "a budget of any size is placed in full" {
+  budget = each(1, 2, 13, 1_000_000_000)
+  expect search(row_of(quick, unsteady, unsteady, unsteady), few_shifts, budget).sum() == budget
+}
