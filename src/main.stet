@@ -4,17 +4,19 @@
 import cli
 import io
 import system
+import ./advice
 import ./baseline
 import ./bottleneck
 import ./layout
-import ./line { Line }
+import ./line { Line, Slots }
 import ./line_file
 import ./report
 import ./trials { ShiftCount, Trials }
 
-// Simulates a production line, shows who is starved or blocked, and names the bottleneck.
+// Simulates a production line, names its bottleneck, and finds where extra slots help most.
 data Options {
   file: cli.FileOrDash,     // the line's description, or - for standard input
+  slots: Slots = 5,         // how many extra buffer slots to place; 0 skips the search
   shifts: ShiftCount = 50,  // how many shifts each trial runs; more give less noise
   seed: u64 = 1,            // the same seed gives the same report
 }
@@ -48,6 +50,10 @@ fn run(options: Options) {
   print("\n" + report.time(line, today))
   print("\n" + report.parts(line, today))
   print("\n" + report.limit(line, bottleneck.find(line, trials, today)))
+
+  if options.slots == 0 { return }
+  if line.buffers.is_empty() { return print("\n" + report.no_buffers()) }
+  print("\n" + report.slots(line, advice.advise(line, trials, today, options.slots)))
 }
 
 fn report_error(exit_code: u8, message: Str) -> u8 {

@@ -67,6 +67,13 @@ test "the report on a steady line" with scenarios {
       Pins                          +0.00  ± 0.47  inconclusive
       Fit                           +6.60  ± 0.48  clear gain
 
+    Where to put 5 extra slots
+      Inconclusive: the best placement found changes output by +0.00 a shift, within the noise of ± 0.36.
+      More --shifts would lower the noise.
+
+      Buffer  Slots now  Add  Gain a shift   Noise
+      frames          2   +5         +0.00  ± 0.36  inconclusive
+
     """
   with_tool(() => {
     expect run_command("steady --shifts 10") == CommandResult { stdout: expected }
@@ -75,10 +82,24 @@ test "the report on a steady line" with scenarios {
 
 test "a seed repeats its report, and another seed gives other numbers" with scenarios {
   with_tool(() => {
-    first = run_command("gearbox --shifts 2 --seed 7")
+    first = run_command("gearbox --shifts 2 --slots 1 --seed 7")
     expect first.exit_code == 0
-    expect run_command("gearbox --shifts 2 --seed 7") == first
-    expect run_command("gearbox --shifts 2 --seed 8").stdout.lines()[1] != first.stdout.lines()[1]
+    expect run_command("gearbox --shifts 2 --slots 1 --seed 7") == first
+    expect run_command("gearbox --shifts 2 --slots 1 --seed 8").stdout.lines()[1]
+      != first.stdout.lines()[1]
+  })
+}
+
+test "slots that help are recommended, if any are asked for and there's a buffer" with scenarios {
+  with_tool(() => {
+    helped = run_on("""
+      shift 2h, buffer a 0, station A, starts, gives a, cycle 30s, variation 80%
+      station B, takes a, ships, cycle 30s, variation 80%
+      """).stdout
+    expect helped.contains("Where to put 5 extra slots\n  The best placement found adds ")
+    expect helped.ends_with("clear gain\n")
+    expect not run_command("steady --slots 0").stdout.contains("slot")
+    expect run_on("station A, starts, ships, cycle 1m").stdout.ends_with("has no buffers.\n")
   })
 }
 

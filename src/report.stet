@@ -1,5 +1,6 @@
 // Words the findings. Each section is a heading and some indented lines.
 import unicode { Align }
+import ./advice { Advice }
 import ./baseline { Baseline }
 import ./bottleneck { Finding, speedup_percent }
 import ./line { Line, hour, minute, second }
@@ -86,6 +87,37 @@ pub fn limit(line: Line, finding: Finding) -> Text {
   var rows: List<List<Text>> = [["With {speedup_percent}% less time at", "Gain a shift", "Noise"]]
   for at, gain in finding.gains { rows.push([line.stations[at].name] + gain_cells(gain)) }
   section("Bottleneck: {name}", body + "\n" + grid(rows))
+}
+
+pub fn slots(line: Line, advice: Advice) -> Text {
+  var rows: List<List<Text>> = [["Buffer", "Slots now", "Add", "Gain a shift", "Noise"]]
+  for addition in advice.additions {
+    buffer = line.buffers[addition.buffer]
+    cells: List<Text> = [buffer.name, "{buffer.slots}", "+{addition.slots}"]
+    rows.push(cells + gain_cells(addition.gain))
+  }
+
+  var body = "{conclusion(advice.gain)}\n\n{grid(rows)}"
+  if advice.additions.size > 1 {
+    body += "\nA buffer's gain is with the other slots in place.\n"
+  }
+
+  budget = advice.additions.sum(addition => addition.slots)
+  section("Where to put {budget.with_noun("extra slot", "extra slots")}", body)
+}
+
+fn conclusion(gain: Estimate) -> Text {
+  match gain.verdict() {
+    :gain => "The best placement found adds {with_noise(gain)} parts a shift."
+    :loss =>
+      "Don't add them: the best placement found changes output by {with_noise(gain)} a shift."
+    :inconclusive => "Inconclusive: the best placement found changes output by {signed(gain.mean)} "
+      + "a shift, within the noise of ± {gain.noise}.\nMore --shifts would lower the noise."
+  }
+}
+
+pub fn no_buffers() -> Text {
+  section("Where to put extra slots", "This line has no buffers.")
 }
 
 fn gain_cells(gain: Estimate) -> List<Text> {

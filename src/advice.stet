@@ -1,0 +1,35 @@
+// Places a budget of extra slots, and measures what they add.
+import ./baseline { Baseline }
+import ./line { Line }
+import ./noise { Estimate }
+import ./placement { with_extra_slots }
+import ./trials { Trials }
+
+// `gain` is what these slots add when the rest of the budget is in place.
+pub data Addition { buffer: Size, slots: Size, gain: Estimate }
+
+pub data Advice { additions: List<Addition>, gain: Estimate }
+
+pub fn advise(line: Line, trials: Trials, baseline: Baseline, budget: Size) -> Advice {
+  require not line.buffers.is_empty(), budget >= 1
+
+  // The search favors a placement that was lucky in the shifts that it saw. So it gets shifts of
+  // its own, and the gains are measured on those that it never saw.
+  search_trials = Trials { ..trials, first_shift: trials.first_shift + trials.shifts }
+  extra = placement.search(line, search_trials, budget)
+
+  chosen = extra.count(slots => slots > 0)
+  comparisons = if chosen == 1 { 1 } else { chosen + 1 }  // each buffer's gain, and their total
+  outputs = trials.outputs(with_extra_slots(line, extra))
+
+  var additions = List<Addition>()
+  for buffer, slots in extra {
+    if slots == 0 { continue }
+    var others = copy extra
+    others[buffer] = 0
+    without = trials.outputs(with_extra_slots(line, others))
+    additions.push(Addition { buffer, slots, gain: noise.gain(without, outputs, comparisons) })
+  }
+
+  Advice { additions, gain: noise.gain(baseline.outputs(), outputs, comparisons) }
+}

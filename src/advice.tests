@@ -1,0 +1,42 @@
+import ./helpers { read_line }
+
+fn advice_for(text: Str, budget: Size, seed: u64 = 1) -> Advice {
+  line = read_line("shift 2h, warmup 1h, {text}")
+  ten_shifts = Trials { seed, shifts: 10 }
+  advise(line, ten_shifts, baseline.measure(line, ten_shifts), budget)
+}
+
+// Three stations in a row, whose two buffers start with these slots.
+fn balanced(first: Int, second: Int) -> Text {
+  """
+    buffer ab {first}, buffer bc {second}
+    station A, starts, gives ab, cycle 30s, variation 60%
+    station B, takes ab, gives bc, cycle 30s, variation 60%
+    station C, takes bc, ships, cycle 30s, variation 60%
+    """
+}
+
+test "each buffer that gets slots has its own gain, beside the total" {
+  advice = advice_for(balanced(0, 0), 4)
+  expect advice.additions.map(addition => (addition.buffer, addition.slots)) == [(0, 2), (1, 2)]
+  expect advice.additions.all(each => each.gain.verdict() is :gain)
+  expect advice.additions.all(each => each.gain.mean < advice.gain.mean)
+}
+
+test "slots on a steady line gain nothing" {
+  advice = advice_for(balanced(0, 0).replace("60%", "0%"), 4)
+  expect advice.gain.mean == 0 and advice.gain.verdict() == :inconclusive
+}
+
+test "slots before a bottleneck that's never starved are inconclusive, however noisy it is" {
+  text = """
+    buffer ab 2, buffer bc 2, buffer cd 2
+    station A, starts, gives ab, cycle 5s
+    station B, takes ab, gives bc, cycle 5s
+    station C, takes bc, gives cd, cycle 5s
+    station D, takes cd, ships, cycle 60s, variation 60%, scrap 20%
+    """
+  for seed in 0..10 {
+    expect advice_for(text, 3, u64(seed)).gain.verdict() == :inconclusive
+  }
+}
