@@ -7,7 +7,11 @@ import ./ledger { Ledger }
 pub data Need { buffer: Size, count: Size }
 
 // A machine with no needs starts from raw material, which never runs out.
-pub data Machine { needs: List<Need>, is_loaded: Bool = false }
+pub data Machine {
+  needs: List<Need>,
+  is_loaded: Bool = false,
+  last_outlet: Size? = none,  // the buffer that it last finished a part for
+}
 
 pub type Destination = buffer(Size) | shipping | scrap
 
@@ -19,6 +23,12 @@ pub type Floor {
   // The parts that the ledger says are on the line are really there.
   claim @ledger.closing
     == @buffers.sum(buffer => parts_at(buffer)) + @machines.count(machine => machine.is_loaded)
+  // A machine can be blocked only on its last outlet, so no other buffer has to be searched.
+  claim every at, buffer in @buffers {
+    every station in buffer.blocked {
+      0 <= station < @machines.size and @machines[station].last_outlet == at
+    }
+  }
 
 spec fn parts_at(buffer: Buffer) -> Int { buffer.parts + buffer.blocked.size }
 
@@ -61,7 +71,8 @@ pub fn Floor.has_parts_for(self, station: Size) -> Bool {
 
 // Returns the buffer for which the station is holding a finished part.
 pub fn Floor.blocked_on(self, station: Size) -> Size? {
-  @buffers.find_where(buffer => buffer.blocked.has(station))
+  outlet = try @machines[station].last_outlet
+  if @buffers[outlet].blocked.has(station) { outlet } else { none }
 }
 
 // Puts the parts for its next cycle into a station, if it's free and they're all there.
@@ -126,7 +137,7 @@ fn Floor.take_parts(edit self, station: Size) {
 
 // Ends a station's cycle. If the part's buffer is full, the station keeps the part and is blocked.
 pub fn Floor.finish(edit self, station: Size, destination: Destination) {
-  require @machines[station].is_loaded
+  require @machines[station].is_loaded and @blocked_on(station) is none
   claim @ledger.shipped == old @ledger.shipped + Int(destination is :shipping)
   claim @ledger.scrapped == old @ledger.scrapped + Int(destination is :scrap)
   claim every at, buffer in old @buffers {
@@ -135,7 +146,10 @@ pub fn Floor.finish(edit self, station: Size, destination: Destination) {
 
   @machines[station].is_loaded = false
   match destination {
-    :buffer(buffer) => @buffers[buffer].offer(station)
+    :buffer(buffer) => {
+      @machines[station].last_outlet = buffer
+      @buffers[buffer].offer(station)
+    }
     :shipping => @ledger.ship()
     :scrap => @ledger.scrap()
   }

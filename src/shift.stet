@@ -30,6 +30,9 @@ type StationState {
 // The stations on each side of a buffer.
 type Neighbors { feeders: List<Size> = [], takers: List<Size> = [] }
 
+// A station's outlet that leads back to it or to an earlier station. Every loop has at least one.
+type LoopEnd { station: Size, buffer: Size }
+
 // A station's place in a queue that's ordered by time, and then by position on the line.
 type Turn { time: Int, station: Size }
 
@@ -38,8 +41,7 @@ fn is_earlier(a: Turn, b: Turn) -> Bool { (a.time, a.station) < (b.time, b.stati
 type Simulation {
   line: read Line,
   neighbors: List<Neighbors>,
-  // The stations that feed themselves or an earlier station. Every loop has at least one.
-  loop_ends: List<Size>,
+  loop_ends: List<LoopEnd>,
   floor: Floor,
   states: List<StationState>,
   now: Int = 0,
@@ -97,11 +99,14 @@ fn find_neighbors(line: Line) -> List<Neighbors> {
   neighbors
 }
 
-fn find_loop_ends(line: Line, neighbors: [Neighbors]) -> List<Size> {
-  var ends = List<Size>()
+fn find_loop_ends(line: Line, neighbors: [Neighbors]) -> List<LoopEnd> {
+  var ends = List<LoopEnd>()
   for at, station in line.stations {
-    feeds_back = station.outlets().any(buffer => neighbors[buffer].takers.any(next => next <= at))
-    if feeds_back { ends.push(at) }
+    for buffer in station.outlets() {
+      if neighbors[buffer].takers.any(next => next <= at) {
+        ends.push(LoopEnd { station: at, buffer })
+      }
+    }
   }
 
   ends
@@ -161,9 +166,11 @@ fn Simulation.only_obstacle(self, station: Size) -> Size? {
   if is_held_up { @floor.blocked_on(station) } else { none }
 }
 
-// Searches breadth first for a ring through this station, with no buffer in it twice.
-fn Simulation.find_ring(self, first: Size) -> List<Size>? {
-  buffer = try @only_obstacle(first)
+// Searches breadth first for a ring through this loop end, with no buffer in it twice.
+fn Simulation.find_ring(self, end: LoopEnd) -> List<Size>? {
+  (first, buffer) = (end.station, end.buffer)
+  if @only_obstacle(first) != buffer { return none }
+
   var chains: List<(List<Size>, Size)> = [([first], buffer)]  // each with the buffer at its end
   var tried = 0
   while tried < chains.size {
@@ -274,6 +281,7 @@ fn Simulation.end_cycle(edit self, station: Size) {
 }
 
 fn Simulation.send(edit self, station: Size, destination: Destination) {
+  // allow(slow-guard): it only looks through the few machines that are blocked on one buffer.
   @floor.finish(station, destination)
   @begin_waiting(station)
   if destination is :buffer(buffer) {
