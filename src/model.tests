@@ -290,3 +290,43 @@ test "a rework loop around an assembly matches the model, in any order of statio
   if is_reversed { stations.reverse() }
   expect_same_as_model(short_line(stations, slots, warmup), seed)
 }
+
+type BufferNumber = Int where 0 <= it <= 3
+
+// Five stations in a row and any others beside them, each of which may send rework anywhere.
+fn tangled_line(
+  row: [(Design, BufferNumber?); 5],
+  others: [(Design, BufferNumber, BufferNumber?)],
+  slots: [FewSlots; 4],
+) -> Line {
+  var stations = List<Station>()
+  for at, (design, rework_to) in row {
+    needs: List<(Size, Size)> = if at == 0 { [] } else { [(at - 1, 1)] }
+    stations.push(design.station(needs, if at == 4 { none } else { at }, rework_to))
+  }
+
+  for (design, from, to) in others.first_items(4) { stations.push(design.station([(from, 1)], to)) }
+  short_line(stations, slots, 50)
+}
+
+// The model can't say which of several rings moves first, so these lines are checked by rule.
+test "however its loops overlap, a line with no assembly never jams, and its figures add up" (
+  row: [(Design, BufferNumber?); 5],
+  others: List<(Design, BufferNumber, BufferNumber?)>,
+  slots: [FewSlots; 4],
+  seed: u64,
+) {
+  line = tangled_line(row, others, slots)
+  found = shift.run(line, seed, 0)
+  expect not found.is_jammed
+
+  var shipped = 0
+  for at, station in found.stations {
+    expect station.timesheet.spent.sum() == line.shift
+    if line.stations[at].gives_to is none { shipped += station.tally.good }
+  }
+
+  expect found.ledger.shipped == shipped and found.ledger.joined == 0
+  expect found.ledger.scrapped == found.stations.sum(station => station.tally.scrapped)
+  expect 0 <= found.ledger.closing <= slots.sum() + line.stations.size
+}

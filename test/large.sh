@@ -1,0 +1,35 @@
+#!/bin/sh
+# Runs the built program, $PROGRAM, on a long line and on the largest numbers that it accepts.
+set -eu
+
+# Forty stations, with a rework loop in each ten. Station 25 is clearly the slowest.
+awk 'BEGIN {
+  for (i = 0; i < 40; i++) {
+    print "station S" i "\ncycle " (i == 25 ? 70 : 45) "s\nvariation 20%\nbreaks every 4h for 3m"
+    print (i == 0 ? "starts" : "takes b" (i - 1))
+    print (i == 39 ? "ships" : "gives b" i "\nbuffer b" i " 2")
+    if (i % 10 == 9) print "rework 3% to b" (i - 8)
+  }
+}' > long.line
+"$PROGRAM" long.line --shifts 6 --slots 2 > out
+grep -qx 'Bottleneck: S25' out
+grep -qx 'Where to put 2 extra slots' out
+
+cat > largest.line <<'END'
+shift 100000h
+buffer b 1000000000
+station A
+  starts
+  cycle 100000h
+  variation 100%
+  breaks every 100000h for 100000h
+  changeover every 1000000000 parts for 100000h
+  gives b
+station B
+  takes 1000000000 b
+  cycle 0.001s
+  ships
+END
+"$PROGRAM" largest.line --shifts 1000000 --slots 1000000000 --seed 18446744073709551615 > out
+grep -qF '0.00 ± 0.00 parts a shift' out
+grep -qF 'Inconclusive: the best placement' out
