@@ -81,7 +81,7 @@ pub fn limit(line: Line, finding: Finding) -> Text {
 
   if not finding.rivals.is_empty() {
     rivals = finding.rivals.map(at => line.stations[at].name).join(", ")
-    body += "The trials can't tell it apart from: {rivals}.\n"
+    body += "Its lead is inconclusive over: {rivals}.\n"
   }
 
   var rows: List<List<Text>> = [["With {speedup_percent}% less time at", "Gain a shift", "Noise"]]
@@ -93,7 +93,7 @@ pub fn slots(line: Line, advice: Advice) -> Text {
   var rows: List<List<Text>> = [["Buffer", "Slots now", "Add", "Gain a shift", "Noise"]]
   for addition in advice.additions {
     buffer = line.buffers[addition.buffer]
-    cells: List<Text> = [buffer.name, "{buffer.slots}", "+{addition.slots}"]
+    cells: List<Text> = [buffer.name, buffer.slots.with_commas(), "+{addition.slots.with_commas()}"]
     rows.push(cells + gain_cells(addition.gain))
   }
 
@@ -166,3 +166,10 @@ fn in_units(micros: Int, unit: Int) -> Text {
 
 expect [8 * hour, 450 * minute, 440 * minute, 2500 * 1000].map(micros => duration(micros))
   == ["8h", "7.5h", "440m", "2.5s"]
+
+test "slots are recommended only when their gain is above the noise" {
+  expect conclusion(Estimate { mean: 3.01, noise: 3 })
+    == "The best placement found adds 3.01 ± 3.00 parts a shift."
+  expect conclusion(Estimate { mean: each(-3, 0, 3), noise: 3 }).starts_with("Inconclusive: ")
+  expect conclusion(Estimate { mean: -3.01, noise: 3 }).starts_with("Don't add them: ")
+}
