@@ -12,9 +12,14 @@ pub data Advice { additions: List<Addition>, gain: Estimate }
 
 pub fn advise(line: Line, trials: Trials, baseline: Baseline, budget: Size) -> Advice {
   require not line.buffers.is_empty(), budget >= 1
+  claim result.additions.sum(addition => addition.slots) == budget
 
   // The search favors a placement that was lucky in the shifts that it saw. So it gets shifts of
   // its own, and the gains are measured on those that it never saw.
+  claim before placement.search(_, seen, _) {
+    seen.first_shift >= trials.first_shift + trials.shifts
+  }
+
   search_trials = Trials { ..trials, first_shift: trials.first_shift + trials.shifts }
   extra = placement.search(line, search_trials, budget)
 
