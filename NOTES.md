@@ -12,3 +12,18 @@
 5. A station's working, starved, blocked, changeover and broken time add up to the whole shift.
 6. A gain that's no larger than the trial noise is reported as inconclusive.
 7. The same line, options and seed give the same report.
+
+## Other rules
+- Cycle times are lognormal. Times between breakdowns and repair times are exponential. A changeover's time is fixed.
+- A machine breaks down only while it's working, and finishes the same part after the repair.
+- A changeover begins once the next batch's first parts are in the machine, so it never overlaps starving. A run begins at a random point in a batch. Rework in place doesn't count toward a batch.
+- Scrap and rework are both shares of all of a station's cycles, so together they can't exceed 100%. A reworked part can fail again.
+- A part that's sent back to an assembly's buffer counts as one of its components, and gets new ones for the rest.
+- A free slot goes to the machine that has been blocked longest, and a part to the one that has been starved longest. Ties go to the earlier station in the file.
+- An assembly takes all its parts at once, and reserves none while it waits. A buffer has to be able to hold what one cycle takes from it, unless that's a single part.
+- Shifts are independent. Each follows its own warm-up from an empty line, which lasts a random time between `warmup` and twice that.
+- A line is refused if a buffer has no station on one side, a station can never get its parts, or its good parts can never ship.
+- The report warns if the whole line jams for good, or if parts were still piling up after the warm-up. A branch that jams while others run shows only as blocked or starved time.
+- The whole budget is always placed, even where it gains nothing. A budget over 12 is placed in about 12 portions.
+- A gain's noise allows for a deviation of at least half a part a shift, since only whole parts are counted.
+- Times go from 0.001s to 100,000h, counts and slots up to a billion, and shifts from 2 to a million.
