@@ -43,6 +43,7 @@ pub fn Buffer.withdraw(edit self, count: Size) {
 // Makes a blocked station's part the next to go in.
 pub fn Buffer.move_to_front(edit self, station: Int) {
   claim @capacity == old @capacity and @present() == old @present()
+  claim is_permutation(@blocked, old @blocked)
 
   at = @blocked.find(station) else panic("only a blocked station is moved")
   _ = @blocked.remove(at)
