@@ -22,6 +22,10 @@ pub fn search(line: Line, trials: Trials, budget: Size) -> List<Size> {
   // The whole budget is placed, and no more.
   claim result.size == line.buffers.size and result.sum() == budget
 
+  // It sees only the shifts that it's given.
+  claim before Trials.outputs(used, _) { used == trials }
+  claim Trials.run never called
+
   var search = Search { line, trials }
   count = line.buffers.size
   portion = budget.ceil_div(portions)
