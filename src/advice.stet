@@ -10,6 +10,11 @@ pub data Addition { buffer: Size, slots: Size, gain: Estimate }
 
 pub data Advice { additions: List<Addition>, gain: Estimate }
 
+// The gains that the advice shows: one for each buffer, and their total if there are several.
+spec fn gains_shown(advice: Advice) -> Int {
+  advice.additions.size + Int(advice.additions.size > 1)
+}
+
 pub fn advise(line: Line, trials: Trials, baseline: Baseline, budget: Size) -> Advice {
   require not line.buffers.is_empty(), budget >= 1
   claim result.additions.sum(addition => addition.slots) == budget
@@ -20,6 +25,23 @@ pub fn advise(line: Line, trials: Trials, baseline: Baseline, budget: Size) -> A
     seen.first_shift >= trials.first_shift + trials.shifts
   }
 
+  // The advice is what the search found. Each gain is measured on the shifts of `trials`, and its
+  // noise allows for all the gains that are shown beside it.
+  claim last placement.search returned extra
+    and result.gain == noise.gain(
+      baseline.outputs(),
+      trials.outputs(with_extra_slots(line, extra)),
+      gains_shown(result),
+    )
+    and every addition in result.additions {
+      extra.get(addition.buffer) == addition.slots
+        and addition.gain == noise.gain(
+          trials.outputs(with_extra_slots(line, extra.with_item_at(addition.buffer, 0))),
+          trials.outputs(with_extra_slots(line, extra)),
+          gains_shown(result),
+        )
+    }
+
   search_trials = Trials { ..trials, first_shift: trials.first_shift + trials.shifts }
   extra = placement.search(line, search_trials, budget)
 
@@ -29,6 +51,16 @@ pub fn advise(line: Line, trials: Trials, baseline: Baseline, budget: Size) -> A
 
   var additions = List<Addition>()
   for buffer, slots in extra {
+    invariant additions.size == extra[..buffer].count(each => each > 0)
+    invariant every addition in additions {
+      extra.get(addition.buffer) == addition.slots
+        and addition.gain == noise.gain(
+          trials.outputs(with_extra_slots(line, extra.with_item_at(addition.buffer, 0))),
+          outputs,
+          comparisons,
+        )
+    }
+
     if slots == 0 { continue }
     var others = copy extra
     others[buffer] = 0

@@ -40,3 +40,27 @@ test "slots before a bottleneck that's never starved are inconclusive, however n
     expect advice_for(text, 3, u64(seed)).gain.verdict() == :inconclusive
   }
 }
+
+// What a balanced line ships in the shifts that `advice_for` measures, if its file gives these
+// slots.
+fn outputs_with(first: Int, second: Int) -> List<Int> {
+  Trials { seed: 1, shifts: 10 }.outputs(
+    read_line("shift 2h, warmup 1h, {balanced(first, second)}")
+  )
+}
+
+test "with two buffers, the gains are those of the edited file, and three share the noise" {
+  advice = advice_for(balanced(0, 0), 4)
+  both = outputs_with(2, 2)
+  expect advice.gain == noise.gain(outputs_with(0, 0), both, 3)
+  expect advice.additions == [
+    Addition { buffer: 0, slots: 2, gain: noise.gain(outputs_with(0, 2), both, 3) },
+    Addition { buffer: 1, slots: 2, gain: noise.gain(outputs_with(2, 0), both, 3) },
+  ]
+}
+
+test "with one buffer, its gain is the total, and counts as one comparison" {
+  gain = noise.gain(outputs_with(9, 1), outputs_with(9, 2), 1)
+  expect advice_for(balanced(9, 1), 1)
+    == Advice { additions: [Addition { buffer: 1, slots: 1, gain }], gain }
+}

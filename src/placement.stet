@@ -9,6 +9,11 @@ const portions = 12
 type Search { line: read Line, trials: Trials, scores: Map<List<Size>, Int> = Map() }
 
 pub fn with_extra_slots(line: Line, extra: [Size]) -> Line {
+  // Each buffer gets its own extra slots, and nothing else changes.
+  claim result == Line { ..line, buffers: result.buffers }
+  claim result.buffers.size == line.buffers.size
+    and every at, buffer in line.buffers { result.buffers[at].slots == buffer.slots + extra[at] }
+
   var changed = copy line
   for at, edit buffer in changed.buffers { buffer.slots += extra[at] }
   changed
