@@ -107,6 +107,11 @@ pub fn slots(line: Line, advice: Advice) -> Text {
 }
 
 fn conclusion(gain: Estimate) -> Text {
+  claim result.starts_with("Inconclusive") == (-gain.noise <= gain.mean <= gain.noise)
+
+  // Nobody is told to buy slots for a loss, or for a gain that could be chance.
+  claim result.starts_with("The best placement found adds") == (gain.mean > gain.noise)
+
   match gain.verdict() {
     :gain => "The best placement found adds {with_noise(gain)} parts a shift."
     :loss =>
@@ -121,6 +126,12 @@ pub fn no_buffers() -> Text {
 }
 
 fn gain_cells(gain: Estimate) -> List<Text> {
+  // The verdict that's printed is the one that the figures beside it call for.
+  claim result.size == 3
+  claim (result[2] == "inconclusive") == (-gain.noise <= gain.mean <= gain.noise)
+  claim (result[2] == "clear gain") == (gain.mean > gain.noise)
+  claim (result[2] == "clear loss") == (gain.mean < -gain.noise)
+
   [signed(gain.mean), "± {gain.noise}", verdict_word(gain.verdict())]
 }
 
