@@ -29,6 +29,15 @@ pub type Floor {
       0 <= station < @machines.size and @machines[station].last_outlet == at
     }
   }
+  // Nothing resizes a buffer, or changes which parts a machine needs.
+  claim every method { has_same_layout(old self, self) }
+
+spec fn has_same_layout(before: Floor, after: Floor) -> Bool {
+  after.buffers.size == before.buffers.size
+    and after.machines.size == before.machines.size
+    and every at, buffer in before.buffers { after.buffers[at].capacity == buffer.capacity }
+    and every at, machine in before.machines { after.machines[at].needs == machine.needs }
+}
 
 spec fn parts_at(buffer: Buffer) -> Int { buffer.parts + buffer.blocked.size }
 
@@ -55,8 +64,19 @@ spec fn took_exactly(needs: [Need], before: [Buffer], after: [Buffer]) -> Bool {
   }
 }
 
+// All that these stations need for one cycle each.
+spec fn needs_of(machines: [Machine], stations: [Size]) -> [Need] {
+  stations.flat_map(station => if machines.get(station) is some(machine) {
+    machine.needs
+  } else {
+    []
+  })
+}
+
 pub fn Floor.new(capacities: [Size], needs: [List<Need>]) -> Floor {
   claim result.buffers.map(buffer => buffer.capacity) == capacities
+  claim result.machines.map(machine => machine.needs) == needs
+  claim result.ledger == Ledger(0)
 
   Floor {
     buffers: capacities.map(capacity => Buffer(capacity)),
@@ -98,16 +118,26 @@ pub fn Floor.pass_around(edit self, ring: [Size]) -> Bool {
     every station in ring, buffer in @buffers { not buffer.blocked.has(station) }
   }
 
+  // Together they take exactly their parts, so no part is counted on by two of them.
+  claim if result {
+    took_exactly(needs_of(old @machines, ring), old @buffers, @buffers)
+  }
+
   claim if not result { identical(self, old self) }
 
   // This works on a copy, since two assemblies in the ring may be counting on the same side part.
   var moved = copy self
   for station in ring {
+    invariant took_exactly([], @buffers, moved.buffers)
+
     buffer = moved.blocked_on(station) else return false
     moved.buffers[buffer].move_to_front(station)
   }
 
-  for station in ring {
+  for at, station in ring {
+    invariant has_same_layout(self, moved)
+    invariant took_exactly(needs_of(@machines, ring[..at]), @buffers, moved.buffers)
+
     if not moved.has_parts_for(station) { return false }
     moved.take_parts(station)
   }

@@ -59,15 +59,19 @@ const tester = 1
 const repairer = 2
 
 // The tester and the repairer each hold a part for the other, and the cutter was waiting first.
+fn Floor.fill_loop(edit self) {
+  @make(cutter, :buffer(0))
+  @make(tester, :buffer(1))
+  expect @load(repairer)
+  @make(cutter, :buffer(0))
+  @make(tester, :buffer(1))
+  @make(cutter, :buffer(0))
+  @finish(repairer, :buffer(0))
+}
+
 fn gridlocked_floor() -> Floor {
   var floor = Floor([0, 0], [[], [Need { buffer: 0, count: 1 }], [Need { buffer: 1, count: 1 }]])
-  floor.make(cutter, :buffer(0))
-  floor.make(tester, :buffer(1))
-  expect floor.load(repairer)
-  floor.make(cutter, :buffer(0))
-  floor.make(tester, :buffer(1))
-  floor.make(cutter, :buffer(0))
-  floor.finish(repairer, :buffer(0))
+  floor.fill_loop()
   floor
 }
 
@@ -83,4 +87,34 @@ test "blocked machines that aren't a ring can't get rid of their parts" {
   var floor = gridlocked_floor()
   expect not floor.pass_around([each(cutter, tester, repairer)])
   expect floor.buffers[0].blocked == [cutter, repairer] and floor.buffers[1].blocked == [tester]
+}
+
+test "a ring can't include a machine that isn't blocked" {
+  var floor = gridlocked_floor()
+  expect floor.pass_around([tester, repairer])
+  floor.finish(tester, :shipping)
+  expect not floor.pass_around([tester])
+  expect floor.buffers[0].blocked == [cutter]
+}
+
+const seals = 2
+const sealer = 3
+
+test "two assemblies in a ring each need a side part of their own" {
+  seal = Need { buffer: seals, count: 1 }
+  var floor = Floor(
+    [0, 0, 4],
+    [[], [Need { buffer: 0, count: 1 }, seal], [Need { buffer: 1, count: 1 }, seal], []],
+  )
+  for _ in 0..4 { floor.make(sealer, :buffer(seals)) }
+  floor.fill_loop()
+
+  before = copy floor
+  expect floor.has_parts_for(tester) and floor.has_parts_for(repairer)
+  expect not floor.pass_around([tester, repairer])
+  expect floor == before and floor.buffers[seals].parts == 1
+
+  floor.make(sealer, :buffer(seals))
+  expect floor.pass_around([tester, repairer])
+  expect floor.buffers[seals].parts == 0
 }
