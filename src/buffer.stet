@@ -45,6 +45,10 @@ pub fn Buffer.move_to_front(edit self, station: Int) {
   claim @capacity == old @capacity and @present() == old @present()
   claim is_permutation(@blocked, old @blocked)
 
+  // The others keep their order.
+  claim (old @blocked).find(station) is some(was)
+    and @blocked == [station] + (old @blocked).without(was)
+
   at = @blocked.find(station) else panic("only a blocked station is moved")
   _ = @blocked.remove(at)
   @blocked.insert(0, station)

@@ -64,6 +64,33 @@ spec fn took_exactly(needs: [Need], before: [Buffer], after: [Buffer]) -> Bool {
   }
 }
 
+// What's left of a queue when this many have gone from its front.
+spec fn after_first(queue: [Int], count: Int) -> [Int] { queue[max(min(count, queue.size), 0)..] }
+
+// Each part that these needs take frees the machine at the front of its buffer's queue, if there is
+// one. The others are still blocked, in the same order.
+spec fn freed_in_turn(needs: [Need], before: [Buffer], after: [Buffer]) -> Bool {
+  after.size == before.size and every at, buffer in before {
+    after[at].blocked == after_first(buffer.blocked, needed_from(needs, at))
+  }
+}
+
+spec fn is_tail(rest: [Int], queue: [Int]) -> Bool {
+  rest == after_first(queue, queue.size - rest.size)
+}
+
+// A queue without the machines that are in the ring.
+spec fn outside(ring: [Size], queue: [Int]) -> [Int] {
+  queue.filter(each => not ring.any(station => station == each))
+}
+
+// These stations are now loaded, and no other machine was loaded or emptied.
+spec fn loaded_only(stations: [Size], before: [Machine], after: [Machine]) -> Bool {
+  after.size == before.size and every at, machine in before {
+    after[at].is_loaded == (machine.is_loaded or stations.has(at))
+  }
+}
+
 // All that these stations need for one cycle each.
 spec fn needs_of(machines: [Machine], stations: [Size]) -> [Need] {
   stations.flat_map(station => if machines.get(station) is some(machine) {
@@ -91,6 +118,8 @@ pub fn Floor.has_parts_for(self, station: Size) -> Bool {
 
 // Returns the buffer for which the station is holding a finished part.
 pub fn Floor.blocked_on(self, station: Size) -> Size? {
+  claim every at, buffer in @buffers { buffer.blocked.has(station) == (result == at) }
+
   outlet = try @machines[station].last_outlet
   if @buffers[outlet].blocked.has(station) { outlet } else { none }
 }
@@ -103,6 +132,13 @@ pub fn Floor.load(edit self, station: Size) -> Bool {
   claim if result {
     took_exactly(@machines[station].needs, old @buffers, @buffers)
   }
+
+  // A blocked machine keeps its part until its turn comes, whichever buffer it's waiting on.
+  claim if result {
+    freed_in_turn(@machines[station].needs, old @buffers, @buffers)
+  }
+
+  claim if result { loaded_only([station], old @machines, @machines) }
 
   if @machines[station].is_loaded or not @has_parts_for(station) { return false }
   if @blocked_on(station) is not none { return false }
@@ -123,12 +159,25 @@ pub fn Floor.pass_around(edit self, ring: [Size]) -> Bool {
     took_exactly(needs_of(old @machines, ring), old @buffers, @buffers)
   }
 
+  // The ring's own parts go in first. Any room that's left goes to the other machines in turn.
+  claim if result {
+    every at, buffer in old @buffers {
+      @buffers[at].blocked.size
+          == max(buffer.blocked.size - needed_from(needs_of(old @machines, ring), at), 0)
+        and is_tail(@buffers[at].blocked, outside(ring, buffer.blocked))
+    }
+  }
+
+  claim if result { loaded_only(ring, old @machines, @machines) }
   claim if not result { identical(self, old self) }
 
   // This works on a copy, since two assemblies in the ring may be counting on the same side part.
   var moved = copy self
   for station in ring {
     invariant took_exactly([], @buffers, moved.buffers)
+    invariant every at, buffer in @buffers {
+      outside(ring, moved.buffers[at].blocked) == outside(ring, buffer.blocked)
+    }
 
     buffer = moved.blocked_on(station) else return false
     moved.buffers[buffer].move_to_front(station)
@@ -137,9 +186,22 @@ pub fn Floor.pass_around(edit self, ring: [Size]) -> Bool {
   for at, station in ring {
     invariant has_same_layout(self, moved)
     invariant took_exactly(needs_of(@machines, ring[..at]), @buffers, moved.buffers)
+    invariant loaded_only(ring[..at], @machines, moved.machines)
+    invariant others_kept_order(ring, @buffers, moved.buffers)
 
     if not moved.has_parts_for(station) { return false }
+    spec queues = moved.buffers
     moved.take_parts(station)
+    prove every index, buffer in @buffers {
+      is_tail(outside(ring, moved.buffers[index].blocked), outside(ring, buffer.blocked))
+    } by {
+      leaving_keeps_order(
+        ring,
+        buffer.blocked,
+        queues[index].blocked,
+        needed_from(moved.machines[station].needs, index),
+      )
+    }
   }
 
   if ring.any(station => moved.blocked_on(station) is not none) { return false }
@@ -147,15 +209,34 @@ pub fn Floor.pass_around(edit self, ring: [Size]) -> Bool {
   true
 }
 
+// The machines outside the ring have left each queue only from its front.
+spec fn others_kept_order(ring: [Size], before: [Buffer], after: [Buffer]) -> Bool {
+  after.size == before.size and every at, buffer in before {
+    is_tail(outside(ring, after[at].blocked), outside(ring, buffer.blocked))
+  }
+}
+
+proof fn leaving_keeps_order(ring: [Size], first: [Int], queue: [Int], count: Int) {
+  require is_tail(outside(ring, queue), outside(ring, first))
+  claim is_tail(outside(ring, after_first(queue, count)), outside(ring, first))
+
+  gone = max(min(count, queue.size), 0)
+  prove queue == queue[..gone] + queue[gone..]
+  prove outside(ring, queue) == outside(ring, queue[..gone]) + outside(ring, queue[gone..])
+}
+
 // Every cycle on new parts begins here.
 fn Floor.take_parts(edit self, station: Size) {
   proved require has_every_part(self, station)
   require not @machines[station].is_loaded
   claim took_exactly(@machines[station].needs, old @buffers, @buffers)
+  claim freed_in_turn(@machines[station].needs, old @buffers, @buffers)
+  claim loaded_only([station], old @machines, @machines)
 
   var taken = 0
   for at, need in @machines[station].needs {
     invariant took_exactly(@machines[station].needs[..at], old @buffers, @buffers)
+    invariant freed_in_turn(@machines[station].needs[..at], old @buffers, @buffers)
 
     @buffers[need.buffer].withdraw(need.count)
     taken += need.count
@@ -174,6 +255,20 @@ pub fn Floor.finish(edit self, station: Size, destination: Destination) {
     parts_at(@buffers[at]) == parts_at(buffer) + Int(destination is :buffer(to) and to == at)
   }
 
+  // It frees nobody. It joins the back of a queue if that's for its own buffer, and that's full.
+  claim every at, buffer in old @buffers {
+    @buffers[at].blocked
+      == if destination is :buffer(to) and to == at and buffer.parts == buffer.capacity {
+        buffer.blocked + [station]
+      } else {
+        buffer.blocked
+      }
+  }
+
+  claim every at, machine in old @machines {
+    @machines[at].is_loaded == (machine.is_loaded and at != station)
+  }
+
   @machines[station].is_loaded = false
   match destination {
     :buffer(buffer) => {
@@ -186,4 +281,9 @@ pub fn Floor.finish(edit self, station: Size, destination: Destination) {
 }
 
 // Starts the counts again, from the parts that are on the line now.
-pub fn Floor.restart_ledger(edit self) { @ledger = Ledger(@ledger.closing) }
+pub fn Floor.restart_ledger(edit self) {
+  claim @buffers == old @buffers and @machines == old @machines
+  claim @ledger == Ledger(old @ledger.closing)
+
+  @ledger = Ledger(@ledger.closing)
+}

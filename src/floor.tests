@@ -118,3 +118,22 @@ test "two assemblies in a ring each need a side part of their own" {
   expect floor.pass_around([tester, repairer])
   expect floor.buffers[seals].parts == 0
 }
+
+test "blocked machines are freed in turn, and only by a part taken from their own buffer" {
+  var floor = Floor([0, 0], [[], [], [], [Need { buffer: 0, count: 1 }]])
+  floor.make(1, :buffer(0))
+  floor.make(0, :buffer(0))
+  floor.make(2, :buffer(1))
+  floor.make(3, :buffer(1))
+  expect floor.buffers[0].blocked == [0] and floor.buffers[1].blocked == [2, 3]
+}
+
+test "the machines that a ring goes ahead of keep their order" {
+  var floor = Floor([0], [[], [], [], [Need { buffer: 0, count: 1 }]])
+  floor.make(0, :buffer(0))
+  expect floor.load(3)
+  for station in [2, 0, 1] { floor.make(station, :buffer(0)) }
+  floor.finish(3, :buffer(0))
+  expect floor.pass_around([3])
+  expect floor.buffers[0].blocked == [2, 0, 1]
+}
