@@ -40,6 +40,7 @@ fn is_earlier(a: Turn, b: Turn) -> Bool { (a.time, a.station) < (b.time, b.stati
 
 type Simulation {
   line: read Line,
+  warmup: ProofOnly<Int>,
   neighbors: List<Neighbors>,
   loop_ends: List<LoopEnd>,
   floor: Floor,
@@ -51,8 +52,20 @@ type Simulation {
   // The starved stations that may be able to start now, with when they began to wait.
   hopeful: Heap<Turn> = Heap(),
 }
+  // The floor's rules are about this line's own slots and parts.
+  claim @floor.buffers.size == @line.buffers.size
+    and every at, buffer in @line.buffers { @floor.buffers[at].capacity == buffer.slots }
+  claim @floor.machines.size == @line.stations.size
+    and every at, station in @line.stations { @floor.machines[at].needs == station.needs }
+  // Every station has a timesheet, which counts from the end of the warm-up.
+  claim @states.size == @line.stations.size
+  claim every state in @states { state.timesheet.counts_from == @warmup }
 
 pub fn run(line: Line, seed: u64, shift_number: Int) -> Shift {
+  // Each station's five times add up to the line's shift.
+  claim result.stations.size == line.stations.size
+  claim every station in result.stations { station.timesheet.spent.sum() == line.shift }
+
   luck = dice.for_shift(line, seed, shift_number)
   var simulation = Simulation(line, luck)
   simulation.run_until(luck.warmup)
@@ -62,20 +75,23 @@ pub fn run(line: Line, seed: u64, shift_number: Int) -> Shift {
 }
 
 fn Simulation.new(line: Line, luck: Luck) -> Simulation {
+  claim result.line == line and result.warmup == luck.warmup and result.now == 0
+
+  count = line.stations.size
   neighbors = find_neighbors(line)
   var simulation = Simulation {
     line,
+    warmup: proof_only(luck.warmup),
     neighbors,
     loop_ends: find_loop_ends(line, neighbors),
     floor: Floor(line.buffers.map(buffer => buffer.slots), line.stations.map(each => each.needs)),
-    states: [],
+    states: List.filled_by(
+      count,
+      at => StationState(line.stations[at], luck.dice[at], luck.warmup),
+    ),
   }
 
-  for at, station in line.stations {
-    simulation.states.push(StationState(station, luck.dice[at], luck.warmup))
-    simulation.wake(at)
-  }
-
+  for station in 0..count { simulation.wake(station) }
   simulation
 }
 
@@ -114,7 +130,11 @@ fn find_loop_ends(line: Line, neighbors: [Neighbors]) -> List<LoopEnd> {
 
 // What finishes exactly at `end` is included, and what starts then is left for the next period.
 fn Simulation.run_until(edit self, end: Int) {
+  claim @now == max(old @now, end)
+
   while @now < end {
+    invariant if old @now < end { @now <= end } else { @now == old @now }
+
     @start_stations()
     @now = if @timers.peek() is some(next) { min(next.time, end) } else { end }
     while @timers.peek() is some(next) and next.time == @now {
@@ -291,6 +311,9 @@ fn Simulation.send(edit self, station: Size, destination: Destination) {
 
 // Ends the shift.
 fn Simulation.result(edit self) -> Shift {
+  claim result.stations.size == @line.stations.size
+  claim every station in result.stations { station.timesheet.spent.sum() == @now - @warmup }
+
   (ledger, gridlocks) = (@floor.ledger, @gridlocks)
   @start_stations()  // If nothing can start now and nothing is under way, the line is jammed.
   for edit state in @states { state.timesheet.close(@now) }
