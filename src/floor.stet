@@ -31,6 +31,10 @@ pub type Floor {
   }
   // Nothing resizes a buffer, or changes which parts a machine needs.
   claim every method { has_same_layout(old self, self) }
+  // A part is shipped or scrapped only when a station finishes it.
+  claim every method except [finish, restart_ledger] {
+    @ledger.shipped == old @ledger.shipped and @ledger.scrapped == old @ledger.scrapped
+  }
 
 spec fn has_same_layout(before: Floor, after: Floor) -> Bool {
   after.buffers.size == before.buffers.size

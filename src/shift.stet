@@ -60,11 +60,28 @@ type Simulation {
   // Every station has a timesheet, which counts from the end of the warm-up.
   claim @states.size == @line.stations.size
   claim every state in @states { state.timesheet.counts_from == @warmup }
+  // The stations and the ledger count the same parts.
+  claim @floor.ledger.scrapped == @states.sum(state => state.tally.scrapped)
+  claim @floor.ledger.shipped
+    == range_list(0, @states.size).sum(at => shipped_by(@line.stations[at], @states[at].tally))
+
+spec fn shipped_by(station: Station, tally: Tally) -> Int {
+  if station.gives_to is none { tally.good } else { 0 }
+}
+
+// The ledger's scrap is the stations' scrap, and its output is the shipping stations' good parts.
+spec fn agrees_with_ledger(line: Line, shift: Shift) -> Bool {
+  shift.stations.size == line.stations.size
+    and shift.ledger.scrapped == shift.stations.sum(station => station.tally.scrapped)
+    and shift.ledger.shipped == range_list(0, shift.stations.size)
+      .sum(at => shipped_by(line.stations[at], shift.stations[at].tally))
+}
 
 pub fn run(line: Line, seed: u64, shift_number: Int) -> Shift {
   // Each station's five times add up to the line's shift.
   claim result.stations.size == line.stations.size
   claim every station in result.stations { station.timesheet.spent.sum() == line.shift }
+  claim agrees_with_ledger(line, result)
 
   luck = dice.for_shift(line, seed, shift_number)
   var simulation = Simulation(line, luck)
@@ -279,28 +296,30 @@ fn Simulation.end_activity(edit self, station: Size) {
   if @states[station].work_left > 0 { @continue_work(station) } else { @end_cycle(station) }
 }
 
+// Counts the part and sends it on in one step, so that the tally always agrees with the ledger.
 fn Simulation.end_cycle(edit self, station: Size) {
   design = @line.stations[station]
   edit state = @states[station]
-  match state.dice.inspect(design) {
+  destination: Destination = match state.dice.inspect(design) {
     :good => {
       state.tally.good += 1
-      @send(station, if design.gives_to is some(buffer) { :buffer(buffer) } else { :shipping })
+      if design.gives_to is some(buffer) { :buffer(buffer) } else { :shipping }
     }
     :scrap => {
       state.tally.scrapped += 1
-      @send(station, :scrap)
+      :scrap
     }
     :rework => {
       state.tally.reworked += 1
-      if design.rework_to is some(buffer) { return @send(station, :buffer(buffer)) }
-      state.work_left = state.dice.cycle(design)
-      @continue_work(station)
+      buffer = design.rework_to else {
+        state.work_left = state.dice.cycle(design)
+        return @continue_work(station)
+      }
+
+      :buffer(buffer)
     }
   }
-}
 
-fn Simulation.send(edit self, station: Size, destination: Destination) {
   // allow(slow-guard): it only looks through the few machines that are blocked on one buffer.
   @floor.finish(station, destination)
   @begin_waiting(station)
@@ -313,6 +332,7 @@ fn Simulation.send(edit self, station: Size, destination: Destination) {
 fn Simulation.result(edit self) -> Shift {
   claim result.stations.size == @line.stations.size
   claim every station in result.stations { station.timesheet.spent.sum() == @now - @warmup }
+  claim agrees_with_ledger(@line, result)
 
   (ledger, gridlocks) = (@floor.ledger, @gridlocks)
   @start_stations()  // If nothing can start now and nothing is under way, the line is jammed.
