@@ -2,7 +2,7 @@
 import ./ledger { Ledger }
 import ./line { Line, Station }
 import ./noise { Estimate }
-import ./shift { Shift, Tally }
+import ./shift { Shift, Tally, agrees_with_ledger, shipped_by }
 import ./timesheet { Activity }
 import ./trials { Trials }
 
@@ -22,10 +22,30 @@ pub data Baseline {
   ledger: Ledger,
 }
 
+spec fn is_total(ledger: Ledger, shifts: [Shift]) -> Bool {
+  ledger.opening == shifts.sum(shift => shift.ledger.opening)
+    and ledger.started == shifts.sum(shift => shift.ledger.started)
+    and ledger.shipped == shifts.sum(shift => shift.ledger.shipped)
+    and ledger.scrapped == shifts.sum(shift => shift.ledger.scrapped)
+    and ledger.joined == shifts.sum(shift => shift.ledger.joined)
+    and ledger.closing == shifts.sum(shift => shift.ledger.closing)
+}
+
 pub fn measure(line: Line, trials: Trials) -> Baseline {
+  claim result.shifts == trials.run(line) and result.stations.size == line.stations.size
+  claim is_total(result.ledger, result.shifts)
+  claim every station in result.stations { station.shares.sum() == 100 }
+
+  // The report's two tables of parts agree.
+  claim result.ledger.scrapped
+    == range_list(0, line.stations.size).sum(at => result.stations[at].tally.scrapped)
+  claim result.ledger.shipped == range_list(0, line.stations.size)
+    .sum(at => shipped_by(line.stations[at], result.stations[at].tally))
+
   shifts = trials.run(line)
   var ledger = Ledger(0)
   for shift in shifts { ledger = ledger.plus(shift.ledger) }
+  proof totals_agree(line, shifts)
 
   Baseline {
     shifts,
@@ -34,6 +54,26 @@ pub fn measure(line: Line, trials: Trials) -> Baseline {
     stations: List.filled_by(line.stations.size, station => summarize(shifts, station)),
     ledger,
   }
+}
+
+spec fn total_good(shifts: [Shift], station: Int) -> Int {
+  shifts.sum(shift => shift.stations.get(station)?.tally.good else 0)
+}
+
+spec fn total_scrapped(shifts: [Shift], station: Int) -> Int {
+  shifts.sum(shift => shift.stations.get(station)?.tally.scrapped else 0)
+}
+
+// Adding up by shift gives the same as adding up by station.
+proof fn totals_agree(line: Line, shifts: [Shift]) {
+  require every shift in shifts { agrees_with_ledger(line, shift) }
+  claim shifts.sum(shift => shift.ledger.scrapped)
+    == range_list(0, line.stations.size).sum(at => total_scrapped(shifts, at))
+  claim shifts.sum(shift => shift.ledger.shipped)
+    == range_list(0, line.stations.size)
+      .sum(at => if line.stations[at].gives_to is none { total_good(shifts, at) } else { 0 })
+
+  if shifts.size > 0 { totals_agree(line, shifts[..shifts.size - 1]) }
 }
 
 pub fn Baseline.outputs(self) -> List<Int> { @shifts.map(shift => shift.ledger.shipped) }
@@ -59,6 +99,10 @@ fn without_losses(line: Line) -> Line {
 }
 
 fn summarize(shifts: [Shift], station: Size) -> StationSummary {
+  proved require every shift in shifts { station < shift.stations.size }
+  claim result.tally.good == total_good(shifts, station)
+  claim result.tally.scrapped == total_scrapped(shifts, station)
+
   tally = Tally {
     good: shifts.sum(shift => shift.stations[station].tally.good),
     scrapped: shifts.sum(shift => shift.stations[station].tally.scrapped),

@@ -21,3 +21,23 @@ test "a buffer that hasn't filled by the end of the warm-up is noticed" {
   expect measure(read_line("buffer a 5000, {stations}"), ten_shifts).is_still_filling()
   expect not measure(read_line("buffer a 50, {stations}"), ten_shifts).is_still_filling()
 }
+
+test "each station's figures are its own, over all the shifts" {
+  line = read_line("""
+    shift 1h, buffer a 1
+    station A, starts, gives a, cycle 50s, variation 60%, scrap 5%, rework 20%
+    station B, takes a, ships, cycle 40s, breaks every 20m for 9m, scrap 30%, rework 9%
+    changeover every 25 parts for 3m
+    """)
+  baseline = measure(line, ten_shifts)
+  for at, station in baseline.stations {
+    results = baseline.shifts.map(shift => shift.stations[at])
+    expect station.tally.reworked == results.sum(each => each.tally.reworked)
+    for activity in Activity.all {
+      // A share's unit is a thousandth of the time, and it's rounded one way or the other.
+      exact =
+        F64(results.sum(each => each.timesheet.time_spent(activity))) / F64(line.shift) * 100.0
+      expect (F64(station.shares[Int(activity)].units) - exact).abs() < 1.0
+    }
+  }
+}

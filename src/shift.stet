@@ -65,12 +65,12 @@ type Simulation {
   claim @floor.ledger.shipped
     == range_list(0, @states.size).sum(at => shipped_by(@line.stations[at], @states[at].tally))
 
-spec fn shipped_by(station: Station, tally: Tally) -> Int {
+pub spec fn shipped_by(station: Station, tally: Tally) -> Int {
   if station.gives_to is none { tally.good } else { 0 }
 }
 
 // The ledger's scrap is the stations' scrap, and its output is the shipping stations' good parts.
-spec fn agrees_with_ledger(line: Line, shift: Shift) -> Bool {
+pub spec fn agrees_with_ledger(line: Line, shift: Shift) -> Bool {
   shift.stations.size == line.stations.size
     and shift.ledger.scrapped == shift.stations.sum(station => station.tally.scrapped)
     and shift.ledger.shipped == range_list(0, shift.stations.size)

@@ -11,6 +11,7 @@ pub data Trials { seed: u64, shifts: ShiftCount, first_shift: Int = 0 }
 pub fn Trials.run(self, line: Line) -> List<Shift> {
   claim result.size == @shifts
   claim every at, found in result { found == shift.run(line, @seed, @first_shift + at) }
+  claim every found in result { shift.agrees_with_ledger(line, found) }
 
   parallel.filled_by(@shifts, at => shift.run(line, @seed, @first_shift + at))
 }
