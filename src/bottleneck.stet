@@ -19,10 +19,21 @@ pub data Finding {
 }
 
 pub fn find(line: Line, trials: Trials, baseline: Baseline) -> Finding {
+  // Each gain's noise allows for all the stations' gains.
+  claim result.gains.size == line.stations.size
+  claim before noise.gain(_, _, comparisons) { comparisons == line.stations.size }
+
+  // Nobody is told to speed up a station for a gain that could be chance, or that no speed-up helps
+  // when one clearly does.
+  claim match result.evidence {
+    :speedup => result.gains.get(result.station) is some(gain) and gain.mean > gain.noise
+    :busy_time => every gain in result.gains { gain.mean <= gain.noise }
+  }
+
   count = line.stations.size
   before = baseline.outputs()
   outputs = List.filled_by(count, at => trials.outputs(with_quicker_station(line, at)))
-  gains = outputs.map(after => noise.gain(before, after, count))
+  gains = List.filled_by(count, at => noise.gain(before, outputs[at], count))
 
   helpful = List.filled_by(count, at => Size(at)).filter(at => gains[at].verdict() is :gain)
   if helpful.max_by(at => outputs[at].sum()) is some(best) {
@@ -37,6 +48,13 @@ pub fn find(line: Line, trials: Trials, baseline: Baseline) -> Finding {
 // Returns the other stations that the best one doesn't clearly beat. `scores` has each station's
 // score in each shift.
 fn close_to(scores: [List<Int>], best: Size) -> List<Size> {
+  // A lead that's no larger than its noise is inconclusive.
+  claim every at, shifts in scores {
+    if noise.gain(shifts, scores[best], scores.size) returns lead {
+      result.has(at) == (at != best and lead.mean <= lead.noise)
+    }
+  }
+
   var found = List<Size>()
   for at, shifts in scores {
     lead = noise.gain(shifts, scores[best], scores.size)

@@ -42,7 +42,23 @@ fn print(section: Str) {
   io.write_stdout(section) catch e { fail Failure.write_failed("the report is incomplete: {e}") }
 }
 
-fn run(options: Options) {
+// It can't use the clock or the system's random numbers, so a seed repeats its report.
+fn run(options: Options) uses files.read, Stdin, Stdout {
+  claim before baseline.measure(_, used) {
+    used.seed == options.seed and used.shifts == options.shifts
+  }
+
+  // Gains are found shift by shift, so each change meets the baseline's own line and shifts.
+  claim before bottleneck.find(tried, used, base) {
+    last baseline.measure(tried, used) returned measured and measured == base
+  }
+
+  claim before advice.advise(tried, used, base, budget) {
+    budget == options.slots
+      and last baseline.measure(tried, used) returned measured
+      and measured == base
+  }
+
   line = read_line(options.file)
   trials = Trials { seed: options.seed, shifts: options.shifts }
   today = baseline.measure(line, trials)
