@@ -48,3 +48,25 @@ test "twin machines share the blame" {
   expect finding.evidence == :speedup
   expect (finding.rivals + [finding.station]).sorted() == [1, 3]
 }
+
+test "of several stations that clearly help, the one that helps most is named" {
+  slowest = each(0, 1, 2)
+  cycles = List.filled_by(3, at => if at == slowest { "61s" } else { "60s" })
+  [a, b, c] = cycles.map(cycle => "cycle {cycle}, variation 90%") else panic("there are three")
+  finding = find_among(a, b, c)
+  expect finding.gains.count(gain => gain.verdict() is :gain) >= 2
+  expect finding.gains.all(gain => gain.mean <= finding.gains[finding.station].mean)
+}
+
+test "where no speed-up helps, a station that's broken or changing over counts as busy" {
+  loss = each("changeover every 1 part for 2m", "breaks every 10s for 40s")
+  finding = find_among("cycle 60s", "cycle 30s, {loss}", "cycle 60s, scrap 100%")
+  expect finding.outcome() == (1, :busy_time, [])
+}
+
+test "a quicker station has all its times cut by a tenth, and nothing else changes" {
+  others = "buffer a 1, station A, starts, gives a, cycle 9s, station B, takes a, ships, scrap 2%"
+  slow = "cycle 50s, breaks every 100m for 10m, changeover every 7 parts for 20m"
+  quick = "cycle 45s, breaks every 90m for 9m, changeover every 7 parts for 18m"
+  expect with_quicker_station(read_line("{others}, {slow}"), 1) == read_line("{others}, {quick}")
+}
