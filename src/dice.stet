@@ -23,6 +23,8 @@ const all_parts: Percent = 100
 pub data Luck { warmup: Int, dice: List<Dice> }
 
 pub fn for_shift(line: Line, seed: u64, shift_number: Int) -> Luck {
+  claim line.warmup <= result.warmup <= 2 * line.warmup
+
   var seeds = random.stream(seed, shift_number)
 
   // The warm-up runs up to twice its length. A steady line would otherwise begin every shift at the
@@ -67,6 +69,11 @@ pub fn Dice.parts_before_first_changeover(edit self, changeover: Changeover) -> 
 }
 
 pub fn Dice.inspect(edit self, station: Station) -> Quality {
+  // A rate of 0% means never, and one of 100% means always.
+  claim if result is :scrap { station.scrap > 0 }
+  claim if result is :rework { station.rework > 0 }
+  claim if result is :good { station.scrap.units + station.rework.units < all_parts.units }
+
   roll = @quality.below(all_parts.units)
   if roll < station.scrap.units { return :scrap }
   if roll < station.scrap.units + station.rework.units { :rework } else { :good }

@@ -50,3 +50,24 @@ test "a station's cycles depend on the shift, and not on its other draws" {
   expect busy.cycle(station) == cycle
   expect later.cycle(station) != cycle
 }
+
+test "no two stations, shifts or kinds of draw share their luck" {
+  station = Station { name: "A", cycle: second }
+  line = Line { shift: minute, warmup: 0, stations: [station, station], buffers: [] }
+  var seen = Set<u64>()
+  for shift_number in 0..50 {
+    for dice in for_shift(line, 1, shift_number).dice {
+      var generators = [dice.cycles, dice.breakdowns, dice.quality, dice.batches]
+      for edit generator in generators { seen.add(generator.next()) }
+    }
+  }
+
+  expect seen.size == 50 * 2 * 4
+}
+
+test "a run begins at any point in a batch" {
+  changeover = Changeover { batch: 4, time: minute }
+  var dice = dice_for(Station { name: "A", cycle: second, changeover })
+  starts = List.filled_by(draws, _ => dice.parts_before_first_changeover(changeover))
+  for parts in 0..4 { expect 9700 < starts.count(each => each == parts) < 10_300 }
+}
