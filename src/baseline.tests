@@ -41,3 +41,21 @@ test "each station's figures are its own, over all the shifts" {
     }
   }
 }
+
+test "the rating leaves out changeovers" {
+  line = read_line("station A, starts, ships, cycle 1m, changeover every 10 parts for 5m")
+  baseline = measure(line, ten_shifts)
+  expect baseline.rating.mean == 480 and baseline.output.mean == 320
+}
+
+test "chance alone seldom makes a settled line look as if it's still filling" {
+  line = read_line("""
+    shift 10m, warmup 1h, buffer a 4
+    station A, starts, gives a, cycle 1m, variation 100%
+    station B, takes a, ships, cycle 1m, variation 100%
+    """)
+  studies = List.filled_by(300, seed => measure(line, Trials { seed: u64(seed), shifts: 10 }))
+
+  // At plain 95% confidence, about 7 of these would be warned of.
+  expect studies.count(baseline => baseline.is_still_filling()) <= 1
+}

@@ -90,6 +90,12 @@ test "a seed repeats its report, and another seed gives other numbers" with scen
   })
 }
 
+test "the defaults are 5 slots, 50 shifts and seed 1" with scenarios {
+  with_tool(() => {
+    expect run_command("steady") == run_command("steady --slots 5 --shifts 50 --seed 1")
+  })
+}
+
 test "slots that help are recommended, if any are asked for and there's a buffer" with scenarios {
   with_tool(() => {
     helped = run_on("""

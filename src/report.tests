@@ -1,5 +1,8 @@
 import ./advice { Addition }
+import ./baseline { StationSummary }
 import ./helpers { read_line }
+import ./ledger { Ledger }
+import ./shift { Shift, Tally }
 
 const clear_gain = Estimate { mean: 3.01, noise: 3 }
 const within_noise = Estimate { mean: -2, noise: 2 }
@@ -59,4 +62,63 @@ test "a station that's only the busiest isn't said to add output" {
 
   expect limit(three_stations(), finding).lines()[1]
     == "  Paint is starved or blocked the least, but speeding up one station showed no clear gain."
+}
+
+// One station, with figures that differ, so that none can be printed in another's place.
+fn made_up_baseline() -> Baseline {
+  var ledger = Ledger(7)
+  for _ in 0..20 { ledger.start() }
+  for _ in 0..11 { ledger.ship() }
+  for _ in 0..2 { ledger.scrap() }
+  ledger.join(6)
+
+  tally = Tally { good: 11, scrapped: 2, reworked: 3 }
+  Baseline {
+    shifts: List.filled(10, Shift { ledger, stations: [], gridlocks: 0, is_jammed: false }),
+    output: Estimate { mean: 45, noise: 1.5 },
+    rating: Estimate { mean: 60, noise: 0 },
+    stations: [StationSummary { shares: [40, 30, 15.5, 10, 4.5], tally }],
+    ledger,
+  }
+}
+
+test "each time and count is printed under its own name" {
+  expect time(three_stations(), made_up_baseline()) == """
+    Where the time goes
+      Station  Working  Starved  Blocked  Changeover  Broken
+      Cut        40.0%    30.0%    15.5%       10.0%    4.5%
+
+    """
+  expect parts(three_stations(), made_up_baseline()) == """
+    Where the parts go, in all the shifts together
+      Station  Good  Scrapped  Reworked
+      Cut        11         2         3
+
+        On the line as shifts began   7
+      + Started from raw material    20
+      - Built into another part       5
+      - Scrapped                      2
+      - Shipped                      11
+      = On the line as shifts ended   9
+
+    """
+}
+
+test "every jam and swap is counted, and a line with no warm-up is expected to fill" {
+  var baseline = made_up_baseline()
+  baseline.shifts[0].is_jammed = true
+  baseline.shifts[1].gridlocks = 4
+  baseline.shifts[2].gridlocks = 1
+  expect baseline.is_still_filling()
+
+  line = Line { ..three_stations(), warmup: 0 }
+  expect output(line, Trials { seed: 1, shifts: 10 }, baseline) == """
+    Output over 10 shifts of 8h, with seed 1 (± is the trial noise, at 95% confidence)
+      45.00 ± 1.50 parts a shift.
+      That's 75% of the 60.00 that the slowest machine's rating allows.
+      Warning: the line jammed for good in 1 shift, with every station starved or blocked.
+      Warning: a loop filled up 5 times in these shifts, and its machines had to swap parts.
+      A line that can't do that would have stopped.
+
+    """
 }
