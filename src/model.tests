@@ -20,7 +20,13 @@ type ModelMachine {
   tally: shift.Tally = shift.Tally {},
 }
 
-type Counts { started: Int = 0, shipped: Int = 0, scrapped: Int = 0, joined: Int = 0 }
+type Counts {
+  started: Int = 0,
+  shipped: Int = 0,
+  scrapped: Int = 0,
+  joined: Int = 0,
+  swaps: Int = 0,
+}
 
 type Model {
   line: Line,
@@ -120,6 +126,7 @@ fn Model.move_parts(edit self) {
     } else if rings.first() is some(ring) {
       for at in ring { @put_down(at) }
       for at in ring { @start(at) }
+      @counts.swaps += 1
     } else {
       return
     }
@@ -205,6 +212,7 @@ fn expect_same_as_model(line: Line, seed: u64) {
   expect (ledger.opening, ledger.closing) == (opening, model.on_line())
   expect (ledger.started, ledger.joined) == (model.counts.started, model.counts.joined)
   expect (ledger.shipped, ledger.scrapped) == (model.counts.shipped, model.counts.scrapped)
+  expect found.gridlocks == model.counts.swaps
   for at, station in found.stations {
     expect station.tally == model.machines[at].tally
     expect Activity.all.map(activity => station.timesheet.time_spent(activity))
