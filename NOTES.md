@@ -1,7 +1,7 @@
 # Notes
 
 ## Open questions
-- **What happens when a rework loop fills up?** Every machine in the loop is then blocked by the next, and the spec doesn't say how that ends. We assume that they all pass their parts on at the same moment, as operators would, and the report says how often. A conveyor that can't do that would stop.
+- **What happens when a rework loop fills up?** Every machine in the loop is then blocked by the next, and the spec doesn't say how that ends. We assume that they all pass their parts on at the same moment, as operators would, and the report says how often. A conveyor that can't do that would stop. The swap needs every side part for all of the loop's assemblies at once, so two that share a buffer too small for both jam the line, unless the loop can go through another machine.
 - **What makes a station the bottleneck?** We take the one whose speeding up adds the most output, which isn't always the slowest or the busiest.
 
 ## Rules that must always hold
@@ -24,6 +24,7 @@
 - Shifts are independent. Each follows its own warm-up from an empty line, which lasts a random time between `warmup` and twice that.
 - A line is refused if a buffer has no station on one side, a station can never get its parts, or its good parts can never ship.
 - The report warns if the whole line jams for good, or if parts were still piling up after the warm-up. A branch that jams while others run shows only as blocked or starved time.
+- Where a full loop's assemblies are short of a shared part, up to 8 ways to each buffer are tried, each of which spares a different mix of parts. A loop that could only move by a ninth way waits, and may be reported as jammed.
 - The whole budget is always placed, even where it gains nothing. A budget over 12 is placed in about 12 portions.
 - A gain's noise allows for a deviation of at least half a part a shift, since only whole parts are counted.
 - Times go from 0.001s to 100,000h, counts and slots up to a billion, and shifts from 2 to a million.

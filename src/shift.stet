@@ -6,6 +6,10 @@ import ./ledger { Ledger }
 import ./line { Line, Station }
 import ./timesheet { Activity, Timesheet }
 
+// The most ways to one buffer that a search for a ring follows. Where many assemblies share scarce
+// parts, the ways can double at each step, and trying them all would stall the run.
+const max_ways = 8
+
 // How a station's cycles ended.
 pub data Tally { good: Int = 0, scrapped: Int = 0, reworked: Int = 0 }
 
@@ -185,8 +189,10 @@ fn Simulation.start_stations(edit self) {
 // Frees one ring of stations that block each other, and returns false if there's none.
 fn Simulation.clear_gridlock(edit self) -> Bool {
   for index in 0..@loop_ends.size {
-    ring = @find_ring(@loop_ends[index]) else continue
-    if not @floor.pass_around(ring) { continue }
+    end = @loop_ends[index]
+    if @only_obstacle(end.station) != end.buffer { continue }
+    ring = @find_ring(end) else continue
+    if not @floor.pass_around(ring) { panic("a ring that has its parts can move") }
 
     for station in ring { @begin_job(station) }
     for station in ring { @release_feeders(station) }
@@ -203,11 +209,19 @@ fn Simulation.only_obstacle(self, station: Size) -> Size? {
   if is_held_up { @floor.blocked_on(station) } else { none }
 }
 
-// Searches breadth first for a ring through this loop end, with no buffer in it twice.
+// Finds a ring through this loop end that has parts enough for all its stations. If two assemblies
+// in the shortest one are counting on the same part, it looks for another way around.
 fn Simulation.find_ring(self, end: LoopEnd) -> List<Size>? {
-  (first, buffer) = (end.station, end.buffer)
-  if @only_obstacle(first) != buffer { return none }
+  var scarce = List<Size>()  // the buffers that a ring has run short of
+  loop {
+    ring = try @shortest_ring(end, scarce)
+    scarce.push(@find_shortage(ring) else return ring)
+  }
+}
 
+// Searches breadth first for a ring with no buffer in it twice, and no shortage of a scarce part.
+fn Simulation.shortest_ring(self, end: LoopEnd, scarce: [Size]) -> List<Size>? {
+  (first, buffer) = (end.station, end.buffer)
   var chains: List<(List<Size>, Size)> = [([first], buffer)]  // each with the buffer at its end
   var tried = 0
   while tried < chains.size {
@@ -215,7 +229,7 @@ fn Simulation.find_ring(self, end: LoopEnd) -> List<Size>? {
     if @neighbors[last_buffer].takers.has(first) { return chain }
     for taker in @neighbors[last_buffer].takers {
       next_buffer = @only_obstacle(taker) else continue
-      if chains.all(((_, seen)) => seen != next_buffer) {
+      if @is_worth_following(chain, taker, next_buffer, chains, scarce) {
         chains.push((chain + [taker], next_buffer))
       }
     }
@@ -224,6 +238,48 @@ fn Simulation.find_ring(self, end: LoopEnd) -> List<Size>? {
   }
 
   none
+}
+
+// A second way to the same buffer is worth following only if it spares a scarce part.
+fn Simulation.is_worth_following(
+  self,
+  chain: [Size],
+  taker: Size,
+  outlet: Size,
+  known: [(List<Size>, Size)],
+  scarce: [Size],
+) -> Bool {
+  ways = known.count(((_, seen)) => seen == outlet)
+  if scarce.is_empty() { return ways == 0 }
+
+  longer = chain + [taker]
+  if ways >= max_ways or scarce.any(buffer => @is_short(buffer, longer)) { return false }
+  known.all(((other, seen)) => {
+    seen != outlet or scarce.any(buffer => @demand_on(buffer, longer) < @demand_on(buffer, other))
+  })
+}
+
+// Returns a buffer that hasn't enough for all these stations at once.
+fn Simulation.find_shortage(self, stations: [Size]) -> Size? {
+  var left = @floor.buffers.map(buffer => buffer.present())
+  for station in stations {
+    for need in @line.stations[station].needs { left[need.buffer] -= need.count }
+  }
+
+  left.find_where(parts => parts < 0)
+}
+
+fn Simulation.is_short(self, buffer: Size, stations: [Size]) -> Bool {
+  @demand_on(buffer, stations) > @floor.buffers[buffer].present()
+}
+
+// The parts that these stations take from a buffer, for one cycle each.
+fn Simulation.demand_on(self, buffer: Size, stations: [Size]) -> Int {
+  stations.sum(at => @line.stations[at].needs.sum(need => if need.buffer == buffer {
+    need.count
+  } else {
+    0
+  }))
 }
 
 // Notes that a station may be able to start.

@@ -1,4 +1,7 @@
+import random
 import ./floor { Need }
+import ./helpers { read_line }
+import ./layout
 import ./line { Breakdowns, Changeover, NamedBuffer, PositiveTime, hour, minute, second }
 
 // A line with a one-hour warm-up.
@@ -104,4 +107,99 @@ test "on a steady line, the parts that straddle a shift's ends average out" {
   // This takes a warm-up of many cycles. One of 22.5 cycles leaves a bias of 0.01 parts a shift.
   line = Line { ..line_of([], [machine(24 * 60, [], none)]), warmup: 9 * hour }
   expect_near(List.filled_by(1000, number => run(line, 1, number).ledger.shipped).sum(), 2500.0)
+}
+
+// Only one seal is ever at hand, so a ring can't have both Fit and Seal in it.
+const sealing_loop = """
+  buffer a 0, buffer b 0, buffer c 0, buffer seals 0
+  station Cut, starts, gives a, cycle 10s
+  station Seals, starts, gives seals, cycle 10s
+  station Fit, takes a, takes seals, gives b, cycle 10s
+  station Seal, takes b, takes seals, gives c, cycle 10s
+  station Glue, takes b, gives c, cycle 10s
+  station Test, takes c, ships, cycle 1m, rework 50% to a
+  """
+
+test "a full loop goes around a machine that's short of a shared part" {
+  shift = run(read_line(sealing_loop), 1, 0)
+  expect not shift.is_jammed
+  expect shift.minutes(5) == [480.0, 0.0, 0.0, 0.0, 0.0]
+}
+
+test "a full loop jams if every way around it is short of a shared part" {
+  expect run(read_line(sealing_loop.replace("Glue,", "Glue, takes seals,")), 1, 0).is_jammed
+}
+
+// A row of stations with others beside it, in any order. Each may send rework to any buffer, and
+// may also need parts from the last one, which has a feeder of its own. Times are a few ticks long.
+fn tangled_line(edit rng: random.Rng) -> Line {
+  side = 4
+  slots = List.filled_by(side + 1, _ => Size(rng.below(3)))
+  var stations: List<Station> = [machine(1, [], 0), machine(1, [], side)]
+  for at in 0..side + rng.below(4) {
+    from = if at < side { at } else { rng.below(side) }
+    var station = machine(1, [from], if from + 1 < side { from + 1 } else { none })
+    if at == 1 or rng.below(2) == 0 {
+      station.needs.push(Need { buffer: side, count: 1 + rng.below(max(slots[side], 1)) })
+    }
+
+    if rng.below(2) == 0 {
+      station = Station { ..station, rework: 40, rework_to: rng.below(side + 1) }
+    }
+
+    stations.push(station)
+  }
+
+  for edit station in stations { station.cycle = 1 + rng.below(5) }
+  rng.shuffle(edit stations)
+  line_of(slots, stations)
+}
+
+// Tries every way to close this chain of stations into a ring, in which each is blocked on a buffer
+// that the next takes from, and there are parts enough for them all.
+fn can_close_ring(floor: Floor, chain: [Size]) -> Bool {
+  last = chain[chain.size - 1]
+  outlet = floor.buffers.find_where(buffer => buffer.blocked.has(last)) else return false
+  var left = floor.buffers.map(buffer => buffer.present())
+  for station in chain {
+    for need in floor.machines[station].needs { left[need.buffer] -= need.count }
+  }
+
+  if left.any(parts => parts < 0) { return false }
+  for next, taker in floor.machines {
+    if not taker.needs.any(need => need.buffer == outlet) { continue }
+    if next == chain[0] or (not chain.has(next) and can_close_ring(floor, chain + [next])) {
+      return true
+    }
+  }
+
+  false
+}
+
+// Each station is charged for what it's really doing, and none waits when it could move.
+fn Simulation.expect_settled(self) {
+  for at, state in @states {
+    is_blocked = @floor.buffers.any(buffer => buffer.blocked.has(at))
+    is_loaded = @floor.machines[at].is_loaded
+    expect (state.timesheet.activity is :blocked) == is_blocked
+    expect (state.timesheet.activity is :working | :changing_over | :broken) == is_loaded
+    expect @timers.unordered().count(turn => turn.station == at) == Int(is_loaded)
+    expect is_loaded or is_blocked or not @floor.has_parts_for(at)
+    expect not can_close_ring(@floor, [at])
+  }
+}
+
+test "among tangled loops and assemblies, nothing waits when it could move" (seed: u64) {
+  var rng = random.new(seed)
+  for _ in 0..10 {
+    line = tangled_line(edit rng)
+    expect layout.check(line) succeeds
+
+    var simulation = Simulation(line, dice.for_shift(line, seed, 0))
+    for tick in 1..=100 {
+      simulation.run_until(tick)
+      simulation.start_stations()
+      simulation.expect_settled()
+    }
+  }
 }

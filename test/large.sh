@@ -15,6 +15,24 @@ awk 'BEGIN {
 grep -qx 'Bottleneck: S25' out
 grep -qx 'Where to put 2 extra slots' out
 
+# A loop of sixteen pairs of assemblies, which share ten scarce parts. There are 65,536 ways around
+# it, and a search that tried them all at each gridlock would stall the run.
+awk 'BEGIN {
+  print "station Start\nstarts\ncycle 20s\ngives b0\nbuffer b0 1"
+  for (i = 0; i < 16; i++) {
+    print "buffer b" (i + 1) " 1"
+    for (j = 0; j < 2; j++) {
+      print "station M" i "_" j "\ncycle 60s\nvariation 20%"
+      print "takes b" i "\ntakes p" (2 * i + j) % 10 "\ngives b" (i + 1)
+    }
+  }
+  for (p = 0; p < 10; p++) print "station F" p "\nstarts\ncycle 15s\ngives p" p "\nbuffer p" p " 1"
+  print "station Test\ntakes b16\nships\ncycle 60s\nrework 10% to b0"
+}' > tangled.line
+timeout 120 "$PROGRAM" tangled.line --shifts 2 --slots 0 > out
+grep -qF 'a loop filled up' out
+if grep -F 'jammed' out; then exit 1; fi
+
 cat > largest.line <<'END'
 shift 100000h
 buffer b 1000000000
