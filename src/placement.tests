@@ -1,4 +1,5 @@
 import ./helpers { read_line }
+import ./line { minute }
 
 const few_shifts = Trials { seed: 1, shifts: 6 }
 
@@ -39,4 +40,31 @@ test "it comes within 1% of the best of all placements" {
 test "a budget of any size is placed in full" {
   budget = each(1, 2, 13, 1_000_000_000)
   expect search(row_of(quick, unsteady, unsteady, unsteady), few_shifts, budget).sum() == budget
+}
+
+// Short, noisy shifts give the search many false summits to get past.
+test "no simple placement beats the search, and nor does moving one slot" {
+  station = "cycle 60s, variation 90%, breaks every 10m for 5m"
+  line = Line {
+    ..row_of(station, station, station, station),
+    shift: 20 * minute,
+    warmup: 10 * minute,
+  }
+
+  budget = each(3, 6, 12)
+  for seed in 0..40 {
+    two_shifts = Trials { seed: u64(seed), shifts: 2 }
+    best = search(line, two_shifts, budget)
+
+    var others: List<List<Size>> = [List.filled(3, budget / 3)]
+    for to in 0..3 {
+      others.push(List.filled_by(3, at => if at == to { budget } else { 0 }))
+      for from in 0..3 {
+        if best[from] > 0 { others.push(plus(plus(best, from, -1), to, 1)) }
+      }
+    }
+
+    output = two_shifts.outputs(with_extra_slots(line, best)).sum()
+    expect others.all(other => two_shifts.outputs(with_extra_slots(line, other)).sum() <= output)
+  }
 }
