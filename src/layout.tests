@@ -25,6 +25,12 @@ test "an assembly's parts have to fit in their buffer" {
   expect flaw_in(start + "station B: takes 3 a, ships") == "B takes 3 from a, which holds only 2"
 }
 
+test "only a single part can be handed straight over" {
+  no_slots = start.replace("a 2", "a 0")
+  expect flaw_in(no_slots + "station B: takes a, ships") == "none"
+  expect flaw_in(no_slots + "station B: takes 2 a, ships") == "B takes 2 from a, which holds only 0"
+}
+
 test "parts have to come from somewhere, and go somewhere" {
   expect flaw_in(start + "buffer b 1, station B: takes a, takes b, ships, rework 1% to b")
     == "B can never get all its parts from a station that `starts`"

@@ -68,12 +68,18 @@ test "a bad number is refused" {
     == "16: Assemble's scrap and rework add up to more than 100%"
 }
 
+test "scrap and rework may add up to exactly 100%" {
+  expect after("rework 5%", "scrap 95%\nrework 5%") == "accepted"
+}
+
 test "a line that's missing, repeated or misspelled is refused" {
   expect after("cycle 1m", "") == "16: Assemble needs a `cycle`"
   expect after("starts", "") == "5: Press #2 needs either `starts` or `takes`, and not both"
   expect after("ships", "") == "16: Assemble needs either `gives` or `ships`, and not both"
   expect after("variation 10%", "cycle 3s") == "8: `cycle` is given twice for Press #2"
   expect after("warmup 0s", "shift 1h") == "3: `shift` is given twice"
+  expect after("shift 7.5h", "warmup 1h") == "3: `warmup` is given twice"
+  expect after("station Assemble", "station") == "16: expected `station NAME`"
   expect after("warmup 0s", "cycle 1s") == "3: `cycle` belongs below a `station` line"
   expect after("for 6m", "6m") == "9: expected `breaks every 90m for 6m`"
   expect after("scrap", "scarp").starts_with("11: `scarp` isn't one of shift, warmup,")
