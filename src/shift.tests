@@ -126,6 +126,19 @@ test "a full loop goes around a machine that's short of a shared part" {
   expect shift.minutes(5) == [480.0, 0.0, 0.0, 0.0, 0.0]
 }
 
+test "a full loop saves a shared part for the assembly that it can't go around" {
+  line = read_line("""
+    buffer a 0, buffer b 0, buffer c 0, buffer seals 0
+    station Cut, starts, gives a, cycle 10s
+    station Seals, starts, gives seals, cycle 10s
+    station Seal, takes a, takes seals, gives b, cycle 10s
+    station Glue, takes a, gives b, cycle 10s
+    station Fit, takes b, takes seals, gives c, cycle 10s
+    station Test, takes c, ships, cycle 1m, rework 50% to a
+    """)
+  expect run(line, 1, 0).minutes(5) == [480.0, 0.0, 0.0, 0.0, 0.0]
+}
+
 test "a full loop jams if every way around it is short of a shared part" {
   expect run(read_line(sealing_loop.replace("Glue,", "Glue, takes seals,")), 1, 0).is_jammed
 }
