@@ -51,7 +51,10 @@ pub fn advise(line: Line, trials: Trials, baseline: Baseline, budget: Size) -> A
 
   var additions = List<Addition>()
   for buffer, slots in extra {
+    // There will be `chosen` additions.
     invariant additions.size == extra[..buffer].count(each => each > 0)
+
+    // Each is measured against the same placement without it.
     invariant every addition in additions {
       extra.get(addition.buffer) == addition.slots
         and addition.gain == noise.gain(

@@ -45,6 +45,8 @@ pub fn measure(line: Line, trials: Trials) -> Baseline {
   shifts = trials.run(line)
   var ledger = Ledger(0)
   for shift in shifts { ledger = ledger.plus(shift.ledger) }
+
+  // Each shift agrees with its own ledger, so the totals agree.
   proof totals_agree(line, shifts)
 
   Baseline {
