@@ -51,6 +51,9 @@ pub fn advise(line: Line, trials: Trials, baseline: Baseline, budget: Size) -> A
 
   var additions = List<Addition>()
   for buffer, slots in extra {
+    // No slot is left out. Without this, a proof that starts with no cache runs out of memory.
+    invariant additions.sum(addition => addition.slots) == extra[..buffer].sum()
+
     // There will be `chosen` additions.
     invariant additions.size == extra[..buffer].count(each => each > 0)
 

@@ -57,6 +57,8 @@ fn close_to(scores: [List<Int>], best: Size) -> List<Size> {
 
   var found = List<Size>()
   for at, shifts in scores {
+    invariant every rival in found { rival < at and rival != best }
+
     lead = noise.gain(shifts, scores[best], scores.size)
     if at != best and lead.verdict() is not :gain { found.push(at) }
   }
