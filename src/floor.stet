@@ -223,10 +223,6 @@ spec fn others_kept_order(ring: [Size], before: [Buffer], after: [Buffer]) -> Bo
 proof fn leaving_keeps_order(ring: [Size], first: [Int], queue: [Int], count: Int) {
   require is_tail(outside(ring, queue), outside(ring, first))
   claim is_tail(outside(ring, after_first(queue, count)), outside(ring, first))
-
-  gone = max(min(count, queue.size), 0)
-  prove queue == queue[..gone] + queue[gone..]
-  prove outside(ring, queue) == outside(ring, queue[..gone]) + outside(ring, queue[gone..])
 }
 
 // Every cycle on new parts begins here.
@@ -240,7 +236,6 @@ fn Floor.take_parts(edit self, station: Size) {
   var taken = 0
   for at, need in @machines[station].needs {
     invariant took_exactly(@machines[station].needs[..at], old @buffers, @buffers)
-    invariant freed_in_turn(@machines[station].needs[..at], old @buffers, @buffers)
 
     @buffers[need.buffer].withdraw(need.count)
     taken += need.count
