@@ -19,7 +19,7 @@
 - A changeover begins once the next batch's first parts are in the machine, so it never overlaps starving. A run begins at a random point in a batch. Rework in place doesn't count toward a batch.
 - Scrap and rework are both shares of all of a station's cycles, so together they can't exceed 100%. A reworked part can fail again.
 - A part that's sent back to an assembly's buffer counts as one of its components, and gets new ones for the rest.
-- A free slot goes to the machine that has been blocked longest, and a part to the one that has been starved longest. Ties go to the earlier station in the file.
+- A free slot goes to the machine that has been blocked longest, and a part to the one that has been starved longest. Ties go to the earlier station in the file. When a full loop swaps parts, its machines go ahead of any others.
 - An assembly takes all its parts at once, and reserves none while it waits. A buffer has to be able to hold what one cycle takes from it, unless that's a single part.
 - Shifts are independent. Each follows its own warm-up from an empty line, which lasts a random time between `warmup` and twice that.
 - A line is refused if a buffer has no station on one side, a station can never get its parts, or its good parts can never ship.

@@ -67,17 +67,29 @@ Times are in `s`, `m` or `h`. A comment begins with `# `. [examples/gearbox.line
 
 ## What's proved and what's tested
 
+The proofs are about runs that finish. They don't show that a run never panics or stalls.
+
 Proved:
-- A buffer never holds more parts than it has slots.
-- A blocked machine keeps its part until parts are taken from the buffer that it's waiting on, and it can't be loaded meanwhile. (A full loop of blocked machines swaps parts in one step. That none is left holding its old part is checked at each swap.)
-- A station starts only when every part that it needs is present, and takes exactly those.
+- A buffer never holds more parts than the line gives it slots, and no move changes its size.
+- A blocked machine keeps its part, and can't be loaded, until its turn comes. Each part taken from a buffer frees the first machine waiting on that buffer, and nothing else frees any. When a full loop swaps parts, its machines go first, and the others keep their order.
+- A station can be loaded exactly when it's free and every part that it needs is present, and it takes exactly those. A loop that swaps takes exactly its stations' parts too. That each starts as soon as it can is only tested.
 - The parts on the line at the start, plus those started, equal those shipped, scrapped, built into others and still in buffers and machines.
-- A station's five times add up to the time since the warm-up, and its five percentages to 100.
-- A gain is judged inconclusive exactly when it's no larger than the noise that was estimated for it.
-- The advice places the whole budget and no more, and the search is given later shifts than those that measure its gain.
+- In each shift and in the totals, the parts scrapped are the sum of the stations' scrap, and the parts shipped are the good parts of the stations that ship. The other stations' good counts, and the rework counts, are only tested.
+- In each shift, a station's five times add up to the shift's length. Its five percentages add up to 100.
+- A gain is worded as inconclusive exactly when it's no larger than its noise, as a gain exactly when it's above that, and in a table, as a loss exactly when output falls by more than the noise. Putting those words in the right row is only tested.
+- The bottleneck is named for its speed-up only if that's a clear gain, and for being busy only if no speed-up is. That it's the best or the busiest is only tested.
+- The advice places the whole budget and no more. The search runs only on later shifts than those that measure its gain.
+- The noise of each gain in a table is worked out for as many comparisons as that table has gains, counting the total for several buffers. The formula itself is only tested.
+
+The compiler also checks that a run can't use the clock or the system's random numbers.
+
+Checked as it runs:
+- A swap goes ahead only if it leaves none of the loop's machines holding its old part.
+- Only a machine that's loaded and isn't blocked finishes a part, and a station's time never runs backward.
 
 Only tested:
 - When things happen, and which of the five activities gets the time. These are compared with a tick-by-tick model on generated lines, and with results from theory.
-- The random draws, the size of the noise and the rate of false alarms.
-- Which station is named, and how good the placement is, which is compared with every placement on small lines.
-- Reading the file, printing the report, and that a seed repeats it.
+- That a full loop swaps whenever it can, which is compared with a search of every ring on generated lines. NOTES.md gives the limit on the tool's own search.
+- How the random draws are spread, the size of the noise and the rate of false alarms.
+- How good the placement is, which is compared with every placement on small lines.
+- Reading the file, turning times into percentages, the rating, the warnings, laying out the report, and that a seed repeats it.
