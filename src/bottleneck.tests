@@ -70,3 +70,18 @@ test "a quicker station has all its times cut by a tenth, and nothing else chang
   quick = "cycle 45s, breaks every 90m for 9m, changeover every 7 parts for 18m"
   expect with_quicker_station(read_line("{others}, {slow}"), 1) == read_line("{others}, {quick}")
 }
+
+// Press makes 36 parts for each one that Spare does, but its long repairs make its gain noisy.
+test "a small, steady gain doesn't outrank a large, noisy one" {
+  line = read_line("""
+    buffer a 2
+    station Press, starts, gives a, cycle 30s, breaks every 3h for 2h
+    station Spare, starts, gives a, cycle 30m
+    station Pack, takes a, ships, cycle 10s
+    """)
+  fifty_shifts = Trials { seed: 11, shifts: 50 }
+  finding = find(line, fifty_shifts, baseline.measure(line, fifty_shifts))
+  expect finding.gains.map(gain => gain.verdict()) == [:inconclusive, :gain, :inconclusive]
+  expect finding.gains.map(gain => gain.mean) == [41.74, 1.76, 0.02]
+  expect finding.station == 0
+}
