@@ -30,6 +30,12 @@ pub fn find(line: Line, trials: Trials, baseline: Baseline) -> Finding {
     :busy_time => every gain in result.gains { gain.mean <= gain.noise }
   }
 
+  // Nobody is pointed to a station's speed-up when the table shows that another's adds more.
+  claim if result.evidence is not :busy_time {
+    result.gains.get(result.station) is some(named)
+      and every other in result.gains { other.mean <= named.mean }
+  }
+
   count = line.stations.size
   before = baseline.outputs()
   outputs = List.filled_by(count, at => trials.outputs(with_quicker_station(line, at)))
