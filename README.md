@@ -61,7 +61,7 @@ Times are in `s`, `m` or `h`. A comment begins with `# `. [examples/gearbox.line
 ## Reading the report
 
 - **Output** is the parts shipped in a shift. The rating beside it is what the line would ship with no variation, breakdowns, changeovers, scrap or rework.
-- **The bottleneck** is the station that adds the most output when its times are cut by 10%. If none clearly adds any, as when stations tie, it's the one that waits least.
+- **The bottleneck** is the station that adds the most output when its times are cut by 10%. If that gain is inconclusive, the report says so. If no station clearly adds any, as when stations tie, it's the one that waits least.
 - **Extra slots** are placed by trying many placements on one set of shifts, and the gain is then measured on another. It's the best placement found, and a better one may exist.
 - **Noise** is a 95% confidence interval, widened so that it holds for all the gains in a table together. A gain that's no larger is **inconclusive**.
 
@@ -77,7 +77,7 @@ Proved:
 - In each shift and in the totals, the parts scrapped are the sum of the stations' scrap, and the parts shipped are the good parts of the stations that ship. The other stations' good counts, and the rework counts, are only tested.
 - In each shift, a station's five times add up to the shift's length. Its five percentages add up to 100.
 - A gain is worded as inconclusive exactly when it's no larger than its noise, as a gain exactly when it's above that, and in a table, as a loss exactly when output falls by more than the noise. Putting those words in the right row is only tested.
-- The bottleneck is named for its speed-up only if that's a clear gain, and for being busy only if no speed-up is. That it's the best or the busiest is only tested.
+- If any speed-up is a clear gain, the bottleneck is the station with the largest gain in the table. That it's otherwise the busiest, and that each gain is for the right station, are only tested.
 - The advice places the whole budget and no more. The search runs only on later shifts than those that measure its gain.
 - The noise of each gain in a table is worked out for as many comparisons as that table has gains, counting the total for several buffers. The formula itself is only tested.
 

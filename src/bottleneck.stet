@@ -8,8 +8,10 @@ import ./trials { Trials }
 
 pub const speedup_percent = 10
 
-// Where stations tie, speeding up just one gains nothing, so the busiest is named instead.
-pub type Evidence = speedup | busy_time
+pub type Evidence =
+  | speedup          // Its speed-up adds the most, and that's a clear gain.
+  | unclear_speedup  // Its speed-up adds the most, but only smaller gains are clear.
+  | busy_time        // No speed-up clearly helps, as when stations tie, and it's the busiest.
 
 pub data Finding {
   station: Size,
@@ -27,6 +29,8 @@ pub fn find(line: Line, trials: Trials, baseline: Baseline) -> Finding {
   // when one clearly does.
   claim match result.evidence {
     :speedup => result.gains.get(result.station) is some(gain) and gain.mean > gain.noise
+    :unclear_speedup =>
+      result.gains.get(result.station) is some(gain) and 0 < gain.mean <= gain.noise
     :busy_time => every gain in result.gains { gain.mean <= gain.noise }
   }
 
@@ -41,9 +45,10 @@ pub fn find(line: Line, trials: Trials, baseline: Baseline) -> Finding {
   outputs = List.filled_by(count, at => trials.outputs(with_quicker_station(line, at)))
   gains = List.filled_by(count, at => noise.gain(before, outputs[at], count))
 
-  helpful = List.filled_by(count, at => Size(at)).filter(at => gains[at].verdict() is :gain)
-  if helpful.max_by(at => outputs[at].sum()) is some(best) {
-    return Finding { station: best, evidence: :speedup, rivals: close_to(outputs, best), gains }
+  if gains.any(gain => gain.verdict() is :gain) {
+    best = gains.find_max_by(gain => gain.mean.units) else panic("a line has a station")
+    evidence: Evidence = if gains[best].verdict() is :gain { :speedup } else { :unclear_speedup }
+    return Finding { station: best, evidence, rivals: close_to(outputs, best), gains }
   }
 
   busy = List.filled_by(count, at => baseline.shifts.map(shift => busy_share(shift, at, line)))

@@ -83,5 +83,5 @@ test "a small, steady gain doesn't outrank a large, noisy one" {
   finding = find(line, fifty_shifts, baseline.measure(line, fifty_shifts))
   expect finding.gains.map(gain => gain.verdict()) == [:inconclusive, :gain, :inconclusive]
   expect finding.gains.map(gain => gain.mean) == [41.74, 1.76, 0.02]
-  expect finding.station == 0
+  expect finding.outcome() == (0, :unclear_speedup, [1, 2])
 }

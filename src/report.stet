@@ -75,6 +75,8 @@ pub fn limit(line: Line, finding: Finding) -> Text {
   name = line.stations[finding.station].name
   var body = match finding.evidence {
     :speedup => "Speeding up {name} adds the most output.\n"
+    :unclear_speedup => "Speeding up {name} seems to add the most output, "
+      + "but that gain is inconclusive.\nMore --shifts would lower the noise.\n"
     :busy_time => "{name} is starved or blocked the least, but speeding up "
       + "one station showed no clear gain.\n"
   }

@@ -52,6 +52,16 @@ test "each station's row has its own gain and verdict, and a close lead is incon
     """
 }
 
+test "a largest gain that's within its noise isn't said to be certain" {
+  gains: List<Estimate> = [Estimate { mean: 40, noise: 40 }, clear_gain, clear_loss]
+  finding = Finding { station: 0, evidence: :unclear_speedup, rivals: [], gains }
+  expect limit(three_stations(), finding).lines()[..3] == [
+    "Bottleneck: Cut",
+    "  Speeding up Cut seems to add the most output, but that gain is inconclusive.",
+    "  More --shifts would lower the noise.",
+  ]
+}
+
 test "a station that's only the busiest isn't said to add output" {
   finding = Finding {
     station: 2,
