@@ -121,6 +121,33 @@ test "jams, full loops and a short warm-up are pointed out" with scenarios {
   })
 }
 
+// While Test can pile parts up in front of Pack, it also sends more to Repair, which ships them.
+// That ends when the buffer is full, so neither of these gains would last.
+test "a gain that's measured while a buffer fills comes with a warning" with scenarios {
+  split = """
+    buffer repairs 5, station Test, starts, gives passed, cycle 1m, rework 50% to repairs
+    station Repair, takes repairs, ships, cycle 20s
+    station Pack, takes passed, ships
+    """
+  with_tool(() => {
+    slots = run_command(
+      "- --shifts 20 --slots 900",
+      input: "buffer passed 2, {split}, cycle 3m".replace(",", "\n"),
+    ).stdout
+    expect slots.contains("The best placement found adds ")
+    expect slots.count("Warning") == 1
+    expect slots.contains("Warning: with these slots, the buffers were still filling up")
+
+    speedup = run_command(
+      "- --shifts 20 --slots 0",
+      input: "buffer passed 300, {split}, cycle 118s".replace(",", "\n"),
+    ).stdout
+    expect speedup.contains("Speeding up Test adds the most output.")
+    expect speedup.count("Warning") == 1
+    expect speedup.contains("Warning: with Test quicker, the buffers were still filling up")
+  })
+}
+
 test "each kind of mistake has its message and exit code" with scenarios {
   with_tool(() => {
     expect run_on("shift 1h, station A")
