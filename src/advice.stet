@@ -4,11 +4,16 @@ import ./line { Line }
 import ./noise { Estimate }
 import ./placement { with_extra_slots }
 import ./trials { Trials }
+import ./warmup
 
 // `gain` is what these slots add when the rest of the budget is in place.
 pub data Addition { buffer: Size, slots: Size, gain: Estimate }
 
-pub data Advice { additions: List<Addition>, gain: Estimate }
+pub data Advice {
+  additions: List<Addition>,
+  gain: Estimate,
+  is_still_filling: Bool = false,  // with these slots, so the gain may not last
+}
 
 // The gains that the advice shows: one for each buffer, and their total if there are several.
 spec fn gains_shown(advice: Advice) -> Int {
@@ -74,5 +79,9 @@ pub fn advise(line: Line, trials: Trials, baseline: Baseline, budget: Size) -> A
     additions.push(Addition { buffer, slots, gain: noise.gain(without, outputs, comparisons) })
   }
 
-  Advice { additions, gain: noise.gain(baseline.outputs(), outputs, comparisons) }
+  Advice {
+    additions,
+    gain: noise.gain(baseline.outputs(), outputs, comparisons),
+    is_still_filling: warmup.is_still_filling(trials.run(with_extra_slots(line, extra))),
+  }
 }

@@ -5,6 +5,7 @@ import ./noise { Estimate }
 import ./shift { Shift, Tally, agrees_with_ledger, shipped_by }
 import ./timesheet { Activity }
 import ./trials { Trials }
+import ./warmup
 
 pub type Share = Decimal(1)  // in percent
 
@@ -80,14 +81,7 @@ proof fn totals_agree(line: Line, shifts: [Shift]) {
 
 pub fn Baseline.outputs(self) -> List<Int> { @shifts.map(shift => shift.ledger.shipped) }
 
-// Tells whether parts were still piling up during the shifts, as they do after too short a warm-up.
-pub fn Baseline.is_still_filling(self) -> Bool {
-  opening = @shifts.map(shift => shift.ledger.opening)
-  closing = @shifts.map(shift => shift.ledger.closing)
-
-  // Judging it as one of many comparisons makes a false warning rare.
-  noise.gain(opening, closing, 50).verdict() is :gain
-}
+pub fn Baseline.is_still_filling(self) -> Bool { warmup.is_still_filling(@shifts) }
 
 fn without_losses(line: Line) -> Line {
   stations = line.stations.map(station => Station {

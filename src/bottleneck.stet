@@ -5,6 +5,7 @@ import ./line { Breakdowns, Changeover, Line, PositiveTime, Station }
 import ./noise { Estimate }
 import ./shift { Shift }
 import ./trials { Trials }
+import ./warmup
 
 pub const speedup_percent = 10
 
@@ -16,8 +17,9 @@ pub type Evidence =
 pub data Finding {
   station: Size,
   evidence: Evidence,
-  rivals: List<Size>,     // the stations that the trials couldn't tell apart from it
-  gains: List<Estimate>,  // what speeding up each station adds
+  rivals: List<Size>,              // the stations that the trials couldn't tell apart from it
+  gains: List<Estimate>,           // what speeding up each station adds
+  is_still_filling: Bool = false,  // with its speed-up, so that gain may not last
 }
 
 pub fn find(line: Line, trials: Trials, baseline: Baseline) -> Finding {
@@ -48,7 +50,13 @@ pub fn find(line: Line, trials: Trials, baseline: Baseline) -> Finding {
   if gains.any(gain => gain.verdict() is :gain) {
     best = gains.find_max_by(gain => gain.mean.units) else panic("a line has a station")
     evidence: Evidence = if gains[best].verdict() is :gain { :speedup } else { :unclear_speedup }
-    return Finding { station: best, evidence, rivals: close_to(outputs, best), gains }
+    return Finding {
+      station: best,
+      evidence,
+      rivals: close_to(outputs, best),
+      gains,
+      is_still_filling: warmup.is_still_filling(trials.run(with_quicker_station(line, best))),
+    }
   }
 
   busy = List.filled_by(count, at => baseline.shifts.map(shift => busy_share(shift, at, line)))

@@ -35,12 +35,15 @@ fn warnings(line: Line, baseline: Baseline) -> Text {
       + "and its machines had to swap parts.\nA line that can't do that would have stopped.\n"
   }
 
-  if line.warmup > 0 and baseline.is_still_filling() {
-    text += "Warning: the buffers were still filling up after the warm-up. "
-      + "Try a `warmup` longer than {duration(line.warmup)}.\n"
-  }
-
+  if baseline.is_still_filling() { text += filling_warning(line, "") }
   text
+}
+
+// `change` says how the line differed from today's. A line with no warm-up is meant to fill up.
+fn filling_warning(line: Line, change: Str) -> Text {
+  if line.warmup == 0 { return "" }
+  "Warning: {change}the buffers were still filling up after the warm-up. "
+    + "Try a `warmup` longer than {duration(line.warmup)}.\n"
 }
 
 pub fn time(line: Line, baseline: Baseline) -> Text {
@@ -86,6 +89,8 @@ pub fn limit(line: Line, finding: Finding) -> Text {
     body += "Its lead is inconclusive over: {rivals}.\n"
   }
 
+  if finding.is_still_filling { body += filling_warning(line, "with {name} quicker, ") }
+
   var rows: List<List<Text>> = [["With {speedup_percent}% less time at", "Gain a shift", "Noise"]]
   for at, gain in finding.gains { rows.push([line.stations[at].name] + gain_cells(gain)) }
   section("Bottleneck: {name}", body + "\n" + grid(rows))
@@ -99,7 +104,9 @@ pub fn slots(line: Line, advice: Advice) -> Text {
     rows.push(cells + gain_cells(addition.gain))
   }
 
-  var body = "{conclusion(advice.gain)}\n\n{grid(rows)}"
+  var body = "{conclusion(advice.gain)}\n"
+  if advice.is_still_filling { body += filling_warning(line, "with these slots, ") }
+  body += "\n{grid(rows)}"
   if advice.additions.size > 1 {
     body += "\nA buffer's gain is with the other slots in place.\n"
   }

@@ -9,7 +9,7 @@ import ./placement { with_extra_slots }
 import ./report
 import ./trials { Trials }
 
-const twenty_shifts = Trials { seed: 1, shifts: 20 }
+const usual_trials = Trials { seed: 1, shifts: 50 }
 
 // Good parts leave by Pack and the others by Repair, so a buffer that's filling adds to the output.
 fn line_with_two_exits(slots: Int, pack_minutes: Int) -> Line {
@@ -22,7 +22,7 @@ fn line_with_two_exits(slots: Int, pack_minutes: Int) -> Line {
 }
 
 fn long_run_outputs(line: Line) -> List<Int> {
-  twenty_shifts.outputs(Line { ..line, warmup: 500 * hour })
+  usual_trials.outputs(Line { ..line, warmup: 500 * hour })
 }
 
 fn expect_lasting(gain: Estimate, line: Line, changed: Line) {
@@ -32,8 +32,7 @@ fn expect_lasting(gain: Estimate, line: Line, changed: Line) {
 
 test "the gain from extra slots lasts, or comes with a warning" {
   line = line_with_two_exits(each(0, 3), each(6, 10, 15, 30))
-  found =
-    advice.advise(line, twenty_shifts, baseline.measure(line, twenty_shifts), each(2, 40, 400))
+  found = advice.advise(line, usual_trials, baseline.measure(line, usual_trials), each(2, 40, 400))
   if report.slots(line, found).contains("Warning") { return }
 
   var extra = List.filled(2, Size(0))
@@ -42,10 +41,10 @@ test "the gain from extra slots lasts, or comes with a warning" {
 }
 
 test "the gain from a quicker bottleneck lasts, or comes with a warning" {
-  line = line_with_two_exits(each(2, 20, 80), each(6, 9, 10, 11, 15))
-  today = baseline.measure(line, twenty_shifts)
-  found = bottleneck.find(line, twenty_shifts, today)
-  text = report.output(line, twenty_shifts, today) + report.limit(line, found)
+  line = line_with_two_exits(each(2, 20, 80, 200), each(6, 9, 10, 11, 15))
+  today = baseline.measure(line, usual_trials)
+  found = bottleneck.find(line, usual_trials, today)
+  text = report.output(line, usual_trials, today) + report.limit(line, found)
   if text.contains("Warning") { return }
 
   var quicker = copy line
