@@ -121,6 +121,18 @@ test "jams, full loops and a short warm-up are pointed out" with scenarios {
   })
 }
 
+// Every run begins with the oven in order, so after 8 hours it's still broken too seldom.
+test "a warm-up that's short beside a repair comes with a warning" with scenarios {
+  oven = "station Oven, starts, ships, cycle 10m, breaks every 100h for 24h"
+  with_tool(() => {
+    expect run_on(oven).stdout.contains(
+      "Warning: the warm-up is too short for Oven's cycle or stops, so the figures may be off. "
+        + "Try `warmup 120h`.\n"
+    )
+    expect not run_on("warmup {each("0s", "120h")}, {oven}").stdout.contains("Warning")
+  })
+}
+
 // While Test can pile parts up in front of Pack, it also sends more to Repair, which ships them.
 // That ends when the buffer is full, so neither of these gains would last.
 test "a gain that's measured while a buffer fills comes with a warning" with scenarios {
