@@ -51,3 +51,25 @@ test "the gain from a quicker bottleneck lasts, or comes with a warning" {
   quicker.stations[found.station].cycle = line.stations[found.station].cycle * 9 / 10
   expect_lasting(found.gains[found.station], line, quicker)
 }
+
+// A station by itself never waits, so its output follows from its mean time for a part.
+test "a lone station's output is what theory says, or comes with a warning" {
+  cycle = each(10, 96, 30 * 60)
+  (uptime, repair) = each((600, 0), (600, 96), (6000, 8 * 60), (6000, 24 * 60))
+  (batch, changeover) = each((1, 0), (1, 96), (100, 96), (300, 16 * 60))
+  var text = "warmup {each(8, 40, 150)}h, station A, starts, ships, cycle {cycle}m"
+  if repair > 0 { text += ", breaks every {uptime}m for {repair}m" }
+  if changeover > 0 { text += ", changeover every {batch} parts for {changeover}m" }
+
+  line = read_line(text)
+  many_shifts = Trials { seed: 1, shifts: 2000 }
+  today = baseline.measure(line, many_shifts)
+  if report.output(line, many_shifts, today).contains("Warning") { return }
+
+  minutes = F64(cycle) * (1.0 + F64(repair) / F64(uptime)) + F64(changeover) / F64(batch)
+  expected = 480.0 / minutes
+  (mean, margin) = (F64(today.output.mean.units) / 100.0, F64(today.output.noise.units) / 100.0)
+
+  // This allows for the noise of all these cases together, and for a bias of 1%.
+  expect (mean - expected).abs() <= 2.0 * margin + expected / 100.0
+}
