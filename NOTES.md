@@ -24,6 +24,7 @@
 - Shifts are independent. Each follows its own warm-up from an empty line, which lasts a random time between `warmup` and twice that.
 - A line is refused if a buffer has no station on one side, a station can never get its parts, or its good parts can never ship.
 - The report warns if the whole line jams for good, or if parts were still piling up after the warm-up. It checks for piling up today, with the bottleneck's speed-up, and with the advised slots, but not with the other speed-ups. Piling up that's within the trial noise gets no warning, so few shifts can miss it. A branch that jams while others run shows only as blocked or starved time.
+- The report warns if the warm-up is under five times a station's cycle, mean repair and changeover put together, and says what would do. A warm-up of `0s` is taken as meant, and gets no warnings about its length.
 - Where a full loop's assemblies are short of a shared part, up to 8 ways to each buffer are tried, each of which spares a different mix of parts. A loop that could only move by a ninth way waits, and may be reported as jammed.
 - The whole budget is always placed, even where it gains nothing. A budget over 12 is placed in about 12 portions.
 - A gain's noise allows for a deviation of at least half a part a shift, since only whole parts are counted.

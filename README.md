@@ -46,7 +46,7 @@ Times are in `s`, `m` or `h`. A comment begins with `# `. [examples/gearbox.line
 | Line | Meaning |
 |-|-|
 | `shift 8h` | the length of a shift, 8 hours by default |
-| `warmup 8h` | the least time that the line runs before each shift is measured, one shift by default. Make it many cycles long, or `0s` to start each shift empty |
+| `warmup 8h` | the least time that the line runs before each shift is measured, one shift by default. Make it at least five times any station's cycle, repair and changeover put together, or `0s` to start each shift empty |
 | `buffer NAME 4` | a buffer and its slots. With 0, parts are handed straight over |
 | `station NAME` | one machine, which the lines below describe. For machines in parallel, give several stations the same buffers |
 | `starts` or `takes [4] BUFFER` | it uses raw material, which never runs out, or parts from a buffer. An assembly has several `takes` |

@@ -127,9 +127,9 @@ test "a warm-up that's short beside a repair comes with a warning" with scenario
   with_tool(() => {
     expect run_on(oven).stdout.contains(
       "Warning: the warm-up is too short for Oven's cycle or stops, so the figures may be off. "
-        + "Try `warmup 120h`.\n"
+        + "Try `warmup 121h`.\n"
     )
-    expect not run_on("warmup {each("0s", "120h")}, {oven}").stdout.contains("Warning")
+    expect not run_on("warmup {each("0s", "121h")}, {oven}").stdout.contains("Warning")
   })
 }
 

@@ -7,6 +7,7 @@ import ./line { Line, hour, minute, second }
 import ./noise { Amount, Estimate, Verdict }
 import ./timesheet { Activity }
 import ./trials { Trials }
+import ./warmup
 
 pub fn output(line: Line, trials: Trials, baseline: Baseline) -> Text {
   var body = "{with_noise(baseline.output)} parts a shift.\n"
@@ -33,6 +34,11 @@ fn warnings(line: Line, baseline: Baseline) -> Text {
   if gridlocks > 0 {
     text += "Warning: a loop filled up {gridlocks.with_noun("time", "times")} in these shifts, "
       + "and its machines had to swap parts.\nA line that can't do that would have stopped.\n"
+  }
+
+  if line.warmup > 0 and warmup.shortfall(line) is some(short) {
+    text += "Warning: the warm-up is too short for {line.stations[short.station].name}'s cycle or "
+      + "stops, so the figures may be off. Try `warmup {duration(short.needed.round_up(hour))}`.\n"
   }
 
   if baseline.is_still_filling() { text += filling_warning(line, "") }

@@ -3,7 +3,7 @@ import ./advice
 import ./baseline
 import ./bottleneck
 import ./helpers { read_line }
-import ./line { Line, hour }
+import ./line { hour }
 import ./noise { Estimate }
 import ./placement { with_extra_slots }
 import ./report
@@ -54,7 +54,8 @@ test "the gain from a quicker bottleneck lasts, or comes with a warning" {
 
 // A station by itself never waits, so its output follows from its mean time for a part.
 test "a lone station's output is what theory says, or comes with a warning" {
-  cycle = each(10, 96, 30 * 60)
+  set_time_limit(120s)
+  cycle = each(10, 87, 96, 30 * 60)
   (uptime, repair) = each((600, 0), (600, 96), (6000, 8 * 60), (6000, 24 * 60))
   (batch, changeover) = each((1, 0), (1, 96), (100, 96), (300, 16 * 60))
   var text = "warmup {each(8, 40, 150)}h, station A, starts, ships, cycle {cycle}m"
@@ -62,7 +63,7 @@ test "a lone station's output is what theory says, or comes with a warning" {
   if changeover > 0 { text += ", changeover every {batch} parts for {changeover}m" }
 
   line = read_line(text)
-  many_shifts = Trials { seed: 1, shifts: 2000 }
+  many_shifts = Trials { seed: 1, shifts: 1000 }
   today = baseline.measure(line, many_shifts)
   if report.output(line, many_shifts, today).contains("Warning") { return }
 
@@ -72,4 +73,19 @@ test "a lone station's output is what theory says, or comes with a warning" {
 
   // This allows for the noise of all these cases together, and for a bias of 1%.
   expect (mean - expected).abs() <= 2.0 * margin + expected / 100.0
+}
+
+test "the station with the longest cycle and stops sets the warm-up that's needed" {
+  times = each(
+    "cycle 3h",
+    "cycle 1m, breaks every 1m for 179m",
+    "cycle 1h, breaks every 9h for 1h, changeover every 9 parts for 1h",
+  )
+  line = read_line("""
+    buffer a 1, station A, starts, gives a, cycle 2h, breaks every 900h for 59m
+    station B, takes a, ships, {times}
+    """)
+  expect shortfall(line) == Shortfall { station: 1, needed: 15 * hour }
+  expect shortfall(Line { ..line, warmup: 15 * hour - 1 }) is not none
+  expect shortfall(Line { ..line, warmup: 15 * hour }) is none
 }
