@@ -121,6 +121,31 @@ test "jams, full loops and a short warm-up are pointed out" with scenarios {
   })
 }
 
+test "the rating isn't called a limit, since rework that leaves another way beats it"
+    with scenarios {
+  with_tool(() => {
+    text = run_on("""
+      buffer a 2, buffer r 2, station Test, starts, gives a, cycle 10s, rework 30% to r
+      station Pack, takes a, ships, cycle 1m
+      station Repair, takes r, ships, cycle 1m
+      """).stdout
+    expect text.lines()[2].starts_with("  That's 14")
+    expect not text.contains("allows")
+  })
+}
+
+// B goes on emptying the buffer, so nothing would stop even if A couldn't swap.
+test "a full loop isn't said to be certain to stop the line" with scenarios {
+  with_tool(() => {
+    text = run_on("""
+      buffer a 1, station Cut, starts, gives a, cycle 10s
+      station A, takes a, ships, cycle 1m, rework 10% to a
+      station B, takes a, ships, cycle 1m
+      """).stdout
+    expect text.contains("a loop filled up") and not text.contains("would have stopped")
+  })
+}
+
 // Every run begins with the oven in order, so after 8 hours it's still broken too seldom.
 test "a warm-up that's short beside a repair comes with a warning" with scenarios {
   oven = "station Oven, starts, ships, cycle 10m, breaks every 100h for 24h"
