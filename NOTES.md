@@ -1,7 +1,7 @@
 # Notes
 
 ## Open questions
-- **What happens when a rework loop fills up?** Every machine in the loop is then blocked by the next, and the spec doesn't say how that ends. We assume that they all pass their parts on at the same moment, as operators would, and the report says how often. A conveyor that can't do that would stop. The swap needs every side part for all of the loop's assemblies at once, so two that share a buffer too small for both jam the line, unless the loop can go through another machine.
+- **What happens when a rework loop fills up?** Every machine in the loop is then blocked by the next, and the spec doesn't say how that ends. We assume that they all pass their parts on at the same moment, as operators would, and the report says how often. A conveyor that can't do that would stop, unless another machine drains the loop. The swap needs every side part for all of the loop's assemblies at once, so two that share a buffer too small for both jam the line, unless the loop can go through another machine.
 - **What makes a station the bottleneck?** We take the one whose speeding up adds the most output, which isn't always the slowest or the busiest.
 
 ## Rules that must always hold

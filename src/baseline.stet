@@ -18,7 +18,7 @@ pub data StationSummary {
 pub data Baseline {
   shifts: List<Shift>,
   output: Estimate,
-  rating: Estimate,  // the output if nothing went wrong, which the slowest machine sets
+  rating: Estimate,  // the output if nothing went wrong
   stations: List<StationSummary>,
   ledger: Ledger,
 }

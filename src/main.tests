@@ -38,7 +38,7 @@ test "the report on a steady line" with scenarios {
   expected = """
     Output over 10 shifts of 1h, with seed 1 (± is the trial noise, at 95% confidence)
       60.00 ± 0.00 parts a shift.
-      That's 100% of the 60.00 that the slowest machine's rating allows.
+      That's 100% of the line's rating, which is 60.00 with no variation, stops, scrap or rework.
 
     Where the time goes
       Station  Working  Starved  Blocked  Changeover  Broken

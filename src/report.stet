@@ -13,8 +13,8 @@ pub fn output(line: Line, trials: Trials, baseline: Baseline) -> Text {
   var body = "{with_noise(baseline.output)} parts a shift.\n"
   if baseline.rating.mean > 0 {
     share = 100.0 * F64(baseline.output.mean.units) / F64(baseline.rating.mean.units)
-    body += "That's {share.to_fixed(0)}% of the {baseline.rating.mean} "
-      + "that the slowest machine's rating allows.\n"
+    body += "That's {share.to_fixed(0)}% of the line's rating, which is {baseline.rating.mean} "
+      + "with no variation, stops, scrap or rework.\n"
   }
 
   heading = "Output over {trials.shifts.with_commas()} shifts of {duration(line.shift)}, "
@@ -33,7 +33,8 @@ fn warnings(line: Line, baseline: Baseline) -> Text {
   gridlocks = baseline.shifts.sum(shift => shift.gridlocks)
   if gridlocks > 0 {
     text += "Warning: a loop filled up {gridlocks.with_noun("time", "times")} in these shifts, "
-      + "and its machines had to swap parts.\nA line that can't do that would have stopped.\n"
+      + "and its machines had to swap parts.\n"
+      + "A line that can't do that would have waited, and might have stopped for good.\n"
   }
 
   if line.warmup > 0 and warmup.shortfall(line) is some(short) {

@@ -125,10 +125,10 @@ test "every jam and swap is counted, and a line with no warm-up is expected to f
   expect output(line, Trials { seed: 1, shifts: 10 }, baseline) == """
     Output over 10 shifts of 8h, with seed 1 (± is the trial noise, at 95% confidence)
       45.00 ± 1.50 parts a shift.
-      That's 75% of the 60.00 that the slowest machine's rating allows.
+      That's 75% of the line's rating, which is 60.00 with no variation, stops, scrap or rework.
       Warning: the line jammed for good in 1 shift, with every station starved or blocked.
       Warning: a loop filled up 5 times in these shifts, and its machines had to swap parts.
-      A line that can't do that would have stopped.
+      A line that can't do that would have waited, and might have stopped for good.
 
     """
 }
