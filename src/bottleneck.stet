@@ -23,9 +23,15 @@ pub data Finding {
 }
 
 pub fn find(line: Line, trials: Trials, baseline: Baseline) -> Finding {
-  // Each gain's noise allows for all the stations' gains.
+  // Each gain is that station's own, and its noise allows for all the stations' gains.
   claim result.gains.size == line.stations.size
-  claim before noise.gain(_, _, comparisons) { comparisons == line.stations.size }
+  claim every at, gain in result.gains {
+    gain == noise.gain(
+      baseline.outputs(),
+      trials.outputs(with_quicker_station(line, at)),
+      line.stations.size,
+    )
+  }
 
   // Nobody is told to speed up a station for a gain that could be chance, or that no speed-up helps
   // when one clearly does.
