@@ -2,7 +2,11 @@
 
 ## Open questions
 - **What happens when a rework loop fills up?** Every machine in the loop is then blocked by the next, and the spec doesn't say how that ends. We assume that they all pass their parts on at the same moment, as operators would, and the report says how often. A conveyor that can't do that would stop, unless another machine drains the loop. The swap needs every side part for all of the loop's assemblies at once, so two that share a buffer too small for both jam the line, unless the loop can go through another machine.
-- **What makes a station the bottleneck?** We take the one whose speeding up adds the most output, which isn't always the slowest or the busiest.
+- **What makes a station the bottleneck?** We take the one whose speeding up adds the most output, which isn't always the slowest or the busiest. If no speed-up is a clear gain, we name the busiest, and on a noisy line that can be a slow spare machine that hardly matters. We could name none instead.
+- **Should a branch that jams get a warning?** Only a jam of the whole line does. If another branch still runs, the jammed one shows only as blocked and starved time, and the output and the bottleneck are those of what's left.
+- **Should an assembly reserve parts while it waits?** It reserves none, so one that takes 2 from a buffer can starve for good beside a machine that takes them one at a time.
+- **Is a limit of 8 ways around a full loop enough?** A loop with nine parallel assemblies, of which only the last spares the parts that a later one needs, is reported as jammed though it could move. Trying every way can stall the run.
+- **Should rare breakdowns get a warning?** The noise comes from the shifts that were run. For a machine that breaks every 1,000h for 24h, 50 shifts often have no breakdown, and the 95% interval for output missed the truth with 59 of 200 seeds.
 
 ## Rules that must always hold
 1. A buffer never holds more parts than it has slots.
@@ -23,7 +27,8 @@
 - An assembly takes all its parts at once, and reserves none while it waits. A buffer has to be able to hold what one cycle takes from it, unless that's a single part.
 - Shifts are independent. Each follows its own warm-up from an empty line, which lasts a random time between `warmup` and twice that.
 - A line is refused if a buffer has no station on one side, a station can never get its parts, or its good parts can never ship.
-- The report warns if the whole line jams for good, or if parts were still piling up after the warm-up. It checks for piling up today, with the bottleneck's speed-up, and with the advised slots, but not with the other speed-ups. Piling up that's within the trial noise gets no warning, so few shifts can miss it. A branch that jams while others run shows only as blocked or starved time.
+- The report warns if the whole line jams for good.
+- It warns if parts were still piling up after the warm-up. It checks that for today's line, with the bottleneck's speed-up, and with the advised slots, but not with the other speed-ups. Piling up that's within the trial noise gets no warning, so few shifts can miss it.
 - The report warns if the warm-up is under five times a station's cycle, mean repair and changeover put together, and says what would do. A warm-up of `0s` is taken as meant, and gets no warnings about its length.
 - Where a full loop's assemblies are short of a shared part, up to 8 ways to each buffer are tried, each of which spares a different mix of parts. A loop that could only move by a ninth way waits, and may be reported as jammed.
 - The whole budget is always placed, even where it gains nothing. A budget over 12 is placed in about 12 portions.

@@ -12,7 +12,7 @@ Simulates a production line over many seeded shifts. It shows how much of each s
 | `--shifts N` | shifts in each trial; four times as many halve the noise | 50 |
 | `--seed N` | the same seed gives the same report | 1 |
 
-A file named `-` is standard input. The exit code is 1 for a mistake in the line, 2 for a bad option or an unreadable file, and 3 if the report couldn't be written. On four cores, the example takes under a second, and a line of 50 stations about a minute.
+A file named `-` is standard input. The exit code is 1 for a mistake in the line, 2 for a bad option or an unreadable file, and 3 if the report couldn't be written. On four cores, the example takes under a second, and a line of 50 stations a minute or two.
 
 ## Describing a line
 
@@ -63,7 +63,7 @@ Times are in `s`, `m` or `h`. A comment begins with `# `. [examples/gearbox.line
 - **Output** is the parts shipped in a shift. The rating beside it is what the line would ship with no variation, breakdowns, changeovers, scrap or rework. On a simple line, the slowest machine sets it. A line whose reworked parts ship by another route can beat it.
 - **The bottleneck** is the station that adds the most output when its times are cut by 10%. If that gain is inconclusive, the report says so. If no station clearly adds any, as when stations tie, it's the one that waits least.
 - **Extra slots** are placed by trying many placements on one set of shifts, and the gain is then measured on another. It's the best placement found, and a better one may exist.
-- **Noise** is a 95% confidence interval, widened so that it holds for all the gains in a table together. A gain that's no larger is **inconclusive**.
+- **Noise** is a 95% confidence interval, widened so that it holds for all the gains in a table together. A gain that's no larger is **inconclusive**. The noise can't allow for a breakdown that the shifts seldom meet, so run enough of them for each machine to break down many times.
 
 ## What's proved and what's tested
 
