@@ -76,7 +76,7 @@ Proved:
 - The parts on the line at the start, plus those started, equal those shipped, scrapped, built into others and still in buffers and machines.
 - In each shift and in the totals, the parts scrapped are the sum of the stations' scrap, and the parts shipped are the good parts of the stations that ship. The other stations' good counts, and the rework counts, are only tested.
 - In each shift, a station's five times add up to the shift's length. Its five percentages add up to 100.
-- A gain is worded as inconclusive exactly when it's no larger than its noise, as a gain exactly when it's above that, and in a table, as a loss exactly when output falls by more than the noise. Putting those words in the right row is only tested.
+- In the tables and the advice on slots, a gain is worded as inconclusive exactly when it's no larger than its noise, as a gain exactly when it's above that, and in a table, as a loss exactly when output falls by more than the noise. Putting those words in the right row, and the sentence about the bottleneck, are only tested.
 - If any speed-up is a clear gain, the bottleneck is the station with the largest gain in the table. Each gain there compares today's line with that station's speed-up, on the same shifts. That a speed-up cuts its times by 10%, and that the bottleneck is otherwise the busiest, are only tested.
 - The advice places the whole budget and no more. The search runs only on later shifts than those that measure its gain.
 - The noise of each gain in a table is worked out for as many comparisons as that table has gains, counting the total for several buffers. The formula itself is only tested.

@@ -33,8 +33,8 @@ pub fn find(line: Line, trials: Trials, baseline: Baseline) -> Finding {
     )
   }
 
-  // Nobody is told to speed up a station for a gain that could be chance, or that no speed-up helps
-  // when one clearly does.
+  // Nobody is told that a speed-up helps when its gain could be chance, or that none helps when one
+  // clearly does.
   claim match result.evidence {
     :speedup => result.gains.get(result.station) is some(gain) and gain.mean > gain.noise
     :unclear_speedup =>
