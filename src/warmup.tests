@@ -11,6 +11,10 @@ import ./trials { Trials }
 
 const usual_trials = Trials { seed: 1, shifts: 50 }
 
+// A wrong figure is excused only by the warning that gives its cause.
+const still_filling = "the buffers were still filling up after the warm-up"
+const short_warmup = "Warning: the warm-up is too short"
+
 // Good parts leave by Pack and the others by Repair, so a buffer that's filling adds to the output.
 fn line_with_two_exits(slots: Int, pack_minutes: Int) -> Line {
   read_line("""
@@ -33,7 +37,7 @@ fn expect_lasting(gain: Estimate, line: Line, changed: Line) {
 test "the gain from extra slots lasts, or comes with a warning" {
   line = line_with_two_exits(each(0, 3), each(6, 10, 15, 30))
   found = advice.advise(line, usual_trials, baseline.measure(line, usual_trials), each(2, 40, 400))
-  if report.slots(line, found).contains("Warning") { return }
+  if report.slots(line, found).contains(still_filling) { return }
 
   var extra = List.filled(2, Size(0))
   for addition in found.additions { extra[addition.buffer] = addition.slots }
@@ -45,7 +49,7 @@ test "the gain from a quicker bottleneck lasts, or comes with a warning" {
   today = baseline.measure(line, usual_trials)
   found = bottleneck.find(line, usual_trials, today)
   text = report.output(line, usual_trials, today) + report.limit(line, found)
-  if text.contains("Warning") { return }
+  if text.contains(still_filling) { return }
 
   var quicker = copy line
   quicker.stations[found.station].cycle = line.stations[found.station].cycle * 9 / 10
@@ -65,7 +69,7 @@ test "a lone station's output is what theory says, or comes with a warning" {
   line = read_line(text)
   many_shifts = Trials { seed: 1, shifts: 1000 }
   today = baseline.measure(line, many_shifts)
-  if report.output(line, many_shifts, today).contains("Warning") { return }
+  if report.output(line, many_shifts, today).contains(short_warmup) { return }
 
   minutes = F64(cycle) * (1.0 + F64(repair) / F64(uptime)) + F64(changeover) / F64(batch)
   expected = 480.0 / minutes
