@@ -34,6 +34,13 @@ fn run_on(text: Str) -> CommandResult {
   run_command("- --shifts 5", input: text.replace(",", "\n"))
 }
 
+// Returns the report on such a description, over the default 50 shifts and with no extra slots.
+fn report_on(text: Str, seed: Int = 1) -> Text {
+  result = run_command("- --slots 0 --seed {seed}", input: text.replace(",", "\n"))
+  expect result.exit_code == 0
+  result.stdout
+}
+
 test "the report on a steady line" with scenarios {
   expected = """
     Output over 10 shifts of 1h, with seed 1 (± is the trial noise, at 95% confidence)
@@ -182,6 +189,31 @@ test "a gain that's measured while a buffer fills comes with a warning" with sce
     expect speedup.contains("Speeding up Test adds the most output.")
     expect speedup.count("Warning") == 1
     expect speedup.contains("Warning: with Test quicker, the buffers were still filling up")
+  })
+}
+
+// Spare is the busiest, but it makes only 2 of the 371 parts in a shift.
+test "with no clear gain, a spare that can't add the most isn't named" with scenarios {
+  with_tool(() => {
+    text = report_on("""
+      warmup 21h, buffer a 2, buffer b 2
+      station Cut, starts, cycle 60s, gives a
+      station Press, takes a, cycle 30s, breaks every 3h for 2h, gives b
+      station Pack, takes b, cycle 20s, ships
+      station Spare, starts, cycle 4h, gives b
+      """)
+    expect text.cut_text("Bottleneck: ").1 == """
+      Cut
+        Speeding up one station showed no clear gain.
+        Of those that might add the most, Cut is starved or blocked the least.
+
+        With 10% less time at  Gain a shift    Noise
+        Cut                          +16.60  ± 30.31  inconclusive
+        Press                         +2.62  ± 12.41  inconclusive
+        Pack                          +0.00   ± 0.19  inconclusive
+        Spare                         +0.16   ± 0.19  inconclusive
+
+      """
   })
 }
 
