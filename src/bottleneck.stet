@@ -48,6 +48,10 @@ pub fn find(line: Line, trials: Trials, baseline: Baseline) -> Finding {
       and every other in result.gains { other.mean <= named.mean }
   }
 
+  // However it's chosen, a station isn't named if the table rules out that it adds the most.
+  claim result.gains.get(result.station) is some(named)
+    and every other in result.gains { other.mean <= named.mean + named.noise }
+
   count = line.stations.size
   before = baseline.outputs()
   outputs = List.filled_by(count, at => trials.outputs(with_quicker_station(line, at)))
