@@ -2,7 +2,6 @@
 
 ## Open questions
 - **What happens when a rework loop fills up?** Every machine in the loop is then blocked by the next, and the spec doesn't say how that ends. We assume that they all pass their parts on at the same moment, as operators would, and the report says how often. A conveyor that can't do that would stop, unless another machine drains the loop. The swap needs every side part for all of the loop's assemblies at once, so two that share a buffer too small for both jam the line, unless the loop can go through another machine.
-- **What makes a station the bottleneck?** We take the one whose speeding up adds the most output, which isn't always the slowest or the busiest. If no speed-up is a clear gain, we name the busiest, and on a noisy line that can be a slow spare machine that hardly matters. We could name none instead.
 - **Should a branch that jams get a warning?** Only a jam of the whole line does. If another branch still runs, the jammed one shows only as blocked and starved time, and the output and the bottleneck are those of what's left.
 - **Should an assembly reserve parts while it waits?** It reserves none, so one that takes 2 from a buffer can starve for good beside a machine that takes them one at a time.
 - **Is a limit of 8 ways around a full loop enough?** A loop with nine parallel assemblies, of which only the last spares the parts that a later one needs, is reported as jammed though it could move. Trying every way can stall the run.
@@ -16,6 +15,7 @@
 5. A station's working, starved, blocked, changeover and broken time add up to the whole shift.
 6. A gain that's no larger than the trial noise is reported as inconclusive.
 7. The same line, options and seed give the same report.
+8. A station is never named as the bottleneck when its gain plus its noise is below another's gain.
 
 ## Other rules
 - Cycle times are lognormal. Times between breakdowns and repair times are exponential. A changeover's time is fixed.
@@ -31,6 +31,7 @@
 - It warns if parts were still piling up after the warm-up. It checks that for today's line, with the bottleneck's speed-up, and with the advised slots, but not with the other speed-ups. Piling up that's within the trial noise gets no warning, so few shifts can miss it.
 - The report warns if the warm-up is under five times a station's cycle, mean repair and changeover put together, and says what would do. A warm-up of `0s` is taken as meant, and gets no warnings about its length.
 - Where a full loop's assemblies are short of a shared part, up to 8 ways to each buffer are tried, each of which spares a different mix of parts. A loop that could only move by a ninth way waits, and may be reported as jammed.
+- With no clear gain, the bottleneck's rivals come only from the stations that weren't left out. The noise of its lead still allows for all the line's stations.
 - The whole budget is always placed, even where it gains nothing. A budget over 12 is placed in about 12 portions.
 - A gain's noise allows for a deviation of at least half a part a shift, since only whole parts are counted.
 - Times go from 0.001s to 100,000h, counts and slots up to a billion, and shifts from 2 to a million.

@@ -61,7 +61,7 @@ Times are in `s`, `m` or `h`. A comment begins with `# `. [examples/gearbox.line
 ## Reading the report
 
 - **Output** is the parts shipped in a shift. The rating beside it is what the line would ship with no variation, breakdowns, changeovers, scrap or rework. On a simple line, the slowest machine sets it. A line whose reworked parts ship by another route can beat it.
-- **The bottleneck** is the station that adds the most output when its times are cut by 10%. If that gain is inconclusive, the report says so. If no station clearly adds any, as when stations tie, it's the one that waits least.
+- **The bottleneck** is the station that adds the most output when its times are cut by 10%. If that gain is inconclusive, the report says so. If no station clearly adds any, as when stations tie, those whose gain plus noise is below the largest gain are left out, and it's the one of the rest that waits least. Too few shifts can still name the wrong station.
 - **Extra slots** are placed by trying many placements on one set of shifts, and the gain is then measured on another. It's the best placement found, and a better one may exist.
 - **Noise** is a 95% confidence interval, widened so that it holds for all the gains in a table together. A gain that's no larger is **inconclusive**. The noise can't allow for a breakdown that the shifts seldom meet, so run enough of them for each machine to break down many times.
 
@@ -77,7 +77,7 @@ Proved:
 - In each shift and in the totals, the parts scrapped are the sum of the stations' scrap, and the parts shipped are the good parts of the stations that ship. The other stations' good counts, and the rework counts, are only tested.
 - In each shift, a station's five times add up to the shift's length. Its five percentages add up to 100.
 - In the tables and the advice on slots, a gain is worded as inconclusive exactly when it's no larger than its noise, as a gain exactly when it's above that, and in a table, as a loss exactly when output falls by more than the noise. Putting those words in the right row, and the sentence about the bottleneck, are only tested.
-- If any speed-up is a clear gain, the bottleneck is the station with the largest gain in the table. Each gain there compares today's line with that station's speed-up, on the same shifts. That a speed-up cuts its times by 10%, and that the bottleneck is otherwise the busiest, are only tested.
+- If any speed-up is a clear gain, the bottleneck is the station with the largest gain in the table. Clear or not, the bottleneck's gain plus its noise is never below another station's gain. Each gain there compares today's line with that station's speed-up, on the same shifts. That a speed-up cuts its times by 10%, and that with no clear gain the bottleneck is the busiest of those that might add the most, are only tested.
 - The advice places the whole budget and no more. The search runs only on later shifts than those that measure its gain.
 - The noise of each gain in a table is worked out for as many comparisons as that table has gains, counting the total for several buffers. The formula itself is only tested.
 

@@ -12,7 +12,7 @@ pub const speedup_percent = 10
 pub type Evidence =
   | speedup          // Its speed-up adds the most, and that's a clear gain.
   | unclear_speedup  // Its speed-up adds the most, but only smaller gains are clear.
-  | busy_time        // No speed-up clearly helps, as when stations tie, and it's the busiest.
+  | busy_time        // No speed-up clearly helps, and it's the busiest that might add the most.
 
 pub data Finding {
   station: Size,
@@ -56,9 +56,9 @@ pub fn find(line: Line, trials: Trials, baseline: Baseline) -> Finding {
   before = baseline.outputs()
   outputs = List.filled_by(count, at => trials.outputs(with_quicker_station(line, at)))
   gains = List.filled_by(count, at => noise.gain(before, outputs[at], count))
+  best = gains.find_max_by(gain => gain.mean.units) else panic("a line has a station")
 
   if gains.any(gain => gain.verdict() is :gain) {
-    best = gains.find_max_by(gain => gain.mean.units) else panic("a line has a station")
     evidence: Evidence = if gains[best].verdict() is :gain { :speedup } else { :unclear_speedup }
     return Finding {
       station: best,
@@ -69,9 +69,13 @@ pub fn find(line: Line, trials: Trials, baseline: Baseline) -> Finding {
     }
   }
 
+  contenders = List
+    .filled_by(count, at => Size(at))
+    .filter(at => gains[at].mean + gains[at].noise >= gains[best].mean)
   busy = List.filled_by(count, at => baseline.shifts.map(shift => busy_share(shift, at, line)))
-  busiest = busy.find_max_by(shares => shares.sum()) else panic("a line has a station")
-  Finding { station: busiest, evidence: :busy_time, rivals: close_to(busy, busiest), gains }
+  busiest = contenders.max_by(at => busy[at].sum()) else panic("the largest gain is a contender's")
+  rivals = close_to(busy, busiest).filter(at => contenders.has(at))
+  Finding { station: busiest, evidence: :busy_time, rivals, gains }
 }
 
 // Returns the other stations that the best one doesn't clearly beat. `scores` has each station's

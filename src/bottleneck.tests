@@ -85,3 +85,39 @@ test "a small, steady gain doesn't outrank a large, noisy one" {
   expect finding.gains.map(gain => gain.mean) == [41.74, 1.76, 0.02]
   expect finding.outcome() == (0, :unclear_speedup, [1, 2])
 }
+
+// Few shifts and long repairs leave most gains unclear, and Spare is nearly always the busiest.
+test "with no clear gain, the busiest and its rivals come from those that might add the most" {
+  line = read_line("""
+    shift 4h, buffer a 2, buffer b 2
+    station Spare, starts, gives b, cycle 2h
+    station Cut, starts, gives a, cycle 5m, variation 30%
+    station Press, takes a, gives b, cycle 3m, breaks every 2h for 1h
+    station Pack, takes b, ships, cycle 4m, variation 30%
+    """)
+  var spare_left_out = 0, spare_named = 0
+  for seed in 0..200 {
+    trials = Trials { seed: u64(seed), shifts: 6 }
+    today = baseline.measure(line, trials)
+    finding = find(line, trials, today)
+    if finding.evidence is not :busy_time { continue }
+
+    is_left_out =
+      finding.gains.map(gain => finding.gains.any(other => gain.mean + gain.noise < other.mean))
+    expect not is_left_out[finding.station]
+
+    busy = List.filled_by(4, at => today.shifts.map(shift => busy_share(shift, at, line)))
+    for at, shares in busy {
+      // A lead's noise allows for all four stations, however many are left out.
+      lead = noise.gain(shares, busy[finding.station], 4)
+      expect is_left_out[at] or lead.mean >= 0
+      expect finding.rivals.has(at)
+        == (at != finding.station and not is_left_out[at] and lead.mean <= lead.noise)
+    }
+
+    spare_left_out += Int(is_left_out[0])
+    spare_named += Int(finding.station == 0)
+  }
+
+  expect spare_left_out > 0 and spare_named > 0
+}

@@ -217,6 +217,29 @@ test "with no clear gain, a spare that can't add the most isn't named" with scen
   })
 }
 
+test "stations that tie all might add the most, so the first is named over a rival" with scenarios {
+  with_tool(() => {
+    text = report_on("""
+      buffer a 2, buffer b 2
+      station Cut, starts, cycle 60s, gives a
+      station Bend, takes a, cycle 30s, gives b
+      station Pack, takes b, cycle 60s, ships
+      """)
+    expect text.cut_text("Bottleneck: ").1 == """
+      Cut
+        Speeding up one station showed no clear gain.
+        Of those that might add the most, Cut is starved or blocked the least.
+        Its lead is inconclusive over: Pack.
+
+        With 10% less time at  Gain a shift   Noise
+        Cut                           +0.00  ± 0.18  inconclusive
+        Bend                          +0.00  ± 0.18  inconclusive
+        Pack                          +0.00  ± 0.18  inconclusive
+
+      """
+  })
+}
+
 test "each kind of mistake has its message and exit code" with scenarios {
   with_tool(() => {
     expect run_on("shift 1h, station A")

@@ -87,8 +87,8 @@ pub fn limit(line: Line, finding: Finding) -> Text {
     :speedup => "Speeding up {name} adds the most output.\n"
     :unclear_speedup => "Speeding up {name} seems to add the most output, "
       + "but that gain is inconclusive.\nMore --shifts would lower the noise.\n"
-    :busy_time => "{name} is starved or blocked the least, but speeding up "
-      + "one station showed no clear gain.\n"
+    :busy_time => "Speeding up one station showed no clear gain.\n"
+      + "Of those that might add the most, {name} is starved or blocked the least.\n"
   }
 
   if not finding.rivals.is_empty() {

@@ -70,8 +70,10 @@ test "a station that's only the busiest isn't said to add output" {
     gains: List.filled(3, within_noise),
   }
 
-  expect limit(three_stations(), finding).lines()[1]
-    == "  Paint is starved or blocked the least, but speeding up one station showed no clear gain."
+  expect limit(three_stations(), finding).lines()[1..3] == [
+    "  Speeding up one station showed no clear gain.",
+    "  Of those that might add the most, Paint is starved or blocked the least.",
+  ]
 }
 
 // One station, with figures that differ, so that none can be printed in another's place.
