@@ -5,7 +5,7 @@
 - **Should a branch that jams get a warning?** Only a jam of the whole line does. If another branch still runs, the jammed one shows only as blocked and starved time, and the output and the bottleneck are those of what's left.
 - **Should an assembly reserve parts while it waits?** It reserves none, so one that takes 2 from a buffer can starve for good beside a machine that takes them one at a time.
 - **Is a limit of 8 ways around a full loop enough?** A loop with nine parallel assemblies, of which only the last spares the parts that a later one needs, is reported as jammed though it could move. Trying every way can stall the run.
-- **Should rare breakdowns get a warning?** The noise comes from the shifts that were run. For a machine that breaks every 1,000h for 24h, 50 shifts often have no breakdown, and the 95% interval for output missed the truth with 59 of 200 seeds.
+- **Should the output's noise allow for counting whole parts, as a gain's does?** A steady station with a 1250s cycle makes 23.04 parts a shift, but with 13 of 100 seeds it makes 23 in all 50 shifts, and the report says 23.00 ± 0.00. The error is a few hundredths of a part, and we leave the figure as it is.
 
 ## Rules that must always hold
 1. A buffer never holds more parts than it has slots.
@@ -16,6 +16,7 @@
 6. A gain that's no larger than the trial noise is reported as inconclusive.
 7. The same line, options and seed give the same report.
 8. A station is never named as the bottleneck when its gain plus its noise is below another's gain.
+9. A report always has a warning if a stop is rare.
 
 ## Other rules
 - Cycle times are lognormal. Times between breakdowns and repair times are exponential. A changeover's time is fixed.
@@ -30,6 +31,8 @@
 - The report warns if the whole line jams for good.
 - It warns if parts were still piling up after the warm-up. It checks that for today's line, with the bottleneck's speed-up, and with the advised slots, but not with the other speed-ups. Piling up that's within the trial noise gets no warning, so few shifts can miss it.
 - The report warns if the warm-up is under five times a station's cycle, mean repair and changeover put together, and says what would do. A warm-up of `0s` is taken as meant, and gets no warnings about its length.
+- A stop's spacing is the `every` time for breakdowns, and the batch times the cycle for changeovers. Its expected count is the station's working time in all of today's measured shifts, divided by that spacing. It's rare if that count is above 0 and under 30, and its mean length is at least a thousandth of its spacing.
+- The report warns of the rare stop with the lowest count, even with `warmup 0s`. Ties go to the earlier station, and then to breakdowns. It advises the shifts run, times 40, divided by the count and rounded up, unless that's over a million.
 - Where a full loop's assemblies are short of a shared part, up to 8 ways to each buffer are tried, each of which spares a different mix of parts. A loop that could only move by a ninth way waits, and may be reported as jammed.
 - With no clear gain, the bottleneck's rivals come only from the stations that weren't left out. The noise of its lead still allows for all the line's stations.
 - The whole budget is always placed, even where it gains nothing. A budget over 12 is placed in about 12 portions.

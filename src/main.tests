@@ -166,7 +166,10 @@ test "a warm-up that's short beside a repair comes with a warning" with scenario
       "Warning: the warm-up is too short for Oven's cycle or stops, so the figures may be off. "
         + "Try `warmup 121h`.\n"
     )
-    expect not run_on("warmup {each("0s", "121h")}, {oven}").stdout.contains("Warning")
+
+    // Five shifts meet too few breakdowns whatever the warm-up, and that's the only warning left.
+    text = run_on("warmup {each("0s", "121h")}, {oven}").stdout
+    expect text.count("Warning") == 1 and text.contains("too few of Oven's breakdowns")
   })
 }
 

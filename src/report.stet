@@ -5,6 +5,7 @@ import ./baseline { Baseline }
 import ./bottleneck { Finding, speedup_percent }
 import ./line { Line, hour, minute, second }
 import ./noise { Amount, Estimate, Verdict }
+import ./stops
 import ./timesheet { Activity }
 import ./trials { Trials }
 import ./warmup
@@ -23,6 +24,9 @@ pub fn output(line: Line, trials: Trials, baseline: Baseline) -> Text {
 }
 
 fn warnings(line: Line, baseline: Baseline) -> Text {
+  // Nobody is left to trust the noise of shifts that met too few of some stop.
+  claim if stops.has_rare_stop(line, baseline.shifts) { result.contains("Warning: ") }
+
   var text = ""
   jams = baseline.shifts.count(shift => shift.is_jammed)
   if jams > 0 {
@@ -43,7 +47,15 @@ fn warnings(line: Line, baseline: Baseline) -> Text {
   }
 
   if baseline.is_still_filling() { text += filling_warning(line, "") }
-  text
+  text + rare_stop_warning(line, baseline)
+}
+
+fn rare_stop_warning(line: Line, baseline: Baseline) -> Text {
+  stop = stops.rarest(line, baseline.shifts) else return ""
+  var text = "Warning: these shifts meet too few of {line.stations[stop.station].name}'s "
+    + "{stop.kind.name}, so the noise may be too small."
+  if stop.shifts_advised(baseline.shifts.size) is some(count) { text += " Try `--shifts {count}`." }
+  text + "\n"
 }
 
 // `change` says how the line differed from today's. A line with no warm-up is meant to fill up.

@@ -1,6 +1,6 @@
 import ./advice { Addition }
 import ./baseline { StationSummary }
-import ./helpers { read_line }
+import ./helpers { read_line, spending }
 import ./ledger { Ledger }
 import ./shift { Shift, Tally }
 
@@ -85,8 +85,9 @@ fn made_up_baseline() -> Baseline {
   ledger.join(6)
 
   tally = Tally { good: 11, scrapped: 2, reworked: 3 }
+  stations = List.filled(3, spending([(:working, 8 * hour)]))
   Baseline {
-    shifts: List.filled(10, Shift { ledger, stations: [], gridlocks: 0, is_jammed: false }),
+    shifts: List.filled(10, Shift { ledger, stations, gridlocks: 0, is_jammed: false }),
     output: Estimate { mean: 45, noise: 1.5 },
     rating: Estimate { mean: 60, noise: 0 },
     stations: [StationSummary { shares: [40, 30, 15.5, 10, 4.5], tally }],
