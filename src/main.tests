@@ -281,6 +281,52 @@ test "a seldom stop that's too short to matter gets no warning" with scenarios {
   })
 }
 
+// Fit needs a reject for every good part, and the good parts fill their buffer first.
+const jamming = """
+  buffer bodies 2, buffer lids 2
+  station Mould, starts, cycle 30s, gives bodies, rework 5% to lids
+  station Fit, takes bodies, takes lids, cycle 40s, ships
+  """
+
+test "a branch that jams while another runs comes with a warning" with scenarios {
+  with_tool(() => {
+    expect output_lines(report_on("{jamming}, station Hand, starts, cycle 5m, ships")) == [
+      "96.00 ± 0.00 parts a shift.",
+      "That's 100% of the line's rating, which is 96.00 with no variation, stops, scrap or rework.",
+      "Warning: blocked from start to end of a shift: Mould (50 shifts).",
+      "Warning: starved from start to end of every shift: Fit.",
+    ]
+  })
+}
+
+test "an assembly that never gets its parts comes with a warning" with scenarios {
+  with_tool(() => {
+    text = report_on("""
+      buffer a 4, station Cut, starts, cycle 20s, gives a
+      station Pair, takes 2 a, cycle 30s, ships
+      station Single, takes a, cycle 15s, ships
+      """)
+    expect output_lines(text) == [
+      "1440.00 ± 0.00 parts a shift.",
+      "That's 100% of the line's rating, which is 1440.00 with no variation, stops, scrap or rework.",
+      "Warning: starved from start to end of every shift: Pair.",
+    ]
+  })
+}
+
+test "a jam of the whole line gets only its own warning" with scenarios {
+  with_tool(() => {
+    text = report_on(jamming)
+    expect output_lines(text) == [
+      "0.00 ± 0.00 parts a shift.",
+      "Warning: the line jammed for good in 50 shifts, with every station starved or blocked.",
+    ]
+    expect text.contains(
+      "Mould is starved or blocked the least.\n  Its lead is inconclusive over: Fit."
+    )
+  })
+}
+
 test "each kind of mistake has its message and exit code" with scenarios {
   with_tool(() => {
     expect run_on("shift 1h, station A")
