@@ -1,10 +1,13 @@
 // Checks the simulation against a slow, plain model that steps through every tick of the clock. The
 // two share only the description of the line and the dice.
+import ./baseline
 import ./dice { Dice }
 import ./floor { Need }
 import ./line { Breakdowns, Changeover, Line, NamedBuffer, Percent, Station }
+import ./report
 import ./shift
 import ./timesheet { Activity }
+import ./trials { Trials }
 
 type ModelMachine {
   dice: Dice,
@@ -297,6 +300,63 @@ test "a rework loop around an assembly matches the model, in any order of statio
   ]
   if is_reversed { stations.reverse() }
   expect_same_as_model(short_line(stations, slots, warmup), seed)
+}
+
+// The first branch jams sooner or later, and in the second the assembly may never get its parts. A
+// shift is so short that a station often waits through some shifts and not others.
+test "the warnings name exactly the stations that the model keeps waiting" (
+  designs: [Design; 5],
+  slots: [FewSlots; 3],
+  has_second_branch: Bool,
+  length: Few,
+  warmup: u8,
+  seed: u64,
+) {
+  var stations: List<Station> = [
+    designs[0].station([], 0, rework_to: 1),
+    designs[1].station([(0, 1), (1, 1)], none),
+    designs[2].station([], 2),
+    designs[3].station([(2, max(slots[2], 1))], none),
+    designs[4].station([(2, 1)], none),
+  ]
+  if not has_second_branch { stations.truncate(2) }
+  for at, edit station in stations { station.name = "S{at}" }
+  line = Line { ..short_line(stations, slots, warmup), shift: 3 * length }
+
+  models = List.filled_by(3, number => {
+    luck = dice.for_shift(line, seed, number)
+    var model = Model(line, luck.dice)
+    model.run(luck.warmup)
+    model.run(line.shift)
+    model
+  })
+
+  var blocked = List<Text>(), starved = List<Text>()
+  for at in 0..stations.size {
+    activities = models.map(model => model.machines[at].ticks.keys())
+    count = activities.count(seen => seen == [:blocked])
+    if count > 0 {
+      blocked.push("S{at} ({count} {if count == 1 { "shift" } else { "shifts" }})")
+    }
+
+    if activities.all(seen => seen == [:starved]) { starved.push("S{at}") }
+  }
+
+  trials = Trials { seed, shifts: 3 }
+  text = report.output(line, trials, baseline.measure(line, trials))
+  var expected = List<Text>()
+  if not text.contains("the line jammed for good") {
+    if not blocked.is_empty() {
+      expected.push("  Warning: blocked from start to end of a shift: {blocked.join(", ")}.")
+    }
+
+    if not starved.is_empty() {
+      expected.push("  Warning: starved from start to end of every shift: {starved.join(", ")}.")
+    }
+  }
+
+  expect text.lines().filter(row => row.contains("from start to end")).map(row => Text(row))
+    == expected
 }
 
 type BufferNumber = Int where 0 <= it <= 3

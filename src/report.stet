@@ -5,6 +5,7 @@ import ./baseline { Baseline }
 import ./bottleneck { Finding, speedup_percent }
 import ./line { Line, hour, minute, second }
 import ./noise { Amount, Estimate, Verdict }
+import ./shift { Shift }
 import ./stops
 import ./timesheet { Activity }
 import ./trials { Trials }
@@ -23,9 +24,21 @@ pub fn output(line: Line, trials: Trials, baseline: Baseline) -> Text {
   section(heading, body + warnings(line, baseline))
 }
 
+spec fn spent_whole_shift(line: Line, shift: Shift, station: Int, activity: Activity) -> Bool {
+  shift.stations.get(station)?.timesheet.spent[Int(activity)] == line.shift
+}
+
 fn warnings(line: Line, baseline: Baseline) -> Text {
   // Nobody is left to trust the noise of shifts that met too few of some stop.
   claim if stops.has_rare_stop(line, baseline.shifts) { result.contains("Warning: ") }
+
+  // Nor is anyone left to think that the whole line ran, when a station did nothing but wait.
+  claim every at in 0..line.stations.size {
+    if (any shift in baseline.shifts { spent_whole_shift(line, shift, at, :blocked) })
+      or (every shift in baseline.shifts { spent_whole_shift(line, shift, at, :starved) }) {
+      result.contains("Warning: ")
+    }
+  }
 
   var text = ""
   jams = baseline.shifts.count(shift => shift.is_jammed)
