@@ -2,7 +2,6 @@
 
 ## Open questions
 - **What happens when a rework loop fills up?** Every machine in the loop is then blocked by the next, and the spec doesn't say how that ends. We assume that they all pass their parts on at the same moment, as operators would, and the report says how often. A conveyor that can't do that would stop, unless another machine drains the loop. The swap needs every side part for all of the loop's assemblies at once, so two that share a buffer too small for both jam the line, unless the loop can go through another machine.
-- **Should a branch that jams get a warning?** Only a jam of the whole line does. If another branch still runs, the jammed one shows only as blocked and starved time, and the output and the bottleneck are those of what's left.
 - **Should an assembly reserve parts while it waits?** It reserves none, so one that takes 2 from a buffer can starve for good beside a machine that takes them one at a time.
 - **Is a limit of 8 ways around a full loop enough?** A loop with nine parallel assemblies, of which only the last spares the parts that a later one needs, is reported as jammed though it could move. Trying every way can stall the run.
 - **Should the output's noise allow for counting whole parts, as a gain's does?** A steady station with a 1250s cycle makes 23.04 parts a shift, but with 13 of 100 seeds it makes 23 in all 50 shifts, and the report says 23.00 ± 0.00. The error is a few hundredths of a part, and we leave the figure as it is.
@@ -16,7 +15,7 @@
 6. A gain that's no larger than the trial noise is reported as inconclusive.
 7. The same line, options and seed give the same report.
 8. A station is never named as the bottleneck when its gain plus its noise is below another's gain.
-9. A report always has a warning if a stop is rare.
+9. A report always has a warning if a station was blocked for a whole shift, or a stop is rare.
 
 ## Other rules
 - Cycle times are lognormal. Times between breakdowns and repair times are exponential. A changeover's time is fixed.
@@ -28,8 +27,8 @@
 - An assembly takes all its parts at once, and reserves none while it waits. A buffer has to be able to hold what one cycle takes from it, unless that's a single part.
 - Shifts are independent. Each follows its own warm-up from an empty line, which lasts a random time between `warmup` and twice that.
 - A line is refused if a buffer has no station on one side, a station can never get its parts, or its good parts can never ship.
-- The report warns if the whole line jams for good.
-- It warns if parts were still piling up after the warm-up. It checks that for today's line, with the bottleneck's speed-up, and with the advised slots, but not with the other speed-ups. Piling up that's within the trial noise gets no warning, so few shifts can miss it.
+- The report warns if the whole line jams for good, in any shift. It then lists no blocked or starved stations. Otherwise it lists them in file order, by today's exact times, with the number of shifts for each blocked one. Those warnings come after the others, blocked before starved, and only a rare stop's comes later.
+- The report warns if parts were still piling up after the warm-up. It checks that for today's line, with the bottleneck's speed-up, and with the advised slots, but not with the other speed-ups. Piling up that's within the trial noise gets no warning, so few shifts can miss it.
 - The report warns if the warm-up is under five times a station's cycle, mean repair and changeover put together, and says what would do. A warm-up of `0s` is taken as meant, and gets no warnings about its length.
 - A stop's spacing is the `every` time for breakdowns, and the batch times the cycle for changeovers. Its expected count is the station's working time in all of today's measured shifts, divided by that spacing. It's rare if that count is above 0 and under 30, and its mean length is at least a thousandth of its spacing.
 - The report warns of the rare stop with the lowest count, even with `warmup 0s`. Ties go to the earlier station, and then to breakdowns. It advises the shifts run, times 40, divided by the count and rounded up, unless that's over a million.

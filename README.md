@@ -61,6 +61,7 @@ Times are in `s`, `m` or `h`. A comment begins with `# `. [examples/gearbox.line
 ## Reading the report
 
 - **Output** is the parts shipped in a shift. The rating beside it is what the line would ship with no variation, breakdowns, changeovers, scrap or rework. On a simple line, the slowest machine sets it. A line whose reworked parts ship by another route can beat it.
+- **A dead branch** gets a warning, which lists the stations that were blocked from start to end of any shift, or starved from start to end of every shift. The output and the bottleneck are then those of what still ran. If the whole line jammed, the report says that instead. A branch that jams late in a shift may get no warning.
 - **The bottleneck** is the station that adds the most output when its times are cut by 10%. If that gain is inconclusive, the report says so. If no station clearly adds any, as when stations tie, those whose gain plus noise is below the largest gain are left out, and it's the one of the rest that waits least. Too few shifts can still name the wrong station.
 - **Extra slots** are placed by trying many placements on one set of shifts, and the gain is then measured on another. It's the best placement found, and a better one may exist.
 - **Noise** is a 95% confidence interval, widened so that it holds for all the gains in a table together. A gain that's no larger is **inconclusive**. The noise can't allow for a breakdown or changeover that the shifts seldom meet. The report warns of the rarest one that's expected under 30 times, unless it's too short to matter, and says how many shifts would do.
@@ -80,7 +81,7 @@ Proved:
 - If any speed-up is a clear gain, the bottleneck is the station with the largest gain in the table. Clear or not, the bottleneck's gain plus its noise is never below another station's gain. Each gain there compares today's line with that station's speed-up, on the same shifts. That a speed-up cuts its times by 10%, and that with no clear gain the bottleneck is the busiest of those that might add the most, are only tested.
 - The advice places the whole budget and no more. The search runs only on later shifts than those that measure its gain.
 - The noise of each gain in a table is worked out for as many comparisons as that table has gains, counting the total for several buffers. The formula itself is only tested.
-- If a stop is rare, the output gets a warning. That it's the right warning, for the rarest stop and with the right number of shifts, and that it's then printed, are only tested.
+- The output gets some warning if a stop is rare, or a station was blocked for a whole shift or starved for the whole of every shift. That it's the right warning, with the right stations and numbers, and that it's then printed, are only tested.
 
 The compiler also checks that a run can't use the clock or the system's random numbers.
 

@@ -83,6 +83,11 @@ pub fn Baseline.outputs(self) -> List<Int> { @shifts.map(shift => shift.ledger.s
 
 pub fn Baseline.is_still_filling(self) -> Bool { warmup.is_still_filling(@shifts) }
 
+// Counts the shifts in which a station did only this, from start to end.
+pub fn Baseline.whole_shifts(self, line: Line, station: Size, activity: Activity) -> Int {
+  @shifts.count(shift => shift.stations[station].timesheet.time_spent(activity) == line.shift)
+}
+
 fn without_losses(line: Line) -> Line {
   stations = line.stations.map(station => Station {
     name: station.name,

@@ -28,14 +28,22 @@ spec fn spent_whole_shift(line: Line, shift: Shift, station: Int, activity: Acti
   shift.stations.get(station)?.timesheet.spent[Int(activity)] == line.shift
 }
 
+spec fn was_blocked_for_a_shift(line: Line, shifts: [Shift], station: Int) -> Bool {
+  any shift in shifts { spent_whole_shift(line, shift, station, :blocked) }
+}
+
+spec fn was_always_starved(line: Line, shifts: [Shift], station: Int) -> Bool {
+  every shift in shifts { spent_whole_shift(line, shift, station, :starved) }
+}
+
 fn warnings(line: Line, baseline: Baseline) -> Text {
   // Nobody is left to trust the noise of shifts that met too few of some stop.
   claim if stops.has_rare_stop(line, baseline.shifts) { result.contains("Warning: ") }
 
   // Nor is anyone left to think that the whole line ran, when a station did nothing but wait.
   claim every at in 0..line.stations.size {
-    if (any shift in baseline.shifts { spent_whole_shift(line, shift, at, :blocked) })
-      or (every shift in baseline.shifts { spent_whole_shift(line, shift, at, :starved) }) {
+    if was_blocked_for_a_shift(line, baseline.shifts, at)
+        or was_always_starved(line, baseline.shifts, at) {
       result.contains("Warning: ")
     }
   }
@@ -60,7 +68,45 @@ fn warnings(line: Line, baseline: Baseline) -> Text {
   }
 
   if baseline.is_still_filling() { text += filling_warning(line, "") }
+  if jams == 0 {
+    text += blocked_warning(line, baseline) + starved_warning(line, baseline)
+  }
+
   text + rare_stop_warning(line, baseline)
+}
+
+fn blocked_warning(line: Line, baseline: Baseline) -> Text {
+  claim every at in 0..line.stations.size {
+    if was_blocked_for_a_shift(line, baseline.shifts, at) { result.starts_with("Warning: ") }
+  }
+
+  var listed = List<Text>()
+  for at, station in line.stations {
+    count = baseline.whole_shifts(line, at, :blocked)
+    if count > 0 {
+      listed.push("{station.name} ({count.with_noun("shift", "shifts")})")
+    }
+  }
+
+  if listed.is_empty() { return "" }
+  "Warning: blocked from start to end of a shift: {listed.join(", ")}.\n"
+}
+
+// A station that's seldom needed, such as one for repairs, may well be starved for some shifts.
+fn starved_warning(line: Line, baseline: Baseline) -> Text {
+  claim every at in 0..line.stations.size {
+    if was_always_starved(line, baseline.shifts, at) { result.starts_with("Warning: ") }
+  }
+
+  var listed = List<Text>()
+  for at, station in line.stations {
+    if baseline.whole_shifts(line, at, :starved) == baseline.shifts.size {
+      listed.push(station.name)
+    }
+  }
+
+  if listed.is_empty() { return "" }
+  "Warning: starved from start to end of every shift: {listed.join(", ")}.\n"
 }
 
 fn rare_stop_warning(line: Line, baseline: Baseline) -> Text {

@@ -2,7 +2,8 @@ import ./advice { Addition }
 import ./baseline { StationSummary }
 import ./helpers { read_line, spending }
 import ./ledger { Ledger }
-import ./shift { Shift, Tally }
+import ./line { Breakdowns }
+import ./shift { Tally }
 
 const clear_gain = Estimate { mean: 3.01, noise: 3 }
 const within_noise = Estimate { mean: -2, noise: 2 }
@@ -134,4 +135,46 @@ test "every jam and swap is counted, and a line with no warm-up is expected to f
       A line that can't do that would have waited, and might have stopped for good.
 
     """
+}
+
+// The warnings after the first section's figures, for a line whose Cut breaks down rarely.
+fn warnings_for(baseline: Baseline) -> List<Text> {
+  var line = three_stations()
+  line.stations[0].breakdowns = Breakdowns { uptime: 100 * hour, repair: hour }
+  output(line, Trials { seed: 1, shifts: 10 }, baseline).lines()[3..].map(row => Text(row.trim()))
+}
+
+test "stations that only wait are listed after the older warnings, unless the whole line jammed" {
+  var baseline = made_up_baseline()
+  for edit shift in baseline.shifts { shift.stations[2] = spending([(:starved, 8 * hour)]) }
+  baseline.shifts[0].stations[0] = spending([(:blocked, 8 * hour)])
+  for at in 1..4 {
+    baseline.shifts[at].stations[1] = spending([(:blocked, 8 * hour)])
+  }
+
+  filling: Text = "Warning: the buffers were still filling up after the warm-up. "
+    + "Try a `warmup` longer than 8h."
+  rare: Text = "Warning: these shifts meet too few of Cut's breakdowns, so the noise may be too "
+    + "small. Try `--shifts 556`."
+  expect warnings_for(baseline) == [
+    filling,
+    "Warning: blocked from start to end of a shift: Cut (1 shift), Weld (3 shifts).",
+    "Warning: starved from start to end of every shift: Paint.",
+    rare,
+  ]
+
+  baseline.shifts[9].is_jammed = true
+  expect warnings_for(baseline) == [
+    "Warning: the line jammed for good in 1 shift, with every station starved or blocked.",
+    filling,
+    rare,
+  ]
+}
+
+test "a station that works for a microsecond of a shift hasn't waited from start to end" {
+  var baseline = made_up_baseline()
+  for edit shift in baseline.shifts { shift.stations[2] = spending([(:starved, 8 * hour)]) }
+  baseline.shifts[5].stations[1] = spending([(:blocked, 8 * hour - 1), (:working, 1)])
+  baseline.shifts[5].stations[2] = spending([(:starved, 8 * hour - 1), (:working, 1)])
+  expect not warnings_for(baseline).any(row => row.contains("from start to end"))
 }
