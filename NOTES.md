@@ -1,9 +1,6 @@
 # Notes
 
 ## Open questions
-- **What happens when a rework loop fills up?** Every machine in the loop is then blocked by the next, and the spec doesn't say how that ends. We assume that they all pass their parts on at the same moment, as operators would, and the report says how often. A conveyor that can't do that would stop, unless another machine drains the loop. The swap needs every side part for all of the loop's assemblies at once, so two that share a buffer too small for both jam the line, unless the loop can go through another machine.
-- **Should an assembly reserve parts while it waits?** It reserves none, so one that takes 2 from a buffer can starve for good beside a machine that takes them one at a time.
-- **Is a limit of 8 ways around a full loop enough?** A loop with nine parallel assemblies, of which only the last spares the parts that a later one needs, is reported as jammed though it could move. Trying every way can stall the run.
 - **Should the output's noise allow for counting whole parts, as a gain's does?** A steady station with a 1250s cycle makes 23.04 parts a shift, but with 13 of 100 seeds it makes 23 in all 50 shifts, and the report says 23.00 ± 0.00. The error is a few hundredths of a part, and we leave the figure as it is.
 
 ## Rules that must always hold
@@ -24,7 +21,7 @@
 - Scrap and rework are both shares of all of a station's cycles, so together they can't exceed 100%. A reworked part can fail again.
 - A part that's sent back to an assembly's buffer counts as one of its components, and gets new ones for the rest.
 - A free slot goes to the machine that has been blocked longest, and a part to the one that has been starved longest. Ties go to the earlier station in the file. When a full loop swaps parts, its machines go ahead of any others.
-- An assembly takes all its parts at once, and reserves none while it waits. A buffer has to be able to hold what one cycle takes from it, unless that's a single part.
+- An assembly takes all its parts at once. A buffer has to be able to hold what one cycle takes from it, unless that's a single part.
 - Shifts are independent. Each follows its own warm-up from an empty line, which lasts a random time between `warmup` and twice that.
 - A line is refused if a buffer has no station on one side, a station can never get its parts, or its good parts can never ship.
 - The report warns if the whole line jams for good, in any shift. It then lists no blocked or starved stations. Otherwise it lists them in file order, by today's exact times, with the number of shifts for each blocked one. Those warnings come after the others, blocked before starved, and only a rare stop's comes later.
@@ -32,7 +29,7 @@
 - The report warns if the warm-up is under five times a station's cycle, mean repair and changeover put together, and says what would do. A warm-up of `0s` is taken as meant, and gets no warnings about its length.
 - A stop's spacing is the `every` time for breakdowns, and the batch times the cycle for changeovers. Its expected count is the station's working time in all of today's measured shifts, divided by that spacing. It's rare if that count is above 0 and under 30, and its mean length is at least a thousandth of its spacing.
 - The report warns of the rare stop with the lowest count, even with `warmup 0s`. Ties go to the earlier station, and then to breakdowns. It advises the shifts run, times 40, divided by the count and rounded up, unless that's over a million.
-- Where a full loop's assemblies are short of a shared part, up to 8 ways to each buffer are tried, each of which spares a different mix of parts. A loop that could only move by a ninth way waits, and may be reported as jammed.
+- Where a full loop's assemblies are short of a shared part, the limit of 8 ways is on the ways to each buffer, each of which spares a different mix of parts.
 - With no clear gain, the bottleneck's rivals come only from the stations that weren't left out. The noise of its lead still allows for all the line's stations.
 - The whole budget is always placed, even where it gains nothing. A budget over 12 is placed in about 12 portions.
 - A gain's noise allows for a deviation of at least half a part a shift, since only whole parts are counted.

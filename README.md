@@ -61,10 +61,19 @@ Times are in `s`, `m` or `h`. A comment begins with `# `. [examples/gearbox.line
 ## Reading the report
 
 - **Output** is the parts shipped in a shift. The rating beside it is what the line would ship with no variation, breakdowns, changeovers, scrap or rework. On a simple line, the slowest machine sets it. A line whose reworked parts ship by another route can beat it.
-- **A dead branch** gets a warning, which lists the stations that were blocked from start to end of any shift, or starved from start to end of every shift. The output and the bottleneck are then those of what still ran. If the whole line jammed, the report says that instead. A branch that jams late in a shift may get no warning.
-- **The bottleneck** is the station that adds the most output when its times are cut by 10%. If that gain is inconclusive, the report says so. If no station clearly adds any, as when stations tie, those whose gain plus noise is below the largest gain are left out, and it's the one of the rest that waits least. Too few shifts can still name the wrong station.
+- **A dead branch** gets a warning, which lists the stations that were blocked from start to end of any shift, or starved from start to end of every shift. The output and the bottleneck are then those of what still ran. If the whole line jammed, the report says that instead.
+- **The bottleneck** is the station that adds the most output when its times are cut by 10%. If that gain is inconclusive, the report says so. If no station clearly adds any, as when stations tie, those whose gain plus noise is below the largest gain are left out, and it's the one of the rest that waits least.
 - **Extra slots** are placed by trying many placements on one set of shifts, and the gain is then measured on another. It's the best placement found, and a better one may exist.
 - **Noise** is a 95% confidence interval, widened so that it holds for all the gains in a table together. A gain that's no larger is **inconclusive**. The noise can't allow for a breakdown or changeover that the shifts seldom meet. The report warns of the rarest one that's expected under 30 times, unless it's too short to matter, and says how many shifts would do.
+
+## Limits
+
+- **A full loop swaps.** When each machine in a rework loop is blocked by the next, they all pass their parts on at once, as operators would, and the report says how often. A conveyor that can't do that would stop, unless another machine drains the loop.
+- **A swap needs all its side parts at once.** Two assemblies in a loop that share a buffer too small for both will jam it, unless the loop can go through another machine.
+- **At most 8 ways around a full loop are tried.** A loop that could only move by a ninth way waits, and may be reported as jammed.
+- **An assembly reserves nothing while it waits.** One that takes 2 from a buffer can starve for good beside a machine that takes them one at a time.
+- **Too few shifts can still name the wrong station** as the bottleneck. If its gain or its lead is inconclusive, run more.
+- **A branch that jams late in a shift may get no warning.**
 
 ## What's proved and what's tested
 
@@ -91,7 +100,7 @@ Checked as it runs:
 
 Only tested:
 - When things happen, and which of the five activities gets the time. These are compared with a tick-by-tick model on generated lines, and with results from theory.
-- That a full loop swaps whenever it can, which is compared with a search of every ring on generated lines. NOTES.md gives the limit on the tool's own search.
+- That a full loop swaps whenever it can, which is compared with a search of every ring on generated lines. The tool's own search has the limit of 8 ways.
 - How the random draws are spread, the size of the noise and the rate of false alarms.
 - How good the placement is, which is compared with every placement on small lines.
 - Reading the file, turning times into percentages, the rating, the other warnings, laying out the report, and that a seed repeats it.
