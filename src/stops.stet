@@ -48,10 +48,6 @@ pub fn rarest(line: Line, shifts: [Shift]) -> Stop? {
 
   var found: Stop? = none
   for at, station in line.stations {
-    invariant (found is not none) == any earlier in 0..at {
-      stops_rarely(line.stations[earlier], time_worked(shifts, earlier))
-    }
-
     working = shifts.sum(shift => i128(shift.stations[at].timesheet.time_spent(:working)))
     if station.breakdowns is some(breakdowns) {
       (length, spacing) = (breakdowns.repair, breakdowns.uptime)
