@@ -50,4 +50,5 @@ station B
 END
 "$PROGRAM" largest.line --shifts 1000000 --slots 1000000000 --seed 18446744073709551615 > out
 grep -qF '0.00 ± 0.00 parts a shift' out
+grep -qF 'starved from start to end of every shift: B.' out
 grep -qF 'Inconclusive: the best placement' out
