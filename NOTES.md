@@ -1,7 +1,7 @@
 # Notes
 
 ## Open questions
-- **Should the output's noise allow for counting whole parts, as a gain's does?** A steady station with a 1250s cycle makes 23.04 parts a shift, but with 13 of 100 seeds it makes 23 in all 50 shifts, and the report says 23.00 ± 0.00. The error is a few hundredths of a part, and we leave the figure as it is.
+- **Is `--budget` on a line with no buffers a bad option?** The ticket says that such a line is answered as today, and also that `--budget` on a line with no costs is a bad option. We refuse it, since it has no costs.
 
 ## Rules that must always hold
 1. A buffer never holds more parts than it has slots.
@@ -13,6 +13,9 @@
 7. The same line, options and seed give the same report.
 8. A station is never named as the bottleneck when its gain plus its noise is below another's gain.
 9. A report always has a warning if a station was blocked for a whole shift, or a stop is rare.
+10. The advice never takes a buffer past its `max`, and never costs more than the budget.
+11. No payback is promised for a gain that's within the noise.
+12. `max`, `cost` and `margin` change only the advice on slots.
 
 ## Other rules
 - Cycle times are lognormal. Times between breakdowns and repair times are exponential. A changeover's time is fixed.
@@ -31,6 +34,13 @@
 - The report warns of the rare stop with the lowest count, even with `warmup 0s`. Ties go to the earlier station, and then to breakdowns. It advises the shifts run, times 40, divided by the count and rounded up, unless that's over a million.
 - Where a full loop's assemblies are short of a shared part, the limit of 8 ways is on the ways to each buffer, each of which spares a different mix of parts.
 - With no clear gain, the bottleneck's rivals come only from the stations that weren't left out. The noise of its lead still allows for all the line's stations.
-- The whole budget is always placed, even where it gains nothing. A budget over 12 is placed in about 12 portions.
-- A gain's noise allows for a deviation of at least half a part a shift, since only whole parts are counted.
-- Times go from 0.001s to 100,000h, counts and slots up to a billion, and shifts from 2 to a million.
+- `--slots` places all the slots that there's room for, even where they gain nothing, and ignores costs in choosing. More than 12 are placed in about 12 portions.
+- A buffer with no `max` always has room, even past a billion slots.
+- If any buffer has a cost, even one at its `max`, the line has costs. The first buffer that has room and no cost is then reported as the mistake.
+- `--budget` is refused beside any `--slots`, even `--slots 0`.
+- If at most 100 placements fit `--budget`, counting the empty one, the advice is the one that ships most in the search's shifts. Ties go to the cheaper, and then to more slots in the earlier buffer. With more, it never ships less there than buying all that fits in any one buffer.
+- Under `--budget`, taking one slot from any buffer in the advice lowers the output in the search's shifts. A billion to spend, at 1 a slot, takes only a few times as long as `--slots 1000000000`.
+- With nothing to advise, the section gives the first reason that applies: no buffer has room, no slot fits the budget, or no placement that was tried adds any output.
+- The payback is cost ÷ (margin × the printed total gain), rounded up, and its range uses that gain plus and minus its noise. It needs a margin, a clear total gain, and no warning in its own section. Warnings in other sections don't withhold it, and nor does filling up after `warmup 0s`, which gets no warning.
+- A gain's noise allows for a deviation of at least half a part a shift, since only whole parts are counted. The output's noise doesn't, so a steady station that makes 23.04 parts a shift can show 23.00 ± 0.00.
+- Times go from 0.001s to 100,000h, counts, slots and money up to a billion, and shifts from 2 to a million.
