@@ -21,8 +21,11 @@ spec fn gains_shown(advice: Advice) -> Int {
 }
 
 pub fn advise(line: Line, trials: Trials, baseline: Baseline, budget: Size) -> Advice {
-  require not line.buffers.is_empty(), budget >= 1
-  claim result.additions.sum(addition => addition.slots) == budget
+  require line.has_room(), budget >= 1
+
+  // No slot that the search placed is left out.
+  claim last placement.search returned extra
+    and result.additions.sum(addition => addition.slots) == extra.sum()
 
   // The search favors a placement that was lucky in the shifts that it saw. So it gets shifts of
   // its own, and the gains are measured on those that it never saw.

@@ -43,7 +43,18 @@ pub fn Station.outlets(self) -> List<Size> {
   buffers
 }
 
-pub data NamedBuffer { name: Text, slots: Size }
+pub data NamedBuffer {
+  name: Text,
+  slots: Size,
+  max_slots: Slots? = none,  // the most that there's floor space for, counting those that it has
+} where slots <= (max_slots else slots)
+
+pub fn NamedBuffer.has_room(self) -> Bool { @max_slots != @slots }
+
+// Returns how many of these extra slots the buffer can take.
+pub fn NamedBuffer.room_for(self, wanted: Size) -> Size {
+  if @max_slots is some(most) { min(wanted, most - @slots) } else { wanted }
+}
 
 pub data Line {
   shift: PositiveTime,
@@ -51,3 +62,5 @@ pub data Line {
   stations: List<Station>,
   buffers: List<NamedBuffer>,
 }
+
+pub fn Line.has_room(self) -> Bool { @buffers.any(buffer => buffer.has_room()) }

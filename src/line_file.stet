@@ -87,17 +87,27 @@ fn statements(text: Str) -> List<Statement> {
 }
 
 fn read_buffer(statement: Statement, earlier: [NamedBuffer]) -> NamedBuffer {
-  [name, word] = statement.words else fail statement.mistake("expected `buffer NAME SLOTS`")
+  expected = "expected `buffer NAME SLOTS`, which `max SLOTS` may follow"
+  [name, slots, ..] = statement.words else fail statement.mistake(expected)
   if earlier.any(buffer => buffer.name == name) {
     fail statement.mistake("there's already a buffer named {name}")
   }
 
-  slots = if word.to_int() is some(number) { Slots.of(number) } else { none }
-  NamedBuffer {
-    name,
-    slots: slots
-      else fail statement.not_a(word, "number of slots from 0 to {max_count.with_commas()}"),
+  var buffer = NamedBuffer { name, slots: statement.slots(slots, least: 0) }
+  for setting in statement.words[2..].chunks(2) {
+    match setting {
+      ["max", most] => {
+        if buffer.max_slots is not none {
+          fail statement.mistake("`max` is given twice for {name}")
+        }
+
+        buffer.max_slots = statement.slots(most, least: buffer.slots)
+      }
+      else => fail statement.mistake(expected)
+    }
   }
+
+  buffer
 }
 
 fn read_station(section: Section, buffers: [NamedBuffer]) -> Station {
@@ -187,6 +197,11 @@ fn Statement.unknown_keyword(self) -> Mistake {
 fn Statement.buffer(self, name: Str, buffers: [NamedBuffer]) -> Size {
   buffers.find_where(buffer => buffer.name == name)
     else fail @mistake("there's no buffer named {name}: add `buffer {name} SLOTS`")
+}
+
+fn Statement.slots(self, word: Str, least: Size) -> Slots {
+  if word.to_int() is some(number) and least <= number <= max_count { return number }
+  fail @not_a(word, "number of slots from {least.with_commas()} to {max_count.with_commas()}")
 }
 
 fn Statement.count(self, word: Str) -> Count {

@@ -100,3 +100,19 @@ test "damaged text is read or refused, and never panics" (at: u16, length: u8, i
     return
   }
 }
+
+test "a buffer's max goes from its present slots to a billion" {
+  most = each(8, 9, 1_000_000_000)
+  expect parse("buffer max 8 max {most}  # by the door").buffers
+    == [NamedBuffer { name: "max", slots: 8, max_slots: most }]
+
+  word = each("7", "1000000001", "8.5", "many")
+  expect after("bolts 8", "bolts 8 max {word}")
+    == "13: `{word}` isn't a number of slots from 8 to 1,000,000,000"
+}
+
+test "a buffer's setting that's repeated, cut short or misspelled is refused" {
+  expect after("bolts 8", "bolts 8 max 9 max 9") == "13: `max` is given twice for bolts"
+  expect after("bolts 8", each("bolts", "bolts 8 max", "bolts 8 9", "bolts 8 most 9"))
+    .starts_with("13: expected `buffer NAME SLOTS`")
+}

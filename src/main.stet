@@ -69,7 +69,8 @@ fn run(options: Options) uses files.read, Stdin, Stdout {
 
   if options.slots == 0 { return }
   if line.buffers.is_empty() { return print("\n" + report.no_buffers()) }
-  print("\n" + report.slots(line, advice.advise(line, trials, today, options.slots)))
+  if not line.has_room() { return print("\n" + report.no_room()) }
+  print("\n" + report.slots(line, options.slots, advice.advise(line, trials, today, options.slots)))
 }
 
 fn report_error(exit_code: u8, message: Str) -> u8 {

@@ -327,6 +327,58 @@ test "a jam of the whole line gets only its own warning" with scenarios {
   })
 }
 
+// The example line, with these settings for its five buffers.
+fn gearbox_with(settings: [Str]) -> Text {
+  var text = "", at = 0
+  for row in gearbox.utf8_lossy().lines() {
+    text += row
+    if row.starts_with("buffer") {
+      text += " {settings[at]}"
+      at += 1
+    }
+
+    text += "\n"
+  }
+
+  text
+}
+
+// Returns the report's last section.
+fn advice_on(text: Str, options: Str) -> Text {
+  result = run_command("- {options}", input: text)
+  expect result.exit_code == 0
+  "Where to " + (result.stdout.cut_text("\nWhere to ").1 else panic("there's no advice"))
+}
+
+test "slots are kept within a max" with scenarios {
+  with_tool(() => {
+    expect advice_on(gearbox_with(["", "max 3", "", "", ""]), "--slots 5") == """
+      Where to put 5 extra slots
+        The best placement found adds 15.54 ± 3.43 parts a shift.
+
+        Buffer    Slots now  Add  Gain a shift   Noise
+        castings          2   +4        +11.92  ± 2.96  clear gain
+        housings          2   +1         +4.68  ± 1.56  clear gain
+
+        A buffer's gain is with the other slots in place.
+
+      """
+  })
+}
+
+test "too little room for the slots, or none, is pointed out" with scenarios {
+  full = steady.replace("frames 2", "frames 2 max 2")
+  with_tool(() => {
+    one_free = full.replace("pins 2", "pins 2 max 3")
+    expect advice_on(one_free, "--slots 5000").starts_with(
+      "Where to put 1 extra slot\n  There's room for only 1 of the 5,000 slots.\n  Inconclusive"
+    )
+    expect advice_on(one_free, "--slots 1").starts_with("Where to put 1 extra slot\n  Inconclusive")
+    expect advice_on(full.replace("pins 2", "pins 2 max 2"), "--slots 5")
+      == "Where to put extra slots\n  No buffer has room for another slot.\n"
+  })
+}
+
 test "each kind of mistake has its message and exit code" with scenarios {
   with_tool(() => {
     expect run_on("shift 1h, station A")

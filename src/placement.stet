@@ -6,7 +6,30 @@ import ./trials { Trials }
 const portions = 12
 
 // Remembers each trial's total output, since the search often comes back to a placement.
-type Search { line: read Line, trials: Trials, scores: Map<List<Size>, Int> = Map() }
+type Search {
+  line: read Line,
+  trials: Trials,
+  rooms: List<Size>,  // how much of the budget each buffer could take
+  scores: Map<List<Size>, Int> = Map(),
+}
+
+// No buffer is taken past its max.
+pub spec fn is_within_max(line: Line, extra: [Size]) -> Bool {
+  extra.size == line.buffers.size and every at, buffer in line.buffers {
+    if buffer.max_slots is some(most) { buffer.slots + extra[at] <= most }
+  }
+}
+
+// Every buffer is taken right up to its max.
+spec fn fills_all_room(line: Line, extra: [Size]) -> Bool {
+  extra.size == line.buffers.size and every at, buffer in line.buffers {
+    buffer.max_slots is some(most) and buffer.slots + extra[at] == most
+  }
+}
+
+spec fn Search.has_room_for(self, extra: [Size]) -> Bool {
+  extra.size == @rooms.size and every at, slots in extra { slots <= @rooms[at] }
+}
 
 pub fn with_extra_slots(line: Line, extra: [Size]) -> Line {
   // Each buffer gets its own extra slots, and nothing else changes.
@@ -24,58 +47,78 @@ pub fn with_extra_slots(line: Line, extra: [Size]) -> Line {
 pub fn search(line: Line, trials: Trials, budget: Size) -> List<Size> {
   require not line.buffers.is_empty(), budget >= 1
 
-  // The whole budget is placed, and no more.
-  claim result.size == line.buffers.size and result.sum() == budget
+  // The whole budget is placed, unless the room runs out, and never more.
+  claim is_within_max(line, result)
+  claim result.sum() == budget or (result.sum() < budget and fills_all_room(line, result))
 
   // It sees only the shifts that it's given.
   claim before Trials.outputs(used, _) { used == trials }
   claim Trials.run never called
 
-  var search = Search { line, trials }
+  rooms = line.buffers.map(buffer => buffer.room_for(budget))
+  if rooms.sum() <= budget { return rooms }
+
+  var search = Search { line, trials, rooms }
   count = line.buffers.size
   portion = budget.ceil_div(portions)
-  var best = search.fill(List.filled(count, 0), budget, portion)
+  nothing = List.filled(count, Size(0))
+  var best = search.fill(nothing, budget, portion)
 
   // Adding a little at a time misses a buffer that needs many slots before any help, and buffers
   // that only help together.
-  for at in 0..count {
-    search.keep_better(edit best, plus(List.filled(count, 0), at, budget))
+  var in_one = plus(nothing, 0, rooms[0])
+  for at in 1..count {
+    search.keep_better(edit in_one, plus(nothing, at, rooms[at]))
   }
 
-  search.keep_better(
-    edit best,
-    search.fill(List.filled(count, budget / count), budget % count, portion),
-  )
+  search.keep_better(edit best, search.fill(in_one, budget, portion))
+
+  shared_out: List<Size> = rooms.map(room => min(room, budget / count))
+  search.keep_better(edit best, search.fill(shared_out, budget, portion))
 
   search.rearrange(best, portion)
 }
 
-// Adds slots a portion at a time, each where it does the most good.
-fn Search.fill(edit self, take start: List<Size>, slots: Size, portion: Size) -> List<Size> {
-  require start.size >= 1
-  claim result.size == (old start).size and result.sum() == (old start).sum() + slots
+// Adds slots a portion at a time, each where it does the most good, until the budget is placed.
+fn Search.fill(edit self, start: [Size], budget: Size, portion: Size) -> List<Size> {
+  claim if start.sum() <= budget { result.sum() == budget }
+  claim if @has_room_for(start) { @has_room_for(result) }
 
-  var extra = start, left = slots
-  while left > 0 {
-    step = min(portion, left)
-    extra = @add_where_best(extra, step)
-    left -= step
+  var extra = copy start
+  while extra.sum() < budget {
+    extra = @add_where_best(extra, min(portion, budget - extra.sum()))
   }
 
   extra
 }
 
+// Adds these slots to one buffer, or as many of them as it has room for.
 fn Search.add_where_best(edit self, extra: [Size], slots: Size) -> List<Size> {
-  claim result.size == extra.size and result.sum() == extra.sum() + slots
+  claim result.sum() <= extra.sum() + slots
+  claim if @has_room_for(extra) { @has_room_for(result) }
 
-  var best = plus(extra, 0, slots)
-  for at in 1..extra.size { @keep_better(edit best, plus(extra, at, slots)) }
-  best
+  var best: List<Size>? = none
+  for at, room in copy @rooms {
+    if extra[at] == room { continue }
+    other = plus(extra, at, min(slots, room - extra[at]))
+    if best is some(leader) and not @adds_more_per_slot(extra, other, leader) { continue }
+    best = other
+  }
+
+  best else panic("there's room for the whole budget")
+}
+
+fn Search.adds_more_per_slot(edit self, start: [Size], one: [Size], other: [Size]) -> Bool {
+  if one.sum() == other.sum() { return @score(one) > @score(other) }
+
+  i128(@score(one) - @score(start)) * (other.sum() - start.sum())
+    > i128(@score(other) - @score(start)) * (one.sum() - start.sum())
 }
 
 // Moves portions between buffers until no move helps.
 fn Search.rearrange(edit self, start: [Size], portion: Size) -> List<Size> {
-  claim result.size == start.size and result.sum() == start.sum()
+  claim result.sum() == start.sum()
+  claim if @has_room_for(start) { @has_room_for(result) }
 
   var best = copy start
   loop {
@@ -83,7 +126,7 @@ fn Search.rearrange(edit self, start: [Size], portion: Size) -> List<Size> {
     for at in 0..best.size {
       step = min(portion, best[at])
       if step > 0 {
-        @keep_better(edit best, @add_where_best(plus(best, at, -step), step))
+        @keep_better(edit best, @fill(plus(best, at, -step), start.sum(), portion))
       }
     }
 

@@ -68,3 +68,31 @@ test "no simple placement beats the search, and nor does moving one slot" {
     expect others.all(other => two_shifts.outputs(with_extra_slots(line, other)).sum() <= output)
   }
 }
+
+fn with_rooms(take line: Line, rooms: [Size?]) -> Line {
+  for at, edit buffer in line.buffers {
+    buffer.max_slots = rooms[at].map(room => buffer.slots + room)
+  }
+
+  line
+}
+
+test "slots go elsewhere once the best buffer is at its max" {
+  line = row_of(quick, unsteady, unsteady, unsteady)
+  expect search(with_rooms(line, [none, 1, none]), few_shifts, 4) == [0, 1, 3]
+  expect search(with_rooms(line, [none, 0, 0]), few_shifts, 4) == [4, 0, 0]
+}
+
+test "a buffer with room for less than a portion still gets its slots" {
+  line = with_rooms(row_of(quick, unsteady, unsteady, unsteady), [none, 2, none])
+  expect search(line, few_shifts, each(60, 1_000_000_000))[1] == 2
+}
+
+test "the budget is placed within each max, or else all the room is filled" {
+  rooms: List<Size> = [each(0, 1, 30), each(0, 2), each(0, 7)]
+  line = with_rooms(row_of(unsteady, unsteady, unsteady, unsteady), rooms.map(room => some(room)))
+  budget = each(1, 3, 9, 29, 1_000_000_000)
+  extra = search(line, few_shifts, budget)
+  expect extra.sum() == min(budget, rooms.sum())
+  expect every at, slots in extra { slots <= rooms[at] }
+}

@@ -174,7 +174,7 @@ pub fn limit(line: Line, finding: Finding) -> Text {
   section("Bottleneck: {name}", body + "\n" + grid(rows))
 }
 
-pub fn slots(line: Line, advice: Advice) -> Text {
+pub fn slots(line: Line, budget: Size, advice: Advice) -> Text {
   var rows: List<List<Text>> = [["Buffer", "Slots now", "Add", "Gain a shift", "Noise"]]
   for addition in advice.additions {
     buffer = line.buffers[addition.buffer]
@@ -182,15 +182,20 @@ pub fn slots(line: Line, advice: Advice) -> Text {
     rows.push(cells + gain_cells(addition.gain))
   }
 
-  var body = "{conclusion(advice.gain)}\n"
+  placed = advice.additions.sum(addition => addition.slots)
+  var body = ""
+  if placed < budget {
+    body += "There's room for only {placed.with_commas()} of the {budget.with_commas()} slots.\n"
+  }
+
+  body += "{conclusion(advice.gain)}\n"
   if advice.is_still_filling { body += filling_warning(line, "with these slots, ") }
   body += "\n{grid(rows)}"
   if advice.additions.size > 1 {
     body += "\nA buffer's gain is with the other slots in place.\n"
   }
 
-  budget = advice.additions.sum(addition => addition.slots)
-  section("Where to put {budget.with_noun("extra slot", "extra slots")}", body)
+  section("Where to put {placed.with_noun("extra slot", "extra slots")}", body)
 }
 
 fn conclusion(gain: Estimate) -> Text {
@@ -210,6 +215,10 @@ fn conclusion(gain: Estimate) -> Text {
 
 pub fn no_buffers() -> Text {
   section("Where to put extra slots", "This line has no buffers.")
+}
+
+pub fn no_room() -> Text {
+  section("Where to put extra slots", "No buffer has room for another slot.")
 }
 
 fn gain_cells(gain: Estimate) -> List<Text> {

@@ -23,7 +23,7 @@ test "each buffer's row has its own gain and verdict, and the total decides the 
     Addition { buffer: 0, slots: 4, gain: clear_loss },
     Addition { buffer: 2, slots: 5, gain: clear_gain },
   ]
-  expect slots(three_stations(), Advice { additions, gain: within_noise }) == """
+  expect slots(three_stations(), 9, Advice { additions, gain: within_noise }) == """
     Where to put 9 extra slots
       Inconclusive: the best placement found changes output by -2.00 a shift, within the noise of ± 2.00.
       More --shifts would lower the noise.
