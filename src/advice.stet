@@ -15,6 +15,10 @@ pub data Advice {
   is_still_filling: Bool = false,  // with these slots, so the gain may not last
 }
 
+pub fn Advice.cost(self, line: Line) -> Int {
+  @additions.sum(addition => line.buffers[addition.buffer].cost_of(addition.slots))
+}
+
 // The gains that the advice shows: one for each buffer, and their total if there are several.
 spec fn gains_shown(advice: Advice) -> Int {
   advice.additions.size + Int(advice.additions.size > 1)

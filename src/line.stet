@@ -15,6 +15,7 @@ pub type Time = Int where 0 <= it <= max_time
 pub type PositiveTime = Int where 1 <= it <= max_time
 pub type Slots = Int where 0 <= it <= max_count
 pub type Count = Int where 1 <= it <= max_count
+pub type Money = Int where 1 <= it <= max_count
 pub type FourPlaces = Decimal(4)
 pub type Percent = FourPlaces where 0 <= it <= 100
 
@@ -47,6 +48,7 @@ pub data NamedBuffer {
   name: Text,
   slots: Size,
   max_slots: Slots? = none,  // the most that there's floor space for, counting those that it has
+  cost: Money? = none,       // the price of one extra slot
 } where slots <= (max_slots else slots)
 
 pub fn NamedBuffer.has_room(self) -> Bool { @max_slots != @slots }
@@ -56,6 +58,9 @@ pub fn NamedBuffer.room_for(self, wanted: Size) -> Size {
   if @max_slots is some(most) { min(wanted, most - @slots) } else { wanted }
 }
 
+// A buffer with no cost is on a line with no costs, or else has no room.
+pub fn NamedBuffer.cost_of(self, slots: Size) -> Int { slots * (@cost else 0) }
+
 pub data Line {
   shift: PositiveTime,
   warmup: Time,
@@ -64,3 +69,5 @@ pub data Line {
 }
 
 pub fn Line.has_room(self) -> Bool { @buffers.any(buffer => buffer.has_room()) }
+
+pub fn Line.has_costs(self) -> Bool { @buffers.any(buffer => buffer.cost is not none) }

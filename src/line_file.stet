@@ -1,7 +1,7 @@
 // Reads the text that describes a line. README.md has the format.
 import ./floor { Need }
 import ./line { Breakdowns, Changeover, Count, Line, NamedBuffer, Percent, PositiveTime, Slots }
-import ./line { Station, Time, hour, max_count, max_time, minute, second }
+import ./line { Money, Station, Time, hour, max_count, max_time, minute, second }
 
 pub data Mistake { line_number: Int, message: Text }
 
@@ -28,8 +28,14 @@ type Section { heading: Statement, settings: List<(Setting, Statement)> = [] }
 const default_shift = 8 * hour
 
 pub fn parse(text: Str) -> Line {
+  // On a line with costs, no slot is free.
+  claim if succeeds and result.has_costs() {
+    every buffer in result.buffers { buffer.cost is not none or buffer.max_slots == buffer.slots }
+  }
+
   var shift: PositiveTime? = none, warmup: Time? = none
   var buffers = List<NamedBuffer>(), sections = List<Section>()
+  var buffer_statements = List<Statement>()
   for statement in statements(text) {
     match statement.keyword {
       "shift" => {
@@ -42,7 +48,10 @@ pub fn parse(text: Str) -> Line {
         if warmup is not none { fail statement.mistake("`warmup` is given twice") }
         warmup = statement.time(word)
       }
-      "buffer" => buffers.push(read_buffer(statement, buffers))
+      "buffer" => {
+        buffers.push(read_buffer(statement, buffers))
+        buffer_statements.push(statement)
+      }
       "station" => sections.push(Section { heading: statement })
       else => {
         setting = Setting.from_name(statement.keyword) else fail statement.unknown_keyword()
@@ -64,7 +73,18 @@ pub fn parse(text: Str) -> Line {
   }
 
   length = shift else default_shift
-  Line { shift: length, warmup: warmup else length, stations, buffers }
+  parsed = Line { shift: length, warmup: warmup else length, stations, buffers }
+  if parsed.has_costs() and first_unpriced(buffers) is some(at) {
+    fail buffer_statements[at].mistake(
+      "{buffers[at].name} has room for more slots, and needs a `cost` since another buffer has one"
+    )
+  }
+
+  parsed
+}
+
+fn first_unpriced(buffers: [NamedBuffer]) -> Size? {
+  buffers.find_where(buffer => buffer.has_room() and buffer.cost is none)
 }
 
 fn statements(text: Str) -> List<Statement> {
@@ -87,7 +107,7 @@ fn statements(text: Str) -> List<Statement> {
 }
 
 fn read_buffer(statement: Statement, earlier: [NamedBuffer]) -> NamedBuffer {
-  expected = "expected `buffer NAME SLOTS`, which `max SLOTS` may follow"
+  expected = "expected `buffer NAME SLOTS`, which `max SLOTS` and `cost PRICE` may follow"
   [name, slots, ..] = statement.words else fail statement.mistake(expected)
   if earlier.any(buffer => buffer.name == name) {
     fail statement.mistake("there's already a buffer named {name}")
@@ -102,6 +122,10 @@ fn read_buffer(statement: Statement, earlier: [NamedBuffer]) -> NamedBuffer {
         }
 
         buffer.max_slots = statement.slots(most, least: buffer.slots)
+      }
+      ["cost", price] => {
+        if buffer.cost is not none { fail statement.mistake("`cost` is given twice for {name}") }
+        buffer.cost = statement.price(price)
       }
       else => fail statement.mistake(expected)
     }
@@ -202,6 +226,11 @@ fn Statement.buffer(self, name: Str, buffers: [NamedBuffer]) -> Size {
 fn Statement.slots(self, word: Str, least: Size) -> Slots {
   if word.to_int() is some(number) and least <= number <= max_count { return number }
   fail @not_a(word, "number of slots from {least.with_commas()} to {max_count.with_commas()}")
+}
+
+fn Statement.price(self, word: Str) -> Money {
+  if word.to_int() is some(number) and Money.of(number) is some(price) { return price }
+  fail @not_a(word, "whole price from 1 to {max_count.with_commas()}")
 }
 
 fn Statement.count(self, word: Str) -> Count {

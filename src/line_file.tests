@@ -113,6 +113,28 @@ test "a buffer's max goes from its present slots to a billion" {
 
 test "a buffer's setting that's repeated, cut short or misspelled is refused" {
   expect after("bolts 8", "bolts 8 max 9 max 9") == "13: `max` is given twice for bolts"
-  expect after("bolts 8", each("bolts", "bolts 8 max", "bolts 8 9", "bolts 8 most 9"))
-    .starts_with("13: expected `buffer NAME SLOTS`")
+  expect after("bolts 8", "bolts 8 cost 1 max 9 cost 1") == "13: `cost` is given twice for bolts"
+  expect after(
+    "bolts 8",
+    each("bolts", "bolts 8 max", "bolts 8 max 9 cost", "bolts 8 9", "bolts 8 most 9"),
+  ).starts_with("13: expected `buffer NAME SLOTS`")
+}
+
+test "a cost goes from 1 to a billion, before or after the max" {
+  cost = each(1, 1_000_000_000)
+  expect parse(each("buffer a 2 max 5 cost {cost}", "buffer a 2 cost {cost} max 5")).buffers
+    == [NamedBuffer { name: "a", slots: 2, max_slots: 5, cost }]
+
+  word = each("0", "-1", "1000000001", "1.5", "1,000")
+  expect after("bolts 8", "bolts 8 cost {word}")
+    == "13: `{word}` isn't a whole price from 1 to 1,000,000,000"
+}
+
+test "if any buffer has a cost, every buffer with room needs one" {
+  expect after("bolts 8", each("bolts 8 cost 5", "bolts 8 max 8 cost 5"))
+    == "14: frames has room for more slots, and needs a `cost` since another buffer has one"
+  expect after("frames 0", "frames 0 cost 5").starts_with("13: bolts has room")
+  expect after("8\nbuffer frames 0", "8 cost 5\nbuffer frames 0 max 1")
+    .starts_with("14: frames has")
+  expect after("8\nbuffer frames 0", "8 cost 5\nbuffer frames 0 max 0") == "accepted"
 }

@@ -379,6 +379,38 @@ test "too little room for the slots, or none, is pointed out" with scenarios {
   })
 }
 
+test "on a line with costs, the slots are priced even if their gain is inconclusive"
+    with scenarios {
+  text = gearbox_with(["max 2", "max 2", "max 6 cost 20", "max 1", "max 3"])
+  with_tool(() => {
+    expect advice_on(text, "--slots 1 --shifts 30") == """
+      Where to put 1 extra slot
+        Inconclusive: the best placement found changes output by +0.43 a shift, within the noise of ± 0.43.
+        More --shifts would lower the noise.
+        It costs 20.
+
+        Buffer  Slots now  Add  Cost  Gain a shift   Noise
+        gears           4   +1    20         +0.43  ± 0.43  inconclusive
+
+      """
+  })
+}
+
+const press_trim_pack = """
+  station Press, starts, cycle 20s, changeover every 6 parts for 90s, gives blanks
+  station Trim, takes blanks, cycle 36s, gives trimmed
+  station Pack, takes trimmed, cycle 10s, ships
+  """.replace(",", "\n")
+
+test "a buffer with room but no cost is a mistake, beside one that has a cost" with scenarios {
+  text = "buffer blanks 1 cost 250\nbuffer trimmed 1 max 2\n{press_trim_pack}"
+  with_tool(() => {
+    result = run_command("-", input: text)
+    expect result.exit_code == 1 and result.stdout == ""
+    expect result.stderr.starts_with("bottleneck: line 2: trimmed has room")
+  })
+}
+
 test "each kind of mistake has its message and exit code" with scenarios {
   with_tool(() => {
     expect run_on("shift 1h, station A")

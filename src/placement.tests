@@ -96,3 +96,13 @@ test "the budget is placed within each max, or else all the room is filled" {
   expect extra.sum() == min(budget, rooms.sum())
   expect every at, slots in extra { slots <= rooms[at] }
 }
+
+test "costs don't change where slots go" {
+  line = row_of(quick, unsteady, unsteady, unsteady)
+  var priced = copy line
+  for at, edit buffer in priced.buffers {
+    buffer.cost = if at == 0 { 1 } else { 1_000_000 }
+  }
+
+  expect search(priced, few_shifts, 4) == search(line, few_shifts, 4)
+}

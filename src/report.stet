@@ -175,13 +175,6 @@ pub fn limit(line: Line, finding: Finding) -> Text {
 }
 
 pub fn slots(line: Line, budget: Size, advice: Advice) -> Text {
-  var rows: List<List<Text>> = [["Buffer", "Slots now", "Add", "Gain a shift", "Noise"]]
-  for addition in advice.additions {
-    buffer = line.buffers[addition.buffer]
-    cells: List<Text> = [buffer.name, buffer.slots.with_commas(), "+{addition.slots.with_commas()}"]
-    rows.push(cells + gain_cells(addition.gain))
-  }
-
   placed = advice.additions.sum(addition => addition.slots)
   var body = ""
   if placed < budget {
@@ -189,13 +182,30 @@ pub fn slots(line: Line, budget: Size, advice: Advice) -> Text {
   }
 
   body += "{conclusion(advice.gain)}\n"
+  if line.has_costs() { body += "It costs {advice.cost(line).with_commas()}.\n" }
   if advice.is_still_filling { body += filling_warning(line, "with these slots, ") }
-  body += "\n{grid(rows)}"
+  body += "\n{additions_table(line, advice)}"
   if advice.additions.size > 1 {
     body += "\nA buffer's gain is with the other slots in place.\n"
   }
 
   section("Where to put {placed.with_noun("extra slot", "extra slots")}", body)
+}
+
+fn additions_table(line: Line, advice: Advice) -> Text {
+  var headings: List<Text> = ["Buffer", "Slots now", "Add"]
+  if line.has_costs() { headings.push("Cost") }
+
+  var rows: List<List<Text>> = [headings + ["Gain a shift", "Noise"]]
+  for addition in advice.additions {
+    buffer = line.buffers[addition.buffer]
+    var cells: List<Text> = [buffer.name, buffer.slots.with_commas()]
+    cells.push("+{addition.slots.with_commas()}")
+    if line.has_costs() { cells.push(buffer.cost_of(addition.slots).with_commas()) }
+    rows.push(cells + gain_cells(addition.gain))
+  }
+
+  grid(rows)
 }
 
 fn conclusion(gain: Estimate) -> Text {
