@@ -16,6 +16,8 @@ pub type PositiveTime = Int where 1 <= it <= max_time
 pub type Slots = Int where 0 <= it <= max_count
 pub type Count = Int where 1 <= it <= max_count
 pub type Money = Int where 1 <= it <= max_count
+pub type TwoPlaces = Decimal(2)
+pub type Margin = TwoPlaces where 0.01 <= it <= 1_000_000_000
 pub type FourPlaces = Decimal(4)
 pub type Percent = FourPlaces where 0 <= it <= 100
 
@@ -66,6 +68,7 @@ pub data Line {
   warmup: Time,
   stations: List<Station>,
   buffers: List<NamedBuffer>,
+  margin: Margin? = none,  // what one more shipped part earns
 }
 
 pub fn Line.has_room(self) -> Bool { @buffers.any(buffer => buffer.has_room()) }

@@ -1,7 +1,7 @@
 // Reads the text that describes a line. README.md has the format.
 import ./floor { Need }
 import ./line { Breakdowns, Changeover, Count, Line, NamedBuffer, Percent, PositiveTime, Slots }
-import ./line { Money, Station, Time, hour, max_count, max_time, minute, second }
+import ./line { Margin, Money, Station, Time, hour, max_count, max_time, minute, second }
 
 pub data Mistake { line_number: Int, message: Text }
 
@@ -33,7 +33,7 @@ pub fn parse(text: Str) -> Line {
     every buffer in result.buffers { buffer.cost is not none or buffer.max_slots == buffer.slots }
   }
 
-  var shift: PositiveTime? = none, warmup: Time? = none
+  var shift: PositiveTime? = none, warmup: Time? = none, margin: Margin? = none
   var buffers = List<NamedBuffer>(), sections = List<Section>()
   var buffer_statements = List<Statement>()
   for statement in statements(text) {
@@ -47,6 +47,11 @@ pub fn parse(text: Str) -> Line {
         [word] = statement.words else fail statement.mistake("expected `warmup 2h`")
         if warmup is not none { fail statement.mistake("`warmup` is given twice") }
         warmup = statement.time(word)
+      }
+      "margin" => {
+        [word] = statement.words else fail statement.mistake("expected `margin 12.50`")
+        if margin is not none { fail statement.mistake("`margin` is given twice") }
+        margin = statement.margin(word)
       }
       "buffer" => {
         buffers.push(read_buffer(statement, buffers))
@@ -73,7 +78,7 @@ pub fn parse(text: Str) -> Line {
   }
 
   length = shift else default_shift
-  parsed = Line { shift: length, warmup: warmup else length, stations, buffers }
+  parsed = Line { shift: length, warmup: warmup else length, stations, buffers, margin }
   if parsed.has_costs() and first_unpriced(buffers) is some(at) {
     fail buffer_statements[at].mistake(
       "{buffers[at].name} has room for more slots, and needs a `cost` since another buffer has one"
@@ -215,7 +220,7 @@ fn Statement.not_a(self, word: Str, wanted: Str) -> Mistake {
 
 fn Statement.unknown_keyword(self) -> Mistake {
   settings = Setting.all.map(setting => setting.name).join(", ")
-  @mistake("`{@keyword}` isn't one of shift, warmup, buffer, station, {settings}")
+  @mistake("`{@keyword}` isn't one of shift, warmup, margin, buffer, station, {settings}")
 }
 
 fn Statement.buffer(self, name: Str, buffers: [NamedBuffer]) -> Size {
@@ -231,6 +236,11 @@ fn Statement.slots(self, word: Str, least: Size) -> Slots {
 fn Statement.price(self, word: Str) -> Money {
   if word.to_int() is some(number) and Money.of(number) is some(price) { return price }
   fail @not_a(word, "whole price from 1 to {max_count.with_commas()}")
+}
+
+fn Statement.margin(self, word: Str) -> Margin {
+  read_margin(word)
+    else fail @not_a(word, "margin from 0.01 to {max_count.with_commas()}, with up to 2 decimals")
 }
 
 fn Statement.count(self, word: Str) -> Count {
@@ -256,6 +266,8 @@ type Thousandths = Decimal(3)
 const time_units: List<(Text, Int)> = [("s", second), ("m", minute), ("h", hour)]
 
 fn read_count(word: Str) -> Count? { Count.of(try word.to_int()) }
+
+fn read_margin(word: Str) -> Margin? { Margin.of(try line.TwoPlaces.read(word)) }
 
 fn read_percent(word: Str) -> Percent? {
   Percent.of(try line.FourPlaces.read(try word.strip_suffix("%")))

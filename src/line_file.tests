@@ -138,3 +138,16 @@ test "if any buffer has a cost, every buffer with room needs one" {
     .starts_with("14: frames has")
   expect after("8\nbuffer frames 0", "8 cost 5\nbuffer frames 0 max 0") == "accepted"
 }
+
+test "a margin goes from 0.01 to a billion, and is given once, anywhere in the file" {
+  expect parse("margin 0.01").margin == 0.01
+  expect parse("margin 1000000000").margin == 1_000_000_000
+  expect parse(full.replace("cycle 1m", "margin 12.5\ncycle 1m"))
+    == Line { ..parse(full), margin: 12.5 }
+
+  word = each("0", "-1", "0.015", "1000000000.01", "5%")
+  expect after("warmup 0s", "margin {word}")
+    == "3: `{word}` isn't a margin from 0.01 to 1,000,000,000, with up to 2 decimals"
+  expect after("warmup 0s", each("margin", "margin 1 2")) == "3: expected `margin 12.50`"
+  expect after("warmup 0s", "margin 1\nmargin 1") == "4: `margin` is given twice"
+}

@@ -381,7 +381,7 @@ test "too little room for the slots, or none, is pointed out" with scenarios {
 
 test "on a line with costs, the slots are priced even if their gain is inconclusive"
     with scenarios {
-  text = gearbox_with(["max 2", "max 2", "max 6 cost 20", "max 1", "max 3"])
+  text = "margin 12\n" + gearbox_with(["max 2", "max 2", "max 6 cost 20", "max 1", "max 3"])
   with_tool(() => {
     expect advice_on(text, "--slots 1 --shifts 30") == """
       Where to put 1 extra slot
@@ -393,6 +393,34 @@ test "on a line with costs, the slots are priced even if their gain is inconclus
         gears           4   +1    20         +0.43  ± 0.43  inconclusive
 
       """
+  })
+}
+
+test "slots that clearly gain get a payback" with scenarios {
+  text = gearbox_with(["max 4 cost 150", "max 3 cost 900", "max 4", "max 1", "max 3 cost 5"])
+  with_tool(() => {
+    expect advice_on("margin 400\n{text}", "--slots 5") == """
+      Where to put 3 extra slots
+        There's room for only 3 of the 5 slots.
+        The best placement found adds 11.18 ± 2.53 parts a shift.
+        It costs 1,200.
+        It pays for itself in 1 shift (1 to 1 within the noise).
+
+        Buffer    Slots now  Add  Cost  Gain a shift   Noise
+        castings          2   +2   300         +7.56  ± 1.91  clear gain
+        housings          2   +1   900         +4.88  ± 1.36  clear gain
+
+        A buffer's gain is with the other slots in place.
+
+      """
+  })
+}
+
+test "max, cost and margin change nothing but the advice" with scenarios {
+  text = gearbox_with(["max 4 cost 150", "cost 900", "max 4", "max 1", "max 3"])
+  with_tool(() => {
+    expect run_command("- --shifts 5 --slots 0", input: "{text}margin 3")
+      == run_command("gearbox --shifts 5 --slots 0")
   })
 }
 

@@ -5,6 +5,7 @@ import ./baseline { Baseline }
 import ./bottleneck { Finding, speedup_percent }
 import ./line { Line, hour, minute, second }
 import ./noise { Amount, Estimate, Verdict }
+import ./payback
 import ./shift { Shift }
 import ./stops
 import ./timesheet { Activity }
@@ -183,13 +184,28 @@ pub fn slots(line: Line, budget: Size, advice: Advice) -> Text {
 
   body += "{conclusion(advice.gain)}\n"
   if line.has_costs() { body += "It costs {advice.cost(line).with_commas()}.\n" }
-  if advice.is_still_filling { body += filling_warning(line, "with these slots, ") }
+  warning = if advice.is_still_filling { filling_warning(line, "with these slots, ") } else { "" }
+  body += if warning.is_empty() { payback_sentence(line, advice) } else { warning }
   body += "\n{additions_table(line, advice)}"
   if advice.additions.size > 1 {
     body += "\nA buffer's gain is with the other slots in place.\n"
   }
 
   section("Where to put {placed.with_noun("extra slot", "extra slots")}", body)
+}
+
+fn payback_sentence(line: Line, advice: Advice) -> Text {
+  // Nobody is told that slots pay for themselves when their gain could be chance.
+  claim result.is_empty()
+    != (line.has_costs() and line.margin is not none and advice.gain.mean > advice.gain.noise)
+
+  if not line.has_costs() { return "" }
+  margin = line.margin else return ""
+  shifts = payback.estimate(advice.cost(line), margin, advice.gain) else return ""
+  noun = if shifts.expected == 1 { "shift" } else { "shifts" }
+  "It pays for itself in {shifts.expected.text().with_commas()} {noun} "
+    + "({shifts.soonest.text().with_commas()} to {shifts.latest.text().with_commas()} "
+    + "within the noise).\n"
 }
 
 fn additions_table(line: Line, advice: Advice) -> Text {

@@ -178,3 +178,44 @@ test "a station that works for a microsecond of a shift hasn't waited from start
   baseline.shifts[5].stations[2] = spending([(:starved, 8 * hour - 1), (:working, 1)])
   expect not warnings_for(baseline).any(row => row.contains("from start to end"))
 }
+
+fn priced_line() -> Line {
+  var line = Line { ..three_stations(), margin: 0.01 }
+  for edit buffer in line.buffers { buffer.cost = 1_000_000_000 }
+  line
+}
+
+// The sentences between the conclusion and the table, for a billion slots with this total gain.
+fn money_lines(line: Line, gain: Estimate, is_still_filling: Bool = false) -> List<Text> {
+  additions: List<Addition> = [Addition { buffer: 1, slots: 1_000_000_000, gain: clear_gain }]
+  text = slots(line, 1_000_000_000, Advice { additions, gain, is_still_filling })
+  text.cut_text("\n\n").0.lines()[2..].map(row => Text(row.trim()))
+}
+
+const largest_cost: Text = "It costs 1,000,000,000,000,000,000."
+
+test "the longest payback is given exactly" {
+  expect money_lines(priced_line(), clear_gain) == [
+    largest_cost,
+    "It pays for itself in 33,222,591,362,126,245,848 shifts "
+      + "(16,638,935,108,153,078,203 to 10,000,000,000,000,000,000,000 within the noise).",
+  ]
+}
+
+test "a payback needs costs, a margin and a clear total gain" {
+  expect money_lines(Line { ..three_stations(), margin: 1 }, clear_gain) == []
+  expect money_lines(Line { ..priced_line(), margin: none }, clear_gain) == [largest_cost]
+  expect money_lines(priced_line(), clear_loss) == [largest_cost]
+  expect money_lines(priced_line(), Estimate { mean: 3, noise: 3 })
+    == ["More --shifts would lower the noise.", largest_cost]
+}
+
+test "a warning takes the payback's place, but a line with no warm-up gets no warning" {
+  expect money_lines(priced_line(), clear_gain, is_still_filling: true) == [
+    largest_cost,
+    "Warning: with these slots, the buffers were still filling up after the warm-up. "
+      + "Try a `warmup` longer than 8h.",
+  ]
+  expect money_lines(Line { ..priced_line(), warmup: 0 }, clear_gain, is_still_filling: true)
+    == money_lines(priced_line(), clear_gain)
+}
