@@ -146,7 +146,7 @@ fn Search.score(edit self, extra: [Size]) -> Int {
   total
 }
 
-fn plus(extra: [Size], at: Size, slots: Int) -> List<Size> {
+pub fn plus(extra: [Size], at: Size, slots: Int) -> List<Size> {
   var changed = copy extra
   changed[at] += slots
   changed

@@ -1,0 +1,111 @@
+import ./helpers { read_line }
+
+const two_shifts = Trials { seed: 1, shifts: 2 }
+
+// Four stations in a row. Its three buffers have no slots, and these settings.
+fn row_of(stations: [Str], buffers: [Str]) -> Line {
+  read_line("""
+    shift 30m, warmup 10m
+    buffer ab 0 {buffers[0]}, buffer bc 0 {buffers[1]}, buffer cd 0 {buffers[2]}
+    station A, starts, gives ab, {stations[0]}
+    station B, takes ab, gives bc, {stations[1]}
+    station C, takes bc, gives cd, {stations[2]}
+    station D, takes cd, ships, {stations[3]}
+    """)
+}
+
+const steady = "cycle 60s"
+const unsteady = "cycle 60s, variation 60%"
+
+// Short shifts of these give many ties, and often less output for one more slot.
+const erratic = "cycle 60s, variation 90%, breaks every 10m for 5m"
+
+fn price_of(line: Line, extra: [Size]) -> Int {
+  [0, 1, 2].sum(at => if extra[at] == 0 {
+    0
+  } else {
+    extra[at] * (line.buffers[at].cost else 9999)
+  })
+}
+
+fn is_allowed(line: Line, budget: Int, extra: [Size]) -> Bool {
+  price_of(line, extra) <= budget
+    and [0, 1, 2].all(at => extra[at] <= (line.buffers[at].max_slots else budget))
+}
+
+fn shipped(line: Line, trials: Trials, extra: [Size]) -> Int {
+  var changed = copy line
+  for at in 0..3 { changed.buffers[at].slots = extra[at] }
+  trials.run(changed).sum(shift => shift.ledger.shipped)
+}
+
+// Every placement that a small budget allows, with more slots in the earlier buffers first.
+fn allowed_placements(line: Line, budget: Int) -> List<List<Size>> {
+  var found = List<List<Size>>()
+  for first in reverse 0..=budget {
+    for second in reverse 0..=budget - first {
+      for third in reverse 0..=budget - first - second {
+        if is_allowed(line, budget, [first, second, third]) { found.push([first, second, third]) }
+      }
+    }
+  }
+
+  found
+}
+
+fn best_of_all(line: Line, trials: Trials, budget: Int) -> List<Size> {
+  allowed_placements(line, budget)
+    .sorted_by(extra => (-shipped(line, trials, extra), price_of(line, extra)))[0]
+}
+
+test "with at most 100 placements, the advice is the best, then the cheapest, then the earliest" {
+  (settings, budget) = each(
+    (["cost 1", "cost 1", "cost 1"], 2),
+    (["cost 2", "cost 3 max 1", "cost 1"], 7),
+    (["max 0", "cost 5", "max 0 cost 1"], 12),
+    (["cost 1 max 3", "cost 1 max 4", "cost 1 max 4"], 11),
+  )
+  line = row_of([erratic, erratic, erratic, erratic], settings)
+  for seed in 0..15 {
+    trials = Trials { seed: u64(seed), shifts: 2 }
+    expect search(line, trials, budget) == best_of_all(line, trials, budget)
+  }
+}
+
+test "placements are listed if there are 100, counting the empty one, but not 101" {
+  stations = [steady, steady, steady, steady]
+  line = row_of(stations, ["cost 1 max 3", "cost 1 max 4", "cost 1 max 4"])
+  expect every_placement(line, 11)?.sorted() == allowed_placements(line, 11).sorted()
+
+  one_buffer = row_of(stations, ["max 0", "cost 2", "max 0"])
+  expect every_placement(one_buffer, 199)?.size == 100
+  expect every_placement(one_buffer, 200) is none
+}
+
+test "with more placements, the advice fits, beats any one buffer, and has no slot to spare" {
+  settings = each(
+    ["cost 1", "cost 1", "cost 1"],
+    ["cost 3 max 2", "cost 7", "cost 1 max 50"],
+    ["cost 1", "max 0", "cost 25"],
+  )
+  line = row_of([erratic, erratic, erratic, erratic], settings)
+  budget = each(60, 1000, 1_000_000_000)
+  expect every_placement(line, budget) is none
+  for seed in 0..15 {
+    trials = Trials { seed: u64(seed), shifts: 2 }
+    extra = search(line, trials, budget)
+    expect is_allowed(line, budget, extra)
+
+    total = shipped(line, trials, extra)
+    for at, buffer in line.buffers {
+      most = min(budget / (buffer.cost else 1), buffer.max_slots else budget)
+      expect total >= shipped(line, trials, plus([0, 0, 0], at, most))
+      if extra[at] > 0 { expect shipped(line, trials, plus(extra, at, -1)) < total }
+    }
+  }
+}
+
+test "nothing is bought for a steady line, whatever the budget" {
+  line = row_of([steady, steady, steady, steady], ["cost 2", "cost 2", "cost 2"])
+  expect search(line, two_shifts, each(1, 4, 1_000_000_000)) == [0, 0, 0]
+}
