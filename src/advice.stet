@@ -1,10 +1,13 @@
-// Places a budget of extra slots, and measures what they add.
+// Places the extra slots that a budget allows, and measures what they add.
 import ./baseline { Baseline }
-import ./line { Line }
+import ./line { Count, Line, Money }
 import ./noise { Estimate }
 import ./placement { with_extra_slots }
+import ./purchase
 import ./trials { Trials }
 import ./warmup
+
+pub type Budget = slots(Count) | money(Money)
 
 // `gain` is what these slots add when the rest of the budget is in place.
 pub data Addition { buffer: Size, slots: Size, gain: Estimate }
@@ -24,12 +27,19 @@ spec fn gains_shown(advice: Advice) -> Int {
   advice.additions.size + Int(advice.additions.size > 1)
 }
 
-pub fn advise(line: Line, trials: Trials, baseline: Baseline, budget: Size) -> Advice {
-  require line.has_room(), budget >= 1
+fn search(line: Line, trials: Trials, budget: Budget) -> List<Size> {
+  match budget {
+    :slots(count) => placement.search(line, trials, count)
+    :money(amount) => purchase.search(line, trials, amount)
+  }
+}
 
+// Returns none if there are no slots to advise.
+pub fn advise(line: Line, trials: Trials, baseline: Baseline, budget: Budget) -> Advice? {
   // No slot that the search placed is left out.
-  claim last placement.search returned extra
-    and result.additions.sum(addition => addition.slots) == extra.sum()
+  claim last search returned extra
+    and (result is none) == (extra.sum() == 0)
+    and if result is some(advice) { advice.additions.sum(each => each.slots) == extra.sum() }
 
   // The search favors a placement that was lucky in the shifts that it saw. So it gets shifts of
   // its own, and the gains are measured on those that it never saw.
@@ -37,25 +47,32 @@ pub fn advise(line: Line, trials: Trials, baseline: Baseline, budget: Size) -> A
     seen.first_shift >= trials.first_shift + trials.shifts
   }
 
+  claim before purchase.search(_, seen, _) {
+    seen.first_shift >= trials.first_shift + trials.shifts
+  }
+
   // The advice is what the search found. Each gain is measured on the shifts of `trials`, and its
   // noise allows for all the gains that are shown beside it.
-  claim last placement.search returned extra
-    and result.gain == noise.gain(
-      baseline.outputs(),
-      trials.outputs(with_extra_slots(line, extra)),
-      gains_shown(result),
-    )
-    and every addition in result.additions {
-      extra.get(addition.buffer) == addition.slots
-        and addition.gain == noise.gain(
-          trials.outputs(with_extra_slots(line, extra.with_item_at(addition.buffer, 0))),
-          trials.outputs(with_extra_slots(line, extra)),
-          gains_shown(result),
-        )
-    }
+  claim if result is some(advice) {
+    last search returned extra
+      and advice.gain == noise.gain(
+        baseline.outputs(),
+        trials.outputs(with_extra_slots(line, extra)),
+        gains_shown(advice),
+      )
+      and every addition in advice.additions {
+        extra.get(addition.buffer) == addition.slots
+          and addition.gain == noise.gain(
+            trials.outputs(with_extra_slots(line, extra.with_item_at(addition.buffer, 0))),
+            trials.outputs(with_extra_slots(line, extra)),
+            gains_shown(advice),
+          )
+      }
+  }
 
   search_trials = Trials { ..trials, first_shift: trials.first_shift + trials.shifts }
-  extra = placement.search(line, search_trials, budget)
+  extra = search(line, search_trials, budget)
+  if extra.sum() == 0 { return none }
 
   chosen = extra.count(slots => slots > 0)
   comparisons = if chosen == 1 { 1 } else { chosen + 1 }  // each buffer's gain, and their total

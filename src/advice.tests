@@ -1,9 +1,10 @@
 import ./helpers { read_line }
 
-fn advice_for(text: Str, budget: Size, seed: u64 = 1) -> Advice {
+fn advice_for(text: Str, budget: Count, seed: u64 = 1) -> Advice {
   line = read_line("shift 2h, warmup 1h, {text}")
   ten_shifts = Trials { seed, shifts: 10 }
-  advise(line, ten_shifts, baseline.measure(line, ten_shifts), budget)
+  advise(line, ten_shifts, baseline.measure(line, ten_shifts), :slots(budget))
+    else panic("there's room")
 }
 
 // Three stations in a row, whose two buffers start with these slots.

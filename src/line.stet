@@ -73,4 +73,9 @@ pub data Line {
 
 pub fn Line.has_room(self) -> Bool { @buffers.any(buffer => buffer.has_room()) }
 
+// Tells whether this much money pays for a slot in some buffer that has room.
+pub fn Line.can_buy_slot(self, money: Money) -> Bool {
+  @buffers.any(buffer => buffer.has_room() and buffer.cost_of(1) <= money)
+}
+
 pub fn Line.has_costs(self) -> Bool { @buffers.any(buffer => buffer.cost is not none) }

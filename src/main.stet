@@ -4,27 +4,36 @@
 import cli
 import io
 import system
-import ./advice
+import ./advice { Budget }
 import ./baseline
 import ./bottleneck
 import ./layout
-import ./line { Line, Slots }
+import ./line { Count, Line, Money, Slots }
 import ./line_file
 import ./report
 import ./trials { ShiftCount, Trials }
 
 // Simulates a production line, names its bottleneck, and finds where extra slots help most.
 data Options {
-  file: cli.FileOrDash,     // the line's description, or - for standard input
-  slots: Slots = 5,         // how many extra buffer slots to place; 0 skips the search
+  file: cli.FileOrDash,  // the line's description, or - for standard input
+  slots: Slots?,  // how many extra buffer slots to place, 5 by default; 0 skips the search
+  budget: Money?,  // the most to spend on slots, in place of --slots
   shifts: ShiftCount = 50,  // how many shifts each trial runs; more give less noise
-  seed: u64 = 1,            // the same seed gives the same report
-}
+  seed: u64 = 1,  // the same seed gives the same report
+} where slots is none or budget is none, "--budget can't be used with --slots"
 
 Options is cli.Cli { file as "FILE" }
 
+const default_slots = 5
+
+// Returns none if the user wants no advice on slots.
+fn Options.slot_budget(self) -> Budget? {
+  if @budget is some(amount) { return :money(amount) }
+  :slots(try Count.of(@slots else default_slots))
+}
+
 // The ways that a run can fail. Each one holds the message for the user.
-type Failure = bad_line(Text) | read_failed(Text) | write_failed(Text)
+type Failure = bad_line(Text) | bad_option(Text) | read_failed(Text) | write_failed(Text)
 
 fn read_line(file: cli.FileOrDash) -> Line {
   bytes = io.reader_or_stdin(file.path()).read_all() catch e { fail Failure.read_failed("{e}") }
@@ -54,12 +63,19 @@ fn run(options: Options) uses files.read, Stdin, Stdout {
   }
 
   claim before advice.advise(tried, used, base, budget) {
-    budget == options.slots
+    (match budget {
+      :money(amount) => options.budget == amount
+      :slots(count) => options.budget is none and count == (options.slots else 5)
+    })
       and last baseline.measure(tried, used) returned measured
       and measured == base
   }
 
   line = read_line(options.file)
+  if options.budget is not none and not line.has_costs() {
+    fail Failure.bad_option("--budget needs a line whose buffers have a `cost`")
+  }
+
   trials = Trials { seed: options.seed, shifts: options.shifts }
   today = baseline.measure(line, trials)
   print(report.output(line, trials, today))
@@ -67,10 +83,11 @@ fn run(options: Options) uses files.read, Stdin, Stdout {
   print("\n" + report.parts(line, today))
   print("\n" + report.limit(line, bottleneck.find(line, trials, today)))
 
-  if options.slots == 0 { return }
+  budget = options.slot_budget() else return
   if line.buffers.is_empty() { return print("\n" + report.no_buffers()) }
-  if not line.has_room() { return print("\n" + report.no_room()) }
-  print("\n" + report.slots(line, options.slots, advice.advise(line, trials, today, options.slots)))
+  found = advice.advise(line, trials, today, budget)
+    else return print("\n" + report.no_advice(line, budget))
+  print("\n" + report.slots(line, budget, found))
 }
 
 fn report_error(exit_code: u8, message: Str) -> u8 {
@@ -82,7 +99,7 @@ fn main() -> u8 {
   run(options) catch failure {
     return match failure {
       :bad_line(message) => report_error(1, message)
-      :read_failed(message) => report_error(2, message)
+      :bad_option(message) | :read_failed(message) => report_error(2, message)
       :write_failed(message) => report_error(3, message)
     }
   }

@@ -439,6 +439,73 @@ test "a buffer with room but no cost is a mistake, beside one that has a cost" w
   })
 }
 
+test "a budget goes to the slots that ship the most for it" with scenarios {
+  set_time_limit(120s)
+  text = gearbox_with(["max 12 cost 150", "cost 900 max 5", "max 4", "max 3 cost 1200", "max 3"])
+  with_tool(() => {
+    expect advice_on("margin 12.50\n{text}", "--budget 3000") == """
+      Where to spend 3,000
+        The best placement found adds 24.00 ± 3.97 parts a shift.
+        It costs 3,000.
+        It pays for itself in 10 shifts (9 to 12 within the noise).
+
+        Buffer    Slots now  Add   Cost  Gain a shift   Noise
+        castings          2   +8  1,200        +16.34  ± 3.72  clear gain
+        housings          2   +2  1,800         +7.86  ± 2.43  clear gain
+
+        A buffer's gain is with the other slots in place.
+
+      """
+  })
+}
+
+test "money that would add nothing is left over" with scenarios {
+  text = "margin 0.35\nbuffer blanks 0 cost 250 max 12\nbuffer trimmed 1 cost 40 max 4\n"
+  with_tool(() => {
+    expect advice_on(text + press_trim_pack, "--budget 5000") == """
+      Where to spend 5,000
+        The best placement found adds 204.14 ± 0.23 parts a shift.
+        It costs 750.
+        It pays for itself in 11 shifts (11 to 11 within the noise).
+
+        Buffer  Slots now  Add  Cost  Gain a shift   Noise
+        blanks          0   +3   750       +204.14  ± 0.23  clear gain
+
+      """
+  })
+}
+
+test "with nothing to buy, the first reason that applies is given" with scenarios {
+  (blanks, trimmed, reason) = each(
+    ("cost 250", "cost 40", "No placement that was tried adds any output."),
+    ("cost 601", "cost 600", "No placement that was tried adds any output."),
+    ("cost 601", "cost 40 max 1", "No slot fits the budget."),
+    ("cost 601 max 1", "max 1", "No buffer has room for another slot."),
+  )
+  text = "margin 2\nbuffer blanks 1 {blanks}\nbuffer trimmed 1 {trimmed}\n"
+    + press_trim_pack.replace("changeover every 6 parts for 90s", "")
+  with_tool(() => {
+    expect advice_on(text, "--budget 600") == "Where to spend 600\n  {reason}\n"
+  })
+}
+
+test "a budget is refused beside --slots, out of range or without costs" with scenarios {
+  priced = "buffer blanks 1 cost 250\nbuffer trimmed 1 cost 40\n{press_trim_pack}"
+  (text, options) = each(
+    (priced, "600 --slots 5"),
+    (priced, "600 --slots 0"),
+    (priced, "0"),
+    (priced, "1000000001"),
+    (priced, "1.5"),
+    (Text(steady), "600"),
+    (Text("station A\nstarts\nships\ncycle 1m"), "600"),
+  )
+  with_tool(() => {
+    result = run_command("- --budget {options}", input: text)
+    expect result.exit_code == 2 and result.stdout == "" and result.stderr.contains("--budget")
+  })
+}
+
 test "each kind of mistake has its message and exit code" with scenarios {
   with_tool(() => {
     expect run_on("shift 1h, station A")

@@ -45,7 +45,7 @@ pub fn with_extra_slots(line: Line, extra: [Size]) -> Line {
 // Returns the extra slots for each buffer. It's the best placement that was tried, and there may be
 // a better one.
 pub fn search(line: Line, trials: Trials, budget: Size) -> List<Size> {
-  require not line.buffers.is_empty(), budget >= 1
+  require budget >= 1
 
   // The whole budget is placed, unless the room runs out, and never more.
   claim is_within_max(line, result)

@@ -1,6 +1,6 @@
 // Words the findings. Each section is a heading and some indented lines.
 import unicode { Align }
-import ./advice { Advice }
+import ./advice { Advice, Budget }
 import ./baseline { Baseline }
 import ./bottleneck { Finding, speedup_percent }
 import ./line { Line, hour, minute, second }
@@ -175,11 +175,11 @@ pub fn limit(line: Line, finding: Finding) -> Text {
   section("Bottleneck: {name}", body + "\n" + grid(rows))
 }
 
-pub fn slots(line: Line, budget: Size, advice: Advice) -> Text {
+pub fn slots(line: Line, budget: Budget, advice: Advice) -> Text {
   placed = advice.additions.sum(addition => addition.slots)
   var body = ""
-  if placed < budget {
-    body += "There's room for only {placed.with_commas()} of the {budget.with_commas()} slots.\n"
+  if budget is :slots(asked) and placed < asked {
+    body += "There's room for only {placed.with_commas()} of the {asked.with_commas()} slots.\n"
   }
 
   body += "{conclusion(advice.gain)}\n"
@@ -191,7 +191,25 @@ pub fn slots(line: Line, budget: Size, advice: Advice) -> Text {
     body += "\nA buffer's gain is with the other slots in place.\n"
   }
 
-  section("Where to put {placed.with_noun("extra slot", "extra slots")}", body)
+  section(slots_heading(budget, placed), body)
+}
+
+pub fn no_advice(line: Line, budget: Budget) -> Text {
+  reason = match budget {
+    :money(amount) if line.can_buy_slot(amount) => "No placement that was tried adds any output."
+    :money(_) if line.has_room() => "No slot fits the budget."
+    else => "No buffer has room for another slot."
+  }
+
+  section(slots_heading(budget, 0), reason)
+}
+
+fn slots_heading(budget: Budget, placed: Int) -> Text {
+  match budget {
+    :money(amount) => "Where to spend {amount.with_commas()}"
+    :slots(_) if placed == 0 => "Where to put extra slots"
+    :slots(_) => "Where to put {placed.with_noun("extra slot", "extra slots")}"
+  }
 }
 
 fn payback_sentence(line: Line, advice: Advice) -> Text {
@@ -241,10 +259,6 @@ fn conclusion(gain: Estimate) -> Text {
 
 pub fn no_buffers() -> Text {
   section("Where to put extra slots", "This line has no buffers.")
-}
-
-pub fn no_room() -> Text {
-  section("Where to put extra slots", "No buffer has room for another slot.")
 }
 
 fn gain_cells(gain: Estimate) -> List<Text> {

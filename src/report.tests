@@ -23,7 +23,7 @@ test "each buffer's row has its own gain and verdict, and the total decides the 
     Addition { buffer: 0, slots: 4, gain: clear_loss },
     Addition { buffer: 2, slots: 5, gain: clear_gain },
   ]
-  expect slots(three_stations(), 9, Advice { additions, gain: within_noise }) == """
+  expect slots(three_stations(), :slots(9), Advice { additions, gain: within_noise }) == """
     Where to put 9 extra slots
       Inconclusive: the best placement found changes output by -2.00 a shift, within the noise of ± 2.00.
       More --shifts would lower the noise.
@@ -188,7 +188,7 @@ fn priced_line() -> Line {
 // The sentences between the conclusion and the table, for a billion slots with this total gain.
 fn money_lines(line: Line, gain: Estimate, is_still_filling: Bool = false) -> List<Text> {
   additions: List<Addition> = [Addition { buffer: 1, slots: 1_000_000_000, gain: clear_gain }]
-  text = slots(line, 1_000_000_000, Advice { additions, gain, is_still_filling })
+  text = slots(line, :slots(1_000_000_000), Advice { additions, gain, is_still_filling })
   text.cut_text("\n\n").0.lines()[2..].map(row => Text(row.trim()))
 }
 

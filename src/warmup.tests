@@ -36,8 +36,9 @@ fn expect_lasting(gain: Estimate, line: Line, changed: Line) {
 
 test "the gain from extra slots lasts, or comes with a warning" {
   line = line_with_two_exits(each(0, 3), each(6, 10, 15, 30))
-  budget = each(2, 40, 400)
+  budget = advice.Budget.slots(each(2, 40, 400))
   found = advice.advise(line, usual_trials, baseline.measure(line, usual_trials), budget)
+    else panic("there's room")
   if report.slots(line, budget, found).contains(still_filling) { return }
 
   var extra = List.filled(2, Size(0))
