@@ -63,6 +63,8 @@ pub fn NamedBuffer.room_for(self, wanted: Size) -> Size {
 // A buffer with no cost is on a line with no costs, or else has no room.
 pub fn NamedBuffer.cost_of(self, slots: Size) -> Int { slots * (@cost else 0) }
 
+pub fn NamedBuffer.can_buy_slot(self, money: Money) -> Bool { @has_room() and @cost_of(1) <= money }
+
 pub data Line {
   shift: PositiveTime,
   warmup: Time,
@@ -72,10 +74,5 @@ pub data Line {
 }
 
 pub fn Line.has_room(self) -> Bool { @buffers.any(buffer => buffer.has_room()) }
-
-// Tells whether this much money pays for a slot in some buffer that has room.
-pub fn Line.can_buy_slot(self, money: Money) -> Bool {
-  @buffers.any(buffer => buffer.has_room() and buffer.cost_of(1) <= money)
-}
 
 pub fn Line.has_costs(self) -> Bool { @buffers.any(buffer => buffer.cost is not none) }

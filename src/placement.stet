@@ -3,7 +3,7 @@ import ./line { Line }
 import ./trials { Trials }
 
 // A large budget is handed out in about this many portions, so it takes no more trials.
-const portions = 12
+pub const portions = 12
 
 // Remembers each trial's total output, since the search often comes back to a placement.
 type Search {

@@ -1,7 +1,7 @@
 // Searches for the extra slots that add the most output for a budget in money. A placement is the
 // number of extra slots for each buffer.
 import ./line { Line, Money }
-import ./placement { is_within_max, plus, with_extra_slots }
+import ./placement { is_within_max, plus, portions, with_extra_slots }
 import ./trials { Trials }
 
 // If no more placements than this fit the budget, each one is tried.
@@ -25,17 +25,11 @@ pub fn cost(line: Line, extra: [Size]) -> Int {
 // Returns the best placement that was tried, which has no slots if none of the others ships more.
 pub fn search(line: Line, trials: Trials, budget: Money) -> List<Size> {
   var search = Search(line, trials, budget)
-  if every_placement(line, budget) is some(placements) {
-    for extra in placements { _ = search.score(extra) }
-    return search.best
+  match every_placement(line, budget) {
+    some(placements) => for extra in placements { _ = search.score(extra) }
+    none => search.explore()
   }
 
-  nothing = no_slots(line)
-  for at in 0..line.buffers.size {
-    _ = search.score(with_all_that_fits(line, budget, nothing, at))
-  }
-
-  search.trim()
   search.best
 }
 
@@ -67,6 +61,28 @@ fn with_all_that_fits(line: Line, budget: Money, extra: [Size], at: Size) -> Lis
   plus(extra, at, affordable(line, budget, extra, at))
 }
 
+fn next_step(line: Line, budget: Money, extra: [Size], at: Size) -> Size {
+  min(affordable(line, budget, extra, at), slots_in_portion(line, budget, at))
+}
+
+// Returns the fewest slots that cost a portion of the budget.
+fn slots_in_portion(line: Line, budget: Money, at: Size) -> Size {
+  price = line.buffers[at].cost else return 0
+  budget.ceil_div(portions * price)
+}
+
+// Gives the same money to each buffer in which the budget could buy a slot.
+fn shared_out(line: Line, budget: Money) -> List<Size> {
+  buyers = line.buffers.count(buffer => buffer.can_buy_slot(budget))
+  var extra = no_slots(line)
+  for at in 0..extra.size {
+    price = line.buffers[at].cost else continue
+    extra = plus(extra, at, min(affordable(line, budget, extra, at), budget / buyers / price))
+  }
+
+  extra
+}
+
 fn output(line: Line, trials: Trials, extra: [Size]) -> Int {
   trials.outputs(with_extra_slots(line, extra)).sum()
 }
@@ -90,6 +106,72 @@ fn Search.score(edit self, extra: [Size]) -> Int {
   }
 
   total
+}
+
+fn Search.explore(edit self) {
+  nothing = no_slots(@line)
+  for at in 0..nothing.size { _ = @score(with_all_that_fits(@line, @budget, nothing, at)) }
+
+  // Buying a step at a time misses buffers that only help together, so it also starts from an even
+  // share of the money for each.
+  @fill(nothing)
+  @fill(shared_out(@line, @budget))
+
+  loop {
+    @trim()
+    before = copy @best
+    @spend_rest()
+    @trade()
+    if @best == before { return }
+  }
+}
+
+// Buys a step at a time, each where it adds the most for its price, while any step adds output.
+fn Search.fill(edit self, start: [Size]) {
+  var extra = copy start
+  while @best_step(extra) is some(next) { extra = next }
+}
+
+fn Search.best_step(edit self, extra: [Size]) -> List<Size>? {
+  now = @score(extra)
+  var next: List<Size>? = none, best_rate = 0.0
+  for at in 0..extra.size {
+    slots = next_step(@line, @budget, extra, at)
+    if slots == 0 { continue }
+    other = plus(extra, at, slots)
+    rate = F64(@score(other) - now) / F64(@line.buffers[at].cost_of(slots))
+    if rate > best_rate { (next, best_rate) = (other, rate) }
+  }
+
+  next
+}
+
+// Tries the money that's left over in each buffer.
+fn Search.spend_rest(edit self) {
+  for at in 0..@best.size {
+    _ = @score(with_all_that_fits(@line, @budget, @best, at))
+    @trim_buffer(at)
+  }
+}
+
+// For each buffer that's short of money for its next step, tries giving up slots in another.
+fn Search.trade(edit self) {
+  for to in 0..@best.size {
+    for from in 0..@best.size {
+      if from != to and traded(@line, @budget, @best, from, to) is some(other) { _ = @score(other) }
+    }
+  }
+}
+
+// Returns none if `to` can pay for its step already, or `from` has no slots to give up.
+fn traded(line: Line, budget: Money, extra: [Size], from: Size, to: Size) -> List<Size>? {
+  buyer = line.buffers[to]
+  wanted = buyer.room_for(extra[to] + slots_in_portion(line, budget, to)) - extra[to]
+  shortfall = buyer.cost_of(wanted) - (budget - cost(line, extra))
+  if shortfall <= 0 or extra[from] == 0 { return none }
+
+  given_up = min(extra[from], shortfall.ceil_div(try line.buffers[from].cost))
+  with_all_that_fits(line, budget, plus(extra, from, -given_up), to)
 }
 
 // Takes slots from the best placement, until taking one more from any buffer lowers its output.

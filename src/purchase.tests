@@ -1,4 +1,5 @@
 import ./helpers { read_line }
+import ./line { hour }
 
 const two_shifts = Trials { seed: 1, shifts: 2 }
 
@@ -108,4 +109,45 @@ test "with more placements, the advice fits, beats any one buffer, and has no sl
 test "nothing is bought for a steady line, whatever the budget" {
   line = row_of([steady, steady, steady, steady], ["cost 2", "cost 2", "cost 2"])
   expect search(line, two_shifts, each(1, 4, 1_000_000_000)) == [0, 0, 0]
+}
+
+test "with more placements, it comes within 1% of the best of them all" {
+  set_time_limit(120s)
+  (settings, budget) = each(
+    (["cost 1", "cost 1", "cost 1"], 9),
+    (["cost 1", "cost 12", "cost 2"], 30),
+    (["cost 9", "cost 1", "cost 14"], 45),
+    (["cost 2 max 3", "cost 20", "cost 1"], 44),
+  )
+  stations = [unsteady, "cycle 45s, breaks every 20m for 4m", each(steady, unsteady), unsteady]
+  line = Line { ..row_of(stations, settings), shift: 2 * hour }
+  trials = Trials { seed: 1, shifts: 4 }
+  expect every_placement(line, budget) is none
+  expect shipped(line, trials, search(line, trials, budget)) * 100
+    >= shipped(line, trials, best_of_all(line, trials, budget)) * 99
+}
+
+// Fit needs both parts, and both feeders stop for the same long changeover after each batch.
+test "slots that only help together are bought together" {
+  feeder = "starts, cycle 1s, changeover every 10 parts for 9m"
+  line = read_line("""
+    shift 2h, warmup 1h, buffer a 0 cost 1, buffer b 0 cost 1
+    station A, gives a, {feeder}
+    station B, gives b, {feeder}
+    station Fit, takes a, takes b, ships, cycle 1m
+    """)
+  extra = search(line, two_shifts, each(20, 1_000_000_000))
+  expect output(line, two_shifts, extra) == 2 * 120
+}
+
+// With more than one buffer, --slots takes at least 13 trials for each.
+test "a billion to spend takes under 40 trials for each buffer" {
+  station = each(steady, unsteady, erratic)
+  row = row_of([station, station, station, station], ["cost 1", "cost 1", "cost 1"])
+  for seed in 0..10 {
+    line = Line { ..row, shift: 8 * hour }
+    var search = Search(line, Trials { seed: u64(seed), shifts: 2 }, 1_000_000_000)
+    search.explore()
+    expect search.scores.size < 40 * 3
+  }
 }

@@ -196,7 +196,8 @@ pub fn slots(line: Line, budget: Budget, advice: Advice) -> Text {
 
 pub fn no_advice(line: Line, budget: Budget) -> Text {
   reason = match budget {
-    :money(amount) if line.can_buy_slot(amount) => "No placement that was tried adds any output."
+    :money(amount) if line.buffers.any(buffer => buffer.can_buy_slot(amount)) =>
+      "No placement that was tried adds any output."
     :money(_) if line.has_room() => "No slot fits the budget."
     else => "No buffer has room for another slot."
   }
