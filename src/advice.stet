@@ -15,11 +15,8 @@ pub data Addition { buffer: Size, slots: Size, gain: Estimate }
 pub data Advice {
   additions: List<Addition>,
   gain: Estimate,
+  cost: Int = 0,
   is_still_filling: Bool = false,  // with these slots, so the gain may not last
-}
-
-pub fn Advice.cost(self, line: Line) -> Int {
-  @additions.sum(addition => line.buffers[addition.buffer].cost_of(addition.slots))
 }
 
 // The gains that the advice shows: one for each buffer, and their total if there are several.
@@ -28,6 +25,13 @@ spec fn gains_shown(advice: Advice) -> Int {
 }
 
 fn search(line: Line, trials: Trials, budget: Budget) -> List<Size> {
+  claim placement.is_within_max(line, result)
+  claim match budget {
+    :slots(count) =>
+      result.sum() == count or (result.sum() < count and placement.fills_all_room(line, result))
+    :money(amount) => purchase.price_of(line, result) <= amount
+  }
+
   match budget {
     :slots(count) => placement.search(line, trials, count)
     :money(amount) => purchase.search(line, trials, amount)
@@ -36,10 +40,15 @@ fn search(line: Line, trials: Trials, budget: Budget) -> List<Size> {
 
 // Returns none if there are no slots to advise.
 pub fn advise(line: Line, trials: Trials, baseline: Baseline, budget: Budget) -> Advice? {
-  // No slot that the search placed is left out.
-  claim last search returned extra
-    and (result is none) == (extra.sum() == 0)
-    and if result is some(advice) { advice.additions.sum(each => each.slots) == extra.sum() }
+  // The advice never takes a buffer past its max, and never costs more than the budget.
+  claim if result is some(advice) {
+    every addition in advice.additions {
+      line.buffers.get(addition.buffer) is some(buffer)
+        and if buffer.max_slots is some(most) { buffer.slots + addition.slots <= most }
+    }
+  }
+
+  claim if result is some(advice) and budget is :money(amount) { advice.cost <= amount }
 
   // The search favors a placement that was lucky in the shifts that it saw. So it gets shifts of
   // its own, and the gains are measured on those that it never saw.
@@ -51,28 +60,40 @@ pub fn advise(line: Line, trials: Trials, baseline: Baseline, budget: Budget) ->
     seen.first_shift >= trials.first_shift + trials.shifts
   }
 
-  // The advice is what the search found. Each gain is measured on the shifts of `trials`, and its
-  // noise allows for all the gains that are shown beside it.
-  claim if result is some(advice) {
-    last search returned extra
-      and advice.gain == noise.gain(
-        baseline.outputs(),
-        trials.outputs(with_extra_slots(line, extra)),
-        gains_shown(advice),
-      )
-      and every addition in advice.additions {
-        extra.get(addition.buffer) == addition.slots
-          and addition.gain == noise.gain(
-            trials.outputs(with_extra_slots(line, extra.with_item_at(addition.buffer, 0))),
-            trials.outputs(with_extra_slots(line, extra)),
-            gains_shown(advice),
-          )
-      }
-  }
+  // The advice is what the search found for this line and budget.
+  claim last search(line, _, budget) returned extra
+    and if extra.sum() == 0 {
+      result is none
+    } else {
+      result == assess(line, trials, baseline, extra)
+    }
 
   search_trials = Trials { ..trials, first_shift: trials.first_shift + trials.shifts }
   extra = search(line, search_trials, budget)
   if extra.sum() == 0 { return none }
+  assess(line, trials, baseline, extra)
+}
+
+fn assess(line: Line, trials: Trials, baseline: Baseline, extra: [Size]) -> Advice {
+  require extra.size == line.buffers.size, extra.sum() >= 1
+  claim result.additions.sum(addition => addition.slots) == extra.sum()
+  claim result.cost == purchase.price_of(line, extra)
+
+  // Each gain is measured on the shifts of `trials`, and its noise allows for all the gains that
+  // are shown beside it.
+  claim result.gain == noise.gain(
+    baseline.outputs(),
+    trials.outputs(with_extra_slots(line, extra)),
+    gains_shown(result),
+  )
+  claim every addition in result.additions {
+    extra.get(addition.buffer) == addition.slots
+      and addition.gain == noise.gain(
+        trials.outputs(with_extra_slots(line, extra.with_item_at(addition.buffer, 0))),
+        trials.outputs(with_extra_slots(line, extra)),
+        gains_shown(result),
+      )
+  }
 
   chosen = extra.count(slots => slots > 0)
   comparisons = if chosen == 1 { 1 } else { chosen + 1 }  // each buffer's gain, and their total
@@ -106,6 +127,7 @@ pub fn advise(line: Line, trials: Trials, baseline: Baseline, budget: Budget) ->
   Advice {
     additions,
     gain: noise.gain(baseline.outputs(), outputs, comparisons),
+    cost: purchase.cost(line, extra),
     is_still_filling: warmup.is_still_filling(trials.run(with_extra_slots(line, extra))),
   }
 }

@@ -21,14 +21,14 @@ pub spec fn is_within_max(line: Line, extra: [Size]) -> Bool {
 }
 
 // Every buffer is taken right up to its max.
-spec fn fills_all_room(line: Line, extra: [Size]) -> Bool {
+pub spec fn fills_all_room(line: Line, extra: [Size]) -> Bool {
   extra.size == line.buffers.size and every at, buffer in line.buffers {
     buffer.max_slots is some(most) and buffer.slots + extra[at] == most
   }
 }
 
-spec fn Search.has_room_for(self, extra: [Size]) -> Bool {
-  extra.size == @rooms.size and every at, slots in extra { slots <= @rooms[at] }
+spec fn is_within(extra: [Size], rooms: [Size]) -> Bool {
+  extra.size == rooms.size and every at, slots in extra { slots <= rooms[at] }
 }
 
 pub fn with_extra_slots(line: Line, extra: [Size]) -> Line {
@@ -68,12 +68,15 @@ pub fn search(line: Line, trials: Trials, budget: Size) -> List<Size> {
   // that only help together.
   var in_one = plus(nothing, 0, rooms[0])
   for at in 1..count {
+    invariant in_one.sum() <= budget
+
     search.keep_better(edit in_one, plus(nothing, at, rooms[at]))
   }
 
   search.keep_better(edit best, search.fill(in_one, budget, portion))
 
   shared_out: List<Size> = rooms.map(room => min(room, budget / count))
+  proof sum_bounds(shared_out, slots => slots, 0, budget / count)
   search.keep_better(edit best, search.fill(shared_out, budget, portion))
 
   search.rearrange(best, portion)
@@ -82,7 +85,7 @@ pub fn search(line: Line, trials: Trials, budget: Size) -> List<Size> {
 // Adds slots a portion at a time, each where it does the most good, until the budget is placed.
 fn Search.fill(edit self, start: [Size], budget: Size, portion: Size) -> List<Size> {
   claim if start.sum() <= budget { result.sum() == budget }
-  claim if @has_room_for(start) { @has_room_for(result) }
+  claim @rooms == old @rooms and if is_within(start, @rooms) { is_within(result, @rooms) }
 
   var extra = copy start
   while extra.sum() < budget {
@@ -95,7 +98,7 @@ fn Search.fill(edit self, start: [Size], budget: Size, portion: Size) -> List<Si
 // Adds these slots to one buffer, or as many of them as it has room for.
 fn Search.add_where_best(edit self, extra: [Size], slots: Size) -> List<Size> {
   claim result.sum() <= extra.sum() + slots
-  claim if @has_room_for(extra) { @has_room_for(result) }
+  claim @rooms == old @rooms and if is_within(extra, @rooms) { is_within(result, @rooms) }
 
   var best: List<Size>? = none
   for at, room in copy @rooms {
@@ -118,7 +121,7 @@ fn Search.adds_more_per_slot(edit self, start: [Size], one: [Size], other: [Size
 // Moves portions between buffers until no move helps.
 fn Search.rearrange(edit self, start: [Size], portion: Size) -> List<Size> {
   claim result.sum() == start.sum()
-  claim if @has_room_for(start) { @has_room_for(result) }
+  claim @rooms == old @rooms and if is_within(start, @rooms) { is_within(result, @rooms) }
 
   var best = copy start
   loop {
@@ -135,6 +138,8 @@ fn Search.rearrange(edit self, start: [Size], portion: Size) -> List<Size> {
 }
 
 fn Search.keep_better(edit self, edit best: List<Size>, take other: List<Size>) {
+  claim @rooms == old @rooms and (best == old best or best == old other)
+
   if @score(other) > @score(best) { best = other }
 }
 

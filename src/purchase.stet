@@ -12,11 +12,40 @@ type Search {
   line: read Line,
   trials: Trials,
   budget: Money,
-  scores: Map<List<Size>, Int>,
+  scores: Map<List<Size>, Int> = Map(),
   best: List<Size>,
+  best_score: Int,
+}
+  claim fits(@line, @budget, @best) and @best_score == output(@line, @trials, @best)
+  claim every extra, total in @scores {
+    total == output(@line, @trials, extra)
+      and total <= @best_score
+      and if total == @best_score { price_of(@line, extra) >= price_of(@line, @best) }
+  }
+  // The best placement never gets worse, and every trial runs the same shifts.
+  claim every method { @best_score >= old @best_score }
+  claim every method {
+    before Trials.outputs(used, _) { used == old @trials }
+  }
+
+spec fn price_at(line: Line, extra: [Size], at: Int) -> Int {
+  (extra.get(at) else 0) * (line.buffers.get(at)?.cost else 0)
+}
+
+pub spec fn price_of(line: Line, extra: [Size]) -> Int {
+  range_list(0, line.buffers.size).sum(at => price_at(line, extra, at))
+}
+
+// The placement is within each max and the budget, and has no slot whose price is unknown.
+spec fn fits(line: Line, budget: Int, extra: [Size]) -> Bool {
+  is_within_max(line, extra)
+    and price_of(line, extra) <= budget
+    and every at, slots in extra { slots == 0 or line.buffers[at].cost is not none }
 }
 
 pub fn cost(line: Line, extra: [Size]) -> Int {
+  claim result == price_of(line, extra)
+
   var total = 0
   for at, buffer in line.buffers { total += buffer.cost_of(extra[at]) }
   total
@@ -24,23 +53,54 @@ pub fn cost(line: Line, extra: [Size]) -> Int {
 
 // Returns the best placement that was tried, which has no slots if none of the others ships more.
 pub fn search(line: Line, trials: Trials, budget: Money) -> List<Size> {
+  claim fits(line, budget, result)
+
+  // No money is spent on a slot that adds nothing.
+  claim every at in 0..result.size {
+    if result[at] > 0 {
+      output(line, trials, plus(result, at, -1)) < output(line, trials, result)
+    }
+  }
+
+  // It ships no less than all that fits in any one buffer.
+  claim every at in 0..line.buffers.size {
+    output(line, trials, all_in_one(line, budget, at)) <= output(line, trials, result)
+  }
+
+  // It sees only the shifts that it's given.
+  claim before Trials.outputs(used, _) { used == trials }
+  claim Trials.run never called
+
   var search = Search(line, trials, budget)
+  for at in 0..line.buffers.size {
+    invariant every earlier in 0..at {
+      output(line, trials, all_in_one(line, budget, earlier)) <= search.best_score
+    }
+
+    _ = search.score(all_in_one(line, budget, at))
+  }
+
   match every_placement(line, budget) {
-    some(placements) => for extra in placements { _ = search.score(extra) }
+    some(placements) => search.score_each(placements)
     none => search.explore()
   }
 
+  search.trim()
   search.best
 }
 
 // Returns all the placements that fit the budget, or none if there are more than a few.
 fn every_placement(line: Line, budget: Money) -> List<List<Size>>? {
+  claim if result is some(placements) {
+    every extra in placements { fits(line, budget, extra) }
+  }
+
   var placements: List<List<Size>> = [no_slots(line)]
   for at in 0..line.buffers.size {
     for earlier in copy placements {
-      for slots in 1..=affordable(line, budget, earlier, at) {
+      for slots in 1..=buy(line, budget, earlier, at, budget)[at] {
         if placements.size == few_placements { return none }
-        placements.push(plus(earlier, at, slots))
+        placements.push(buy(line, budget, earlier, at, slots))
       }
     }
   }
@@ -48,36 +108,84 @@ fn every_placement(line: Line, budget: Money) -> List<List<Size>>? {
   placements
 }
 
-fn no_slots(line: Line) -> List<Size> { List.filled(line.buffers.size, 0) }
+fn no_slots(line: Line) -> List<Size> {
+  claim result.size == line.buffers.size and every slots in result { slots == 0 }
+  claim price_of(line, result) == 0
 
-// Returns how many more slots this buffer has room for, and the rest of the budget pays for.
-fn affordable(line: Line, budget: Money, extra: [Size], at: Size) -> Size {
+  List.filled(line.buffers.size, 0)
+}
+
+// Adds as many of the wanted slots as this buffer has room for, and the rest of the budget pays
+// for.
+fn buy(line: Line, budget: Money, extra: [Size], at: Size, wanted: Size) -> List<Size> {
+  proved require fits(line, budget, extra)
+  claim fits(line, budget, result)
+
+  // It stops short only at the buffer's max, or when another slot would cost too much.
+  claim result == extra.with_item_at(at, result[at])
+  claim if line.buffers[at].cost is some(price) {
+    result[at] == extra[at] + wanted
+      or line.buffers[at].max_slots == line.buffers[at].slots + result[at]
+      or price_of(line, result) + price > budget
+  }
+
   buffer = line.buffers[at]
-  price = buffer.cost else return 0
-  buffer.room_for(extra[at] + (budget - cost(line, extra)) / price) - extra[at]
+  price = buffer.cost else return extra
+  slots = min(wanted, (budget - cost(line, extra)) / price)
+  bought = plus(extra, at, buffer.room_for(extra[at] + slots) - extra[at])
+  proof price_changes_at(line, extra, bought, at)
+  bought
 }
 
-fn with_all_that_fits(line: Line, budget: Money, extra: [Size], at: Size) -> List<Size> {
-  plus(extra, at, affordable(line, budget, extra, at))
+fn give_up(line: Line, extra: [Size], at: Size, slots: Size) -> List<Size> {
+  claim result == plus(extra, at, -slots)
+  claim if line.buffers.get(at)?.cost is some(price) {
+    price_of(line, result) == price_of(line, extra) - slots * price
+  }
+
+  fewer = plus(extra, at, -slots)
+  proof price_changes_at(line, extra, fewer, at)
+  fewer
 }
 
-fn next_step(line: Line, budget: Money, extra: [Size], at: Size) -> Size {
-  min(affordable(line, budget, extra, at), slots_in_portion(line, budget, at))
+proof fn price_changes_at(line: Line, before: [Size], after: [Size], at: Size) {
+  require at < before.size, after.size == before.size
+  require every other in 0..before.size { other == at or after[other] == before[other] }
+  claim price_of(line, after) - price_at(line, after, at)
+    == price_of(line, before) - price_at(line, before, at)
+
+  if at < line.buffers.size {
+    sum_differs_at(
+      range_list(0, line.buffers.size),
+      at,
+      each => price_at(line, after, each),
+      each => price_at(line, before, each),
+    )
+  }
 }
 
-// Returns the fewest slots that cost a portion of the budget.
-fn slots_in_portion(line: Line, budget: Money, at: Size) -> Size {
+fn all_in_one(line: Line, budget: Money, at: Size) -> List<Size> {
+  claim fits(line, budget, result)
+
+  buy(line, budget, no_slots(line), at, budget)
+}
+
+// A buffer's step is the fewest slots that cost a portion of the budget.
+fn step(line: Line, budget: Money, at: Size) -> Size {
   price = line.buffers[at].cost else return 0
   budget.ceil_div(portions * price)
 }
 
 // Gives the same money to each buffer in which the budget could buy a slot.
 fn shared_out(line: Line, budget: Money) -> List<Size> {
+  claim fits(line, budget, result)
+
   buyers = line.buffers.count(buffer => buffer.can_buy_slot(budget))
   var extra = no_slots(line)
-  for at in 0..extra.size {
-    price = line.buffers[at].cost else continue
-    extra = plus(extra, at, min(affordable(line, budget, extra, at), budget / buyers / price))
+  for at, buffer in line.buffers {
+    if buffer.cost is some(price) {
+      extra = buy(line, budget, extra, at, budget / buyers / price)
+    }
   }
 
   extra
@@ -89,32 +197,40 @@ fn output(line: Line, trials: Trials, extra: [Size]) -> Int {
 
 fn Search.new(line: Line, trials: Trials, budget: Money) -> Search {
   best = no_slots(line)
-  Search { line, trials, budget, scores: Map.of_pairs([(best, output(line, trials, best))]), best }
+  best_score = output(line, trials, best)
+  Search { line, trials, budget, scores: Map.of_pairs([(best, best_score)]), best, best_score }
 }
 
 // Returns a placement's total output, and keeps that placement if it's the best so far.
 fn Search.score(edit self, extra: [Size]) -> Int {
+  proved require fits(@line, @budget, extra)
+  claim result == output(@line, @trials, extra) and result <= @best_score
+  claim @best == old @best or @best == extra
+  claim if result == @best_score { price_of(@line, extra) >= price_of(@line, @best) }
+
   if @scores.get(extra) is some(known) { return known }
 
-  total = output(@line, @trials, extra)
-  to_beat = @scores.get(@best) else panic("the best placement has been tried")
-  @scores[extra] = total
-
   // Ties go to the cheaper, and then to more slots in the earlier buffer.
-  if (total, -cost(@line, extra), extra) > (to_beat, -cost(@line, @best), @best[..]) {
+  total = output(@line, @trials, extra)
+  if (total, -cost(@line, extra), extra) > (@best_score, -cost(@line, @best), @best[..]) {
     @best = extra
+    @best_score = total
   }
 
+  @scores[extra] = total
   total
 }
 
-fn Search.explore(edit self) {
-  nothing = no_slots(@line)
-  for at in 0..nothing.size { _ = @score(with_all_that_fits(@line, @budget, nothing, at)) }
+fn Search.score_each(edit self, placements: [List<Size>]) {
+  proved require every extra in placements { fits(@line, @budget, extra) }
 
+  for extra in placements { _ = @score(extra) }
+}
+
+fn Search.explore(edit self) {
   // Buying a step at a time misses buffers that only help together, so it also starts from an even
   // share of the money for each.
-  @fill(nothing)
+  @fill(no_slots(@line))
   @fill(shared_out(@line, @budget))
 
   loop {
@@ -128,18 +244,22 @@ fn Search.explore(edit self) {
 
 // Buys a step at a time, each where it adds the most for its price, while any step adds output.
 fn Search.fill(edit self, start: [Size]) {
+  proved require fits(@line, @budget, start)
+
   var extra = copy start
   while @best_step(extra) is some(next) { extra = next }
 }
 
 fn Search.best_step(edit self, extra: [Size]) -> List<Size>? {
+  proved require fits(@line, @budget, extra)
+  claim if result is some(next) { fits(@line, @budget, next) }
+
   now = @score(extra)
   var next: List<Size>? = none, best_rate = 0.0
   for at in 0..extra.size {
-    slots = next_step(@line, @budget, extra, at)
-    if slots == 0 { continue }
-    other = plus(extra, at, slots)
-    rate = F64(@score(other) - now) / F64(@line.buffers[at].cost_of(slots))
+    other = buy(@line, @budget, extra, at, step(@line, @budget, at))
+    if other[at] == extra[at] { continue }
+    rate = F64(@score(other) - now) / F64(@line.buffers[at].cost_of(other[at] - extra[at]))
     if rate > best_rate { (next, best_rate) = (other, rate) }
   }
 
@@ -149,8 +269,8 @@ fn Search.best_step(edit self, extra: [Size]) -> List<Size>? {
 // Tries the money that's left over in each buffer.
 fn Search.spend_rest(edit self) {
   for at in 0..@best.size {
-    _ = @score(with_all_that_fits(@line, @budget, @best, at))
-    @trim_buffer(at)
+    _ = @score(buy(@line, @budget, @best, at, @budget))
+    _ = @trim_buffer(at)
   }
 }
 
@@ -165,37 +285,68 @@ fn Search.trade(edit self) {
 
 // Returns none if `to` can pay for its step already, or `from` has no slots to give up.
 fn traded(line: Line, budget: Money, extra: [Size], from: Size, to: Size) -> List<Size>? {
+  proved require fits(line, budget, extra)
+  claim if result is some(other) { fits(line, budget, other) }
+
   buyer = line.buffers[to]
-  wanted = buyer.room_for(extra[to] + slots_in_portion(line, budget, to)) - extra[to]
+  wanted = buyer.room_for(extra[to] + step(line, budget, to)) - extra[to]
   shortfall = buyer.cost_of(wanted) - (budget - cost(line, extra))
   if shortfall <= 0 or extra[from] == 0 { return none }
 
-  given_up = min(extra[from], shortfall.ceil_div(try line.buffers[from].cost))
-  with_all_that_fits(line, budget, plus(extra, from, -given_up), to)
+  slots = min(extra[from], shortfall.ceil_div(try line.buffers[from].cost))
+  buy(line, budget, give_up(line, extra, from, slots), to, budget)
 }
 
 // Takes slots from the best placement, until taking one more from any buffer lowers its output.
 fn Search.trim(edit self) {
+  claim every at in 0..@best.size {
+    if @best[at] > 0 { output(@line, @trials, plus(@best, at, -1)) < @best_score }
+  }
+
   loop {
-    before = copy @best
-    for at in 0..before.size { @trim_buffer(at) }
-    if @best == before { return }
+    var is_changed = false
+    for at in 0..@line.buffers.size {
+      invariant is_changed or every earlier in 0..at {
+        if @best[earlier] > 0 {
+          output(@line, @trials, plus(@best, earlier, -1)) < @best_score
+        }
+      }
+
+      if @trim_buffer(at) { is_changed = true }
+    }
+
+    if not is_changed { return }
   }
 }
 
-fn Search.trim_buffer(edit self, at: Size) {
-  if @best[at] == 0 or not @is_enough(at, @best[at] - 1) or @is_enough(at, 0) { return }
-
-  // Few of a billion slots are ever used, so this bisects by the geometric mean.
-  var too_few = 0
-  while too_few + 1 < @best[at] {
-    middle = ((too_few + 1) * @best[at]).isqrt()
-    if not @is_enough(at, middle) { too_few = middle }
+// Tells whether the buffer had any slots to spare.
+fn Search.trim_buffer(edit self, at: Size) -> Bool {
+  claim if not result { @best == old @best }
+  claim if not result and @best[at] > 0 {
+    output(@line, @trials, plus(@best, at, -1)) < @best_score
   }
+
+  if @best[at] == 0 or not @can_spare(at, 1) { return false }
+
+  // Few of a billion slots are ever used, so this tries 0, and then bisects by the geometric mean.
+  var least = 0
+  while least < @best[at] {
+    middle = (least * @best[at]).isqrt()
+    if not @can_spare(at, @best[at] - middle) { least = middle + 1 }
+  }
+
+  true
 }
 
-// Tries the best placement with only these slots in one buffer, and tells whether that's now best.
-fn Search.is_enough(edit self, at: Size, slots: Size) -> Bool {
-  _ = @score(plus(@best, at, slots - @best[at]))
-  @best[at] == slots
+// Takes these slots from one buffer of the best placement, unless that would lower its output.
+fn Search.can_spare(edit self, at: Size, slots: Size) -> Bool {
+  require 1 <= slots <= @best[at]
+  claim if not result {
+    @best == old @best and output(@line, @trials, plus(@best, at, -slots)) < @best_score
+  }
+
+  fewer = give_up(@line, @best, at, slots)
+  prove fits(@line, @budget, fewer)
+  _ = @score(fewer)
+  @best == fewer
 }

@@ -21,7 +21,7 @@ const unsteady = "cycle 60s, variation 60%"
 // Short shifts of these give many ties, and often less output for one more slot.
 const erratic = "cycle 60s, variation 90%, breaks every 10m for 5m"
 
-fn price_of(line: Line, extra: [Size]) -> Int {
+fn total_price(line: Line, extra: [Size]) -> Int {
   [0, 1, 2].sum(at => if extra[at] == 0 {
     0
   } else {
@@ -30,7 +30,7 @@ fn price_of(line: Line, extra: [Size]) -> Int {
 }
 
 fn is_allowed(line: Line, budget: Int, extra: [Size]) -> Bool {
-  price_of(line, extra) <= budget
+  total_price(line, extra) <= budget
     and [0, 1, 2].all(at => extra[at] <= (line.buffers[at].max_slots else budget))
 }
 
@@ -56,7 +56,7 @@ fn allowed_placements(line: Line, budget: Int) -> List<List<Size>> {
 
 fn best_of_all(line: Line, trials: Trials, budget: Int) -> List<Size> {
   allowed_placements(line, budget)
-    .sorted_by(extra => (-shipped(line, trials, extra), price_of(line, extra)))[0]
+    .sorted_by(extra => (-shipped(line, trials, extra), total_price(line, extra)))[0]
 }
 
 test "with at most 100 placements, the advice is the best, then the cheapest, then the earliest" {

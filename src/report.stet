@@ -183,7 +183,7 @@ pub fn slots(line: Line, budget: Budget, advice: Advice) -> Text {
   }
 
   body += "{conclusion(advice.gain)}\n"
-  if line.has_costs() { body += "It costs {advice.cost(line).with_commas()}.\n" }
+  if line.has_costs() { body += "It costs {advice.cost.with_commas()}.\n" }
   warning = if advice.is_still_filling { filling_warning(line, "with these slots, ") } else { "" }
   body += if warning.is_empty() { payback_sentence(line, advice) } else { warning }
   body += "\n{additions_table(line, advice)}"
@@ -220,7 +220,7 @@ fn payback_sentence(line: Line, advice: Advice) -> Text {
 
   if not line.has_costs() { return "" }
   margin = line.margin else return ""
-  shifts = payback.estimate(advice.cost(line), margin, advice.gain) else return ""
+  shifts = payback.estimate(advice.cost, margin, advice.gain) else return ""
   noun = if shifts.expected == 1 { "shift" } else { "shifts" }
   "It pays for itself in {shifts.expected.text().with_commas()} {noun} "
     + "({shifts.soonest.text().with_commas()} to {shifts.latest.text().with_commas()} "

@@ -188,7 +188,8 @@ fn priced_line() -> Line {
 // The sentences between the conclusion and the table, for a billion slots with this total gain.
 fn money_lines(line: Line, gain: Estimate, is_still_filling: Bool = false) -> List<Text> {
   additions: List<Addition> = [Addition { buffer: 1, slots: 1_000_000_000, gain: clear_gain }]
-  text = slots(line, :slots(1_000_000_000), Advice { additions, gain, is_still_filling })
+  advice = Advice { additions, gain, cost: 1_000_000_000 * 1_000_000_000, is_still_filling }
+  text = slots(line, :slots(1_000_000_000), advice)
   text.cut_text("\n\n").0.lines()[2..].map(row => Text(row.trim()))
 }
 
