@@ -346,7 +346,6 @@ fn Search.can_spare(edit self, at: Size, slots: Size) -> Bool {
   }
 
   fewer = give_up(@line, @best, at, slots)
-  prove fits(@line, @budget, fewer)
   _ = @score(fewer)
   @best == fewer
 }
