@@ -229,9 +229,10 @@ fn Search.score_each(edit self, placements: [List<Size>]) {
 
 fn Search.explore(edit self) {
   // Buying a step at a time misses buffers that only help together, so it also starts from an even
-  // share of the money for each.
-  @fill(no_slots(@line))
-  @fill(shared_out(@line, @budget))
+  // share of the money for each. If those shares fill all the room, there are no prices to weigh.
+  shares = shared_out(@line, @budget)
+  if with_extra_slots(@line, shares).has_room() { @fill(no_slots(@line)) }
+  @fill(shares)
 
   loop {
     @trim()

@@ -151,3 +151,18 @@ test "a billion to spend takes under 40 trials for each buffer" {
     expect search.scores.size < 40 * 3
   }
 }
+
+// Here --slots has nothing to search, so it's very quick. Buying a step at a time would take 190
+// trials by itself.
+test "a budget that fills all the room takes only a few trials for each buffer" {
+  var text = "shift 2h, warmup 1h"
+  for at in 0..20 {
+    text += ", station S{at}, {unsteady}, " + if at == 0 { "starts" } else { "takes b{at - 1}" }
+    text += if at == 19 { ", ships" } else { ", gives b{at}, buffer b{at} 0 max 1 cost 1" }
+  }
+
+  line = read_line(text)
+  var search = Search(line, Trials { seed: 1, shifts: 10 }, 1_000_000_000)
+  search.explore()
+  expect search.scores.size < 4 * 19
+}

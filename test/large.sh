@@ -52,3 +52,13 @@ END
 grep -qF '0.00 ± 0.00 parts a shift' out
 grep -qF 'starved from start to end of every shift: B.' out
 grep -qF 'Inconclusive: the best placement' out
+
+# The dearest slots, and the largest budget at the lowest price.
+sed 's/^buffer b .*/& cost 1000000000/' largest.line > dearest.line
+"$PROGRAM" dearest.line --shifts 1000 --slots 1000000000 > out
+grep -qF 'It costs 1,000,000,000,000,000,000.' out
+
+sed 's/^buffer .*/& cost 1/' long.line > priced.line
+timeout 120 "$PROGRAM" priced.line --shifts 2 --budget 1000000000 > out
+grep -qx 'Where to spend 1,000,000,000' out
+grep -qE '^  It costs [0-9]{1,3}\.$' out
