@@ -167,7 +167,17 @@ proof fn price_changes_at(line: Line, before: [Size], after: [Size], at: Size) {
 fn all_in_one(line: Line, budget: Money, at: Size) -> List<Size> {
   claim fits(line, budget, result)
 
-  buy(line, budget, no_slots(line), at, budget)
+  // Only this buffer gets slots, and one more wouldn't fit.
+  claim every other, slots in result { other == at or slots == 0 }
+  claim if line.buffers[at].cost is some(price) {
+    line.buffers[at].max_slots == line.buffers[at].slots + result[at]
+      or (result[at] + 1) * price > budget
+  }
+
+  nothing = no_slots(line)
+  bought = buy(line, budget, nothing, at, budget)
+  proof price_changes_at(line, nothing, bought, at)
+  bought
 }
 
 // A buffer's step is the fewest slots that cost a portion of the budget.
