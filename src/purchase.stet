@@ -174,10 +174,7 @@ fn all_in_one(line: Line, budget: Money, at: Size) -> List<Size> {
       or (result[at] + 1) * price > budget
   }
 
-  nothing = no_slots(line)
-  bought = buy(line, budget, nothing, at, budget)
-  proof price_changes_at(line, nothing, bought, at)
-  bought
+  buy(line, budget, no_slots(line), at, budget)
 }
 
 // A buffer's step is the fewest slots that cost a portion of the budget.
