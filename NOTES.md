@@ -1,7 +1,7 @@
 # Notes
 
 ## Open questions
-- **Is `--budget` on a line with no buffers a bad option?** The ticket says that such a line is answered as today, and also that `--budget` on a line with no costs is a bad option. We refuse it, since it has no costs.
+- **What should the report say when a slot would fit, but a module wouldn't?** The ticket only words the case where modules are larger than `--slots`. "No buffer has room for another slot" and "No slot fits the budget" would be false, so there we say "No buffer has room for a whole module" and "No whole module fits the budget".
 
 ## Rules that must always hold
 1. A buffer never holds more parts than it has slots.
@@ -15,7 +15,10 @@
 9. A report always has a warning if a station was blocked for a whole shift, or a stop is rare.
 10. The advice never takes a buffer past its `max`, and never costs more than the budget.
 11. No payback is promised for a gain that's within the noise.
-12. `max`, `cost` and `margin` change only the advice on slots.
+12. `max`, `cost`, `module` and `margin` change only the advice on slots.
+13. Each buffer's advised slots are a whole number of its modules.
+14. The gain, cost and payback are those of the very slots in the table.
+15. `module 1` gives the same report as no `module`.
 
 ## Other rules
 - Cycle times are lognormal. Times between breakdowns and repair times are exponential. A changeover's time is fixed.
@@ -34,13 +37,15 @@
 - The report warns of the rare stop with the lowest count, even with `warmup 0s`. Ties go to the earlier station, and then to breakdowns. It advises the shifts run, times 40, divided by the count and rounded up, unless that's over a million.
 - Where a full loop's assemblies are short of a shared part, the limit of 8 ways is on the ways to each buffer, each of which spares a different mix of parts.
 - With no clear gain, the bottleneck's rivals come only from the stations that weren't left out. The noise of its lead still allows for all the line's stations.
-- `--slots` places all the slots that there's room for, even where they gain nothing, and ignores costs in choosing. More than 12 are placed in about 12 portions.
+- `--slots` places modules until no buffer can take another, even where they gain nothing, and ignores costs in choosing. It goes by output, and not by how many slots are used. More than 12 slots are placed in about 12 portions, each rounded up to whole modules.
+- When slots are left over, the report says "There's room for only" if every buffer is then at its `max`, and otherwise "Whole modules use only".
 - A buffer with no `max` always has room, even past a billion slots.
-- If any buffer has a cost, even one at its `max`, the line has costs. The first buffer that has room and no cost is then reported as the mistake.
-- `--budget` is refused beside any `--slots`, even `--slots 0`.
-- If at most 100 placements fit `--budget`, counting the empty one, the advice is the one that ships most in the search's shifts. Ties go to the cheaper, and then to more slots in the earlier buffer. With more, it never ships less there than buying all that fits in any one buffer.
-- Under `--budget`, taking one slot from any buffer in the advice lowers the output in the search's shifts. A billion to spend, at 1 a slot, takes only a few times as long as `--slots 1000000000`.
-- With nothing to advise, the section gives the first reason that applies: no buffer has room, no slot fits the budget, or no placement that was tried adds any output.
+- If any buffer has a cost, even one at its `max`, the line has costs. The first buffer that has room and no cost is then reported as the mistake, even if that room is less than a module.
+- `--budget` is refused beside any `--slots`, even `--slots 0`, and on a line with no buffers.
+- If at most 100 placements of whole modules fit `--budget`, counting the empty one, the advice is the one that ships most in the search's shifts. Ties go to the cheaper, and then to more slots in the earlier buffer. With more, it never ships less there than buying all that fits in any one buffer.
+- Under `--budget`, taking one module from any buffer in the advice lowers the output in the search's shifts. A billion to spend, at 1 a slot, takes only a few times as long as `--slots 1000000000`.
+- With nothing to advise under `--slots`, the section says that no whole module fits if every module is too large, or if only buffers with larger ones have room for a module. Otherwise it says that no buffer has room for a slot, or else for a module.
+- With nothing to advise under `--budget`, it gives the first reason that applies: no buffer has room for a slot, none has room for a module, no slot fits the budget, no module does, or no placement that was tried adds any output.
 - The payback is cost ÷ (margin × the printed total gain), rounded up, and its range uses that gain plus and minus its noise. It needs a margin, a clear total gain, and no warning in its own section. Warnings in other sections don't withhold it, and nor does filling up after `warmup 0s`, which gets no warning.
 - A gain's noise allows for a deviation of at least half a part a shift, since only whole parts are counted. The output's noise doesn't, so a steady station that makes 23.04 parts a shift can show 23.00 ± 0.00.
 - Times go from 0.001s to 100,000h, counts, slots and money up to a billion, and shifts from 2 to a million.
