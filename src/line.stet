@@ -51,6 +51,7 @@ pub data NamedBuffer {
   slots: Size,
   max_slots: Slots? = none,  // the most that there's floor space for, counting those that it has
   cost: Money? = none,       // the price of one extra slot
+  module: Count = 1,         // extra slots only come in multiples of this
 } where slots <= (max_slots else slots)
 
 pub fn NamedBuffer.has_room(self) -> Bool { @max_slots != @slots }

@@ -112,13 +112,14 @@ fn statements(text: Str) -> List<Statement> {
 }
 
 fn read_buffer(statement: Statement, earlier: [NamedBuffer]) -> NamedBuffer {
-  expected = "expected `buffer NAME SLOTS`, which `max SLOTS` and `cost PRICE` may follow"
+  expected = "expected `buffer NAME SLOTS`, "
+    + "which `max SLOTS`, `cost PRICE` and `module SLOTS` may follow"
   [name, slots, ..] = statement.words else fail statement.mistake(expected)
   if earlier.any(buffer => buffer.name == name) {
     fail statement.mistake("there's already a buffer named {name}")
   }
 
-  var buffer = NamedBuffer { name, slots: statement.slots(slots, least: 0) }
+  var buffer = NamedBuffer { name, slots: statement.slots(slots, least: 0) }, has_module = false
   for setting in statement.words[2..].chunks(2) {
     match setting {
       ["max", most] => {
@@ -131,6 +132,11 @@ fn read_buffer(statement: Statement, earlier: [NamedBuffer]) -> NamedBuffer {
       ["cost", price] => {
         if buffer.cost is not none { fail statement.mistake("`cost` is given twice for {name}") }
         buffer.cost = statement.price(price)
+      }
+      ["module", size] => {
+        if has_module { fail statement.mistake("`module` is given twice for {name}") }
+        buffer.module = statement.slots(size, least: 1)
+        has_module = true
       }
       else => fail statement.mistake(expected)
     }

@@ -114,6 +114,9 @@ test "a buffer's max goes from its present slots to a billion" {
 test "a buffer's setting that's repeated, cut short or misspelled is refused" {
   expect after("bolts 8", "bolts 8 max 9 max 9") == "13: `max` is given twice for bolts"
   expect after("bolts 8", "bolts 8 cost 1 max 9 cost 1") == "13: `cost` is given twice for bolts"
+  expect after("bolts 8", each("bolts 8 module 1 module 1", "bolts 8 module 4 cost 75 module 4"))
+    == "13: `module` is given twice for bolts"
+  expect after("bolts 8", "bolts 8 module").starts_with("13: expected `buffer NAME SLOTS`")
   expect after(
     "bolts 8",
     each("bolts", "bolts 8 max", "bolts 8 max 9 cost", "bolts 8 9", "bolts 8 most 9"),
@@ -130,11 +133,27 @@ test "a cost goes from 1 to a billion, before or after the max" {
     == "13: `{word}` isn't a whole price from 1 to 1,000,000,000"
 }
 
+test "a module goes from 1 to a billion, in any order, and needn't divide the slots or fit" {
+  module = each(1, 4, 1_000_000_000)
+  settings = each(
+    "module {module} max 5 cost 7",
+    "max 5 module {module} cost 7",
+    "cost 7 max 5 module {module}",
+  )
+  expect parse("buffer a 2 {settings}").buffers
+    == [NamedBuffer { name: "a", slots: 2, max_slots: 5, cost: 7, module }]
+  expect parse("buffer a 2") == parse("buffer a 2 module 1")
+
+  word = each("0", "-1", "1000000001", "1.5", "four")
+  expect after("bolts 8", "bolts 8 module {word}")
+    == "13: `{word}` isn't a number of slots from 1 to 1,000,000,000"
+}
+
 test "if any buffer has a cost, every buffer with room needs one" {
   expect after("bolts 8", each("bolts 8 cost 5", "bolts 8 max 8 cost 5"))
     == "14: frames has room for more slots, and needs a `cost` since another buffer has one"
   expect after("frames 0", "frames 0 cost 5").starts_with("13: bolts has room")
-  expect after("8\nbuffer frames 0", "8 cost 5\nbuffer frames 0 max 1")
+  expect after("8\nbuffer frames 0", "8 cost 5\nbuffer frames 0 max 1 {each("", "module 2")}")
     .starts_with("14: frames has")
   expect after("8\nbuffer frames 0", "8 cost 5\nbuffer frames 0 max 0") == "accepted"
 }
