@@ -56,15 +56,22 @@ pub data NamedBuffer {
 
 pub fn NamedBuffer.has_room(self) -> Bool { @max_slots != @slots }
 
-// Returns how many of these extra slots the buffer can take.
+// Returns how many of these extra slots the buffer can take, in whole modules.
 pub fn NamedBuffer.room_for(self, wanted: Size) -> Size {
-  if @max_slots is some(most) { min(wanted, most - @slots) } else { wanted }
+  slots = if @max_slots is some(most) { min(wanted, most - @slots) } else { wanted }
+  slots.round_down(@module)
 }
+
+pub fn NamedBuffer.has_room_for_module(self) -> Bool { @room_for(@module) > 0 }
 
 // A buffer with no cost is on a line with no costs, or else has no room.
 pub fn NamedBuffer.cost_of(self, slots: Size) -> Int { slots * (@cost else 0) }
 
 pub fn NamedBuffer.can_buy_slot(self, money: Money) -> Bool { @has_room() and @cost_of(1) <= money }
+
+pub fn NamedBuffer.can_buy_module(self, money: Money) -> Bool {
+  @has_room_for_module() and @cost_of(@module) <= money
+}
 
 pub data Line {
   shift: PositiveTime,
@@ -75,5 +82,9 @@ pub data Line {
 }
 
 pub fn Line.has_room(self) -> Bool { @buffers.any(buffer => buffer.has_room()) }
+
+pub fn Line.has_room_for_module(self) -> Bool {
+  @buffers.any(buffer => buffer.has_room_for_module())
+}
 
 pub fn Line.has_costs(self) -> Bool { @buffers.any(buffer => buffer.cost is not none) }

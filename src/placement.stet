@@ -1,5 +1,5 @@
 // Searches for the buffers where a budget of extra slots adds the most output.
-import ./line { Line }
+import ./line { Line, NamedBuffer }
 import ./trials { Trials }
 
 // A large budget is handed out in about this many portions, so it takes no more trials.
@@ -18,6 +18,17 @@ pub spec fn is_within_max(line: Line, extra: [Size]) -> Bool {
   extra.size == line.buffers.size and every at, buffer in line.buffers {
     if buffer.max_slots is some(most) { buffer.slots + extra[at] <= most }
   }
+}
+
+// Each buffer gets a whole number of its modules.
+pub spec fn is_in_modules(line: Line, extra: [Size]) -> Bool {
+  extra.size == line.buffers.size
+    and every at, buffer in line.buffers { extra[at] % buffer.module == 0 }
+}
+
+// With these extra slots, another module would take the buffer past its max.
+pub spec fn is_full(buffer: NamedBuffer, slots: Int) -> Bool {
+  buffer.max_slots is some(most) and buffer.slots + slots + buffer.module > most
 }
 
 // Every buffer is taken right up to its max.

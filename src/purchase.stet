@@ -1,7 +1,7 @@
 // Searches for the extra slots that add the most output for a budget in money. A placement is the
-// number of extra slots for each buffer.
+// number of extra slots for each buffer, which is a whole number of its modules.
 import ./line { Line, Money }
-import ./placement { is_within_max, plus, portions, with_extra_slots }
+import ./placement { is_full, is_in_modules, is_within_max, plus, portions, with_extra_slots }
 import ./trials { Trials }
 
 // If no more placements than this fit the budget, each one is tried.
@@ -36,9 +36,11 @@ pub spec fn price_of(line: Line, extra: [Size]) -> Int {
   range_list(0, line.buffers.size).sum(at => price_at(line, extra, at))
 }
 
-// The placement is within each max and the budget, and has no slot whose price is unknown.
+// The placement is whole modules within each max and the budget, and has no slot whose price is
+// unknown.
 spec fn fits(line: Line, budget: Int, extra: [Size]) -> Bool {
-  is_within_max(line, extra)
+  is_in_modules(line, extra)
+    and is_within_max(line, extra)
     and price_of(line, extra) <= budget
     and every at, slots in extra { slots == 0 or line.buffers[at].cost is not none }
 }
@@ -55,10 +57,11 @@ pub fn cost(line: Line, extra: [Size]) -> Int {
 pub fn search(line: Line, trials: Trials, budget: Money) -> List<Size> {
   claim fits(line, budget, result)
 
-  // No money is spent on a slot that adds nothing.
+  // No money is spent on a module that adds nothing.
   claim every at in 0..result.size {
     if result[at] > 0 {
-      output(line, trials, plus(result, at, -1)) < output(line, trials, result)
+      output(line, trials, plus(result, at, -line.buffers[at].module))
+        < output(line, trials, result)
     }
   }
 
@@ -96,11 +99,11 @@ fn every_placement(line: Line, budget: Money) -> List<List<Size>>? {
   }
 
   var placements: List<List<Size>> = [no_slots(line)]
-  for at in 0..line.buffers.size {
+  for at, buffer in line.buffers {
     for earlier in copy placements {
-      for slots in 1..=buy(line, budget, earlier, at, budget)[at] {
+      for modules in 1..=buy(line, budget, earlier, at, budget)[at] / buffer.module {
         if placements.size == few_placements { return none }
-        placements.push(buy(line, budget, earlier, at, slots))
+        placements.push(buy(line, budget, earlier, at, modules * buffer.module))
       }
     }
   }
@@ -115,18 +118,18 @@ fn no_slots(line: Line) -> List<Size> {
   List.filled(line.buffers.size, 0)
 }
 
-// Adds as many of the wanted slots as this buffer has room for, and the rest of the budget pays
-// for.
+// Adds as many of the wanted slots, in whole modules, as this buffer has room for and the rest of
+// the budget pays for.
 fn buy(line: Line, budget: Money, extra: [Size], at: Size, wanted: Size) -> List<Size> {
   proved require fits(line, budget, extra)
   claim fits(line, budget, result)
 
-  // It stops short only at the buffer's max, or when another slot would cost too much.
+  // It stops only when another module isn't wanted, would pass the max or would cost too much.
   claim result == extra.with_item_at(at, result[at])
   claim if line.buffers[at].cost is some(price) {
-    result[at] == extra[at] + wanted
-      or line.buffers[at].max_slots == line.buffers[at].slots + result[at]
-      or price_of(line, result) + price > budget
+    result[at] + line.buffers[at].module > extra[at] + wanted
+      or is_full(line.buffers[at], result[at])
+      or price_of(line, result) + line.buffers[at].module * price > budget
   }
 
   buffer = line.buffers[at]
@@ -167,27 +170,26 @@ proof fn price_changes_at(line: Line, before: [Size], after: [Size], at: Size) {
 fn all_in_one(line: Line, budget: Money, at: Size) -> List<Size> {
   claim fits(line, budget, result)
 
-  // Only this buffer gets slots, and one more wouldn't fit.
+  // Only this buffer gets slots, and one more module wouldn't fit.
   claim every other, slots in result { other == at or slots == 0 }
   claim if line.buffers[at].cost is some(price) {
-    line.buffers[at].max_slots == line.buffers[at].slots + result[at]
-      or (result[at] + 1) * price > budget
+    is_full(line.buffers[at], result[at]) or (result[at] + line.buffers[at].module) * price > budget
   }
 
   buy(line, budget, no_slots(line), at, budget)
 }
 
-// A buffer's step is the fewest slots that cost a portion of the budget.
+// A buffer's step is the slots in the fewest modules that cost a portion of the budget.
 fn step(line: Line, budget: Money, at: Size) -> Size {
   price = line.buffers[at].cost else return 0
-  budget.ceil_div(portions * price)
+  budget.ceil_div(portions * price).round_up(line.buffers[at].module)
 }
 
-// Gives the same money to each buffer in which the budget could buy a slot.
+// Gives the same money to each buffer in which the budget could buy a module.
 fn shared_out(line: Line, budget: Money) -> List<Size> {
   claim fits(line, budget, result)
 
-  buyers = line.buffers.count(buffer => buffer.can_buy_slot(budget))
+  buyers = line.buffers.count(buffer => buffer.can_buy_module(budget))
   var extra = no_slots(line)
   for at, buffer in line.buffers {
     if buffer.cost is some(price) {
@@ -238,7 +240,7 @@ fn Search.explore(edit self) {
   // Buying a step at a time misses buffers that only help together, so it also starts from an even
   // share of the money for each. If those shares fill all the room, there are no prices to weigh.
   shares = shared_out(@line, @budget)
-  if with_extra_slots(@line, shares).has_room() { @fill(no_slots(@line)) }
+  if with_extra_slots(@line, shares).has_room_for_module() { @fill(no_slots(@line)) }
   @fill(shares)
 
   loop {
@@ -282,7 +284,7 @@ fn Search.spend_rest(edit self) {
   }
 }
 
-// For each buffer that's short of money for its next step, tries giving up slots in another.
+// For each buffer that's short of money for its next step, tries giving up modules in another.
 fn Search.trade(edit self) {
   for to in 0..@best.size {
     for from in 0..@best.size {
@@ -301,14 +303,17 @@ fn traded(line: Line, budget: Money, extra: [Size], from: Size, to: Size) -> Lis
   shortfall = buyer.cost_of(wanted) - (budget - cost(line, extra))
   if shortfall <= 0 or extra[from] == 0 { return none }
 
-  slots = min(extra[from], shortfall.ceil_div(try line.buffers[from].cost))
+  seller = line.buffers[from]
+  slots = min(extra[from], shortfall.ceil_div(try seller.cost).round_up(seller.module))
   buy(line, budget, give_up(line, extra, from, slots), to, budget)
 }
 
-// Takes slots from the best placement, until taking one more from any buffer lowers its output.
+// Takes modules from the best placement, until taking one more from any buffer lowers its output.
 fn Search.trim(edit self) {
   claim every at in 0..@best.size {
-    if @best[at] > 0 { output(@line, @trials, plus(@best, at, -1)) < @best_score }
+    if @best[at] > 0 {
+      output(@line, @trials, plus(@best, at, -@line.buffers[at].module)) < @best_score
+    }
   }
 
   loop {
@@ -316,7 +321,7 @@ fn Search.trim(edit self) {
     for at in 0..@line.buffers.size {
       invariant is_changed or every earlier in 0..at {
         if @best[earlier] > 0 {
-          output(@line, @trials, plus(@best, earlier, -1)) < @best_score
+          output(@line, @trials, plus(@best, earlier, -@line.buffers[earlier].module)) < @best_score
         }
       }
 
@@ -327,20 +332,21 @@ fn Search.trim(edit self) {
   }
 }
 
-// Tells whether the buffer had any slots to spare.
+// Tells whether the buffer had any modules to spare.
 fn Search.trim_buffer(edit self, at: Size) -> Bool {
   claim if not result { @best == old @best }
   claim if not result and @best[at] > 0 {
-    output(@line, @trials, plus(@best, at, -1)) < @best_score
+    output(@line, @trials, plus(@best, at, -@line.buffers[at].module)) < @best_score
   }
 
-  if @best[at] == 0 or not @can_spare(at, 1) { return false }
+  module = @line.buffers[at].module
+  if @best[at] == 0 or not @can_spare(at, module) { return false }
 
   // Few of a billion slots are ever used, so this tries 0, and then bisects by the geometric mean.
   var least = 0
   while least < @best[at] {
-    middle = (least * @best[at]).isqrt()
-    if not @can_spare(at, @best[at] - middle) { least = middle + 1 }
+    middle = (least * @best[at]).isqrt().round_down(module)
+    if not @can_spare(at, @best[at] - middle) { least = middle + module }
   }
 
   true
@@ -348,7 +354,7 @@ fn Search.trim_buffer(edit self, at: Size) -> Bool {
 
 // Takes these slots from one buffer of the best placement, unless that would lower its output.
 fn Search.can_spare(edit self, at: Size, slots: Size) -> Bool {
-  require 1 <= slots <= @best[at]
+  require 1 <= slots <= @best[at], slots % @line.buffers[at].module == 0
   claim if not result {
     @best == old @best and output(@line, @trials, plus(@best, at, -slots)) < @best_score
   }

@@ -32,6 +32,7 @@ fn total_price(line: Line, extra: [Size]) -> Int {
 fn is_allowed(line: Line, budget: Int, extra: [Size]) -> Bool {
   total_price(line, extra) <= budget
     and [0, 1, 2].all(at => extra[at] <= (line.buffers[at].max_slots else budget))
+    and [0, 1, 2].all(at => extra[at] % line.buffers[at].module == 0)
 }
 
 fn shipped(line: Line, trials: Trials, extra: [Size]) -> Int {
@@ -65,6 +66,8 @@ test "with at most 100 placements, the advice is the best, then the cheapest, th
     (["cost 2", "cost 3 max 1", "cost 1"], 7),
     (["max 0", "cost 5", "max 0 cost 1"], 12),
     (["cost 1 max 3", "cost 1 max 4", "cost 1 max 4"], 11),
+    (["cost 1 module 4", "cost 2 module 3 max 8", "cost 1 module 5"], 19),
+    (["cost 1 module 2", "cost 1 module 4 max 3", "cost 1 module 1000000000"], 7),
   )
   line = row_of([erratic, erratic, erratic, erratic], settings)
   for seed in 0..15 {
@@ -83,11 +86,23 @@ test "placements are listed if there are 100, counting the empty one, but not 10
   expect every_placement(one_buffer, 200) is none
 }
 
-test "with more placements, the advice fits, beats any one buffer, and has no slot to spare" {
+test "only placements of whole modules count toward the 100" {
+  stations = [steady, steady, steady, steady]
+  line = row_of(stations, ["cost 1 module 2 max 7", "cost 1 module 3 max 14", "cost 1 module 9"])
+  expect every_placement(line, 40)?.sorted() == allowed_placements(line, 40).sorted()
+
+  one_buffer = row_of(stations, ["max 0", "cost 2 module 5", "max 0"])
+  expect every_placement(one_buffer, 999)?.size == 100
+  expect every_placement(one_buffer, 1000) is none
+}
+
+test "with more placements, the advice fits, beats any one buffer, and has no module to spare" {
   settings = each(
     ["cost 1", "cost 1", "cost 1"],
     ["cost 3 max 2", "cost 7", "cost 1 max 50"],
     ["cost 1", "max 0", "cost 25"],
+    ["cost 1 module 4", "cost 2 module 3 max 20", "cost 1 module 2"],
+    ["cost 1 module 1000000000", "cost 1", "cost 3 module 7 max 30"],
   )
   line = row_of([erratic, erratic, erratic, erratic], settings)
   budget = each(60, 1000, 1_000_000_000)
@@ -100,8 +115,10 @@ test "with more placements, the advice fits, beats any one buffer, and has no sl
     total = shipped(line, trials, extra)
     for at, buffer in line.buffers {
       most = min(budget / (buffer.cost else 1), buffer.max_slots else budget)
-      expect total >= shipped(line, trials, plus([0, 0, 0], at, most))
-      if extra[at] > 0 { expect shipped(line, trials, plus(extra, at, -1)) < total }
+      expect total >= shipped(line, trials, plus([0, 0, 0], at, most - most % buffer.module))
+      if extra[at] > 0 {
+        expect shipped(line, trials, plus(extra, at, -buffer.module)) < total
+      }
     }
   }
 }
@@ -118,6 +135,7 @@ test "with more placements, it comes within 1% of the best of them all" {
     (["cost 1", "cost 12", "cost 2"], 30),
     (["cost 9", "cost 1", "cost 14"], 45),
     (["cost 2 max 3", "cost 20", "cost 1"], 44),
+    (["cost 1 module 2", "cost 3 module 4", "cost 1 module 3"], 35),
   )
   stations = [unsteady, "cycle 45s, breaks every 20m for 4m", each(steady, unsteady), unsteady]
   line = Line { ..row_of(stations, settings), shift: 2 * hour }
@@ -143,7 +161,8 @@ test "slots that only help together are bought together" {
 // With more than one buffer, --slots takes at least 13 trials for each.
 test "a billion to spend takes under 40 trials for each buffer" {
   station = each(steady, unsteady, erratic)
-  row = row_of([station, station, station, station], ["cost 1", "cost 1", "cost 1"])
+  setting = each("cost 1", "cost 1 module 7")
+  row = row_of([station, station, station, station], [setting, setting, setting])
   for seed in 0..10 {
     line = Line { ..row, shift: 8 * hour }
     var search = Search(line, Trials { seed: u64(seed), shifts: 2 }, 1_000_000_000)
@@ -155,10 +174,11 @@ test "a billion to spend takes under 40 trials for each buffer" {
 // Here --slots has nothing to search, so it's very quick. Buying a step at a time would take 190
 // trials by itself.
 test "a budget that fills all the room takes only a few trials for each buffer" {
+  room = each("max 1", "max 3 module 2")
   var text = "shift 2h, warmup 1h"
   for at in 0..20 {
     text += ", station S{at}, {unsteady}, " + if at == 0 { "starts" } else { "takes b{at - 1}" }
-    text += if at == 19 { ", ships" } else { ", gives b{at}, buffer b{at} 0 max 1 cost 1" }
+    text += if at == 19 { ", ships" } else { ", gives b{at}, buffer b{at} 0 {room} cost 1" }
   }
 
   line = read_line(text)

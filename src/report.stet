@@ -196,10 +196,17 @@ pub fn slots(line: Line, budget: Budget, advice: Advice) -> Text {
 
 pub fn no_advice(line: Line, budget: Budget) -> Text {
   reason = match budget {
-    :money(amount) if line.buffers.any(buffer => buffer.can_buy_slot(amount)) =>
+    _ if not line.has_room() => "No buffer has room for another slot."
+    :money(amount) if line.buffers.any(buffer => buffer.can_buy_module(amount)) =>
       "No placement that was tried adds any output."
-    :money(_) if line.has_room() => "No slot fits the budget."
-    else => "No buffer has room for another slot."
+    :money(amount) if line.has_room_for_module() => if line.buffers.any(
+      buffer => buffer.can_buy_slot(amount)
+    ) {
+      "No whole module fits the budget."
+    } else {
+      "No slot fits the budget."
+    }
+    else => "No buffer has room for a whole module."
   }
 
   section(slots_heading(budget, 0), reason)
