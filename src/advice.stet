@@ -25,10 +25,9 @@ spec fn gains_shown(advice: Advice) -> Int {
 }
 
 fn search(line: Line, trials: Trials, budget: Budget) -> List<Size> {
-  claim placement.is_within_max(line, result)
+  claim placement.is_within_max(line, result) and placement.is_in_modules(line, result)
   claim match budget {
-    :slots(count) =>
-      result.sum() == count or (result.sum() < count and placement.fills_all_room(line, result))
+    :slots(count) => result.sum() <= count and placement.has_no_place_left(line, result, count)
     :money(amount) => purchase.price_of(line, result) <= amount
   }
 
@@ -40,10 +39,12 @@ fn search(line: Line, trials: Trials, budget: Budget) -> List<Size> {
 
 // Returns none if there are no slots to advise.
 pub fn advise(line: Line, trials: Trials, baseline: Baseline, budget: Budget) -> Advice? {
-  // The advice never takes a buffer past its max, and never costs more than the budget.
+  // The advice can be ordered in whole modules, never takes a buffer past its max, and never costs
+  // more than the budget.
   claim if result is some(advice) {
     every addition in advice.additions {
       line.buffers.get(addition.buffer) is some(buffer)
+        and addition.slots % buffer.module == 0
         and if buffer.max_slots is some(most) { buffer.slots + addition.slots <= most }
     }
   }

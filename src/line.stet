@@ -83,6 +83,13 @@ pub data Line {
 
 pub fn Line.has_room(self) -> Bool { @buffers.any(buffer => buffer.has_room()) }
 
+// Returns none if some buffer has no max.
+pub fn Line.free_slots(self) -> Int? {
+  var total = 0
+  for buffer in @buffers { total += (try buffer.max_slots) - buffer.slots }
+  total
+}
+
 pub fn Line.has_room_for_module(self) -> Bool {
   @buffers.any(buffer => buffer.has_room_for_module())
 }

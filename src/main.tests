@@ -379,6 +379,78 @@ test "too little room for the slots, or none, is pointed out" with scenarios {
   })
 }
 
+const press_weld = """
+  station Press, starts, cycle 40s, breaks every 40m for 3m, gives blanks
+  station Weld, takes blanks, cycle 42s, variation 20%, ships
+  """.replace(",", "\n")
+
+test "slots are placed in whole modules" with scenarios {
+  text = "buffer blanks 1 module 4\nbuffer frames 0 module 4\n"
+    + press_weld.replace("ships", "gives frames")
+    + "\nstation Pack\ntakes frames\ncycle 39s\nvariation 30%\nships"
+  with_tool(() => {
+    expect advice_on(text, "--slots 8") == """
+      Where to put 8 extra slots
+        The best placement found adds 63.84 ± 3.61 parts a shift.
+
+        Buffer  Slots now  Add  Gain a shift   Noise
+        blanks          1   +4        +15.26  ± 1.44  clear gain
+        frames          0   +4        +49.74  ± 3.02  clear gain
+
+        A buffer's gain is with the other slots in place.
+
+      """
+  })
+}
+
+test "slots that modules leave over aren't in the gain, the cost or the payback" with scenarios {
+  with_tool(() => {
+    expect advice_on("margin 3\nbuffer blanks 1 cost 75 module 4\n{press_weld}", "") == """
+      Where to put 4 extra slots
+        Whole modules use only 4 of the 5 slots.
+        The best placement found adds 15.78 ± 1.24 parts a shift.
+        It costs 300.
+        It pays for itself in 7 shifts (6 to 7 within the noise).
+
+        Buffer  Slots now  Add  Cost  Gain a shift   Noise
+        blanks          1   +4   300        +15.78  ± 1.24  clear gain
+
+      """
+  })
+}
+
+// The advice on the steady line, with these settings for its two buffers of 2 slots.
+fn steady_advice(frames: Str, pins: Str, slots: Int) -> Text {
+  text = steady.replace("frames 2", "frames 2 {frames}").replace("pins 2", "pins 2 {pins}")
+  advice_on(text, "--shifts 2 --slots {slots}")
+}
+
+test "slots that are left over are blamed on the room only if it's all used" with scenarios {
+  with_tool(() => {
+    expect steady_advice("module 4 max 10", "max 3", 1000)
+      .starts_with("Where to put 9 extra slots\n  There's room for only 9 of the 1,000 slots.\n")
+    expect steady_advice("module 4 max 11", "max 3", 1000)
+      .starts_with("Where to put 9 extra slots\n  Whole modules use only 9 of the 1,000 slots.\n")
+    expect steady_advice("module 4", "max 3", 3)
+      .starts_with("Where to put 1 extra slot\n  Whole modules use only 1 of the 3 slots.\n")
+  })
+}
+
+test "with no place for a module, the reason is given" with scenarios {
+  (frames, pins, slots, reason) = each(
+    ("module 4", "module 5", 3, "No whole module fits in 3 slots."),
+    ("module 2", "module 2", 1, "No whole module fits in 1 slot."),
+    ("module 1000000000", "max 2", 1000, "No whole module fits in 1,000 slots."),
+    ("module 4", "module 2 max 3", 3, "No whole module fits in 3 slots."),
+    ("module 4 max 2", "module 4 max 2", 3, "No whole module fits in 3 slots."),
+    ("module 4 max 2", "module 4 max 2", 4, "No buffer has room for another slot."),
+    ("module 4 max 5", "max 2", 4, "No buffer has room for a whole module."),
+  )
+  with_tool(() => {
+    expect steady_advice(frames, pins, slots) == "Where to put extra slots\n  {reason}\n"
+  })
+}
+
 test "on a line with costs, the slots are priced even if their gain is inconclusive"
     with scenarios {
   text = "margin 12\n" + gearbox_with(["max 2", "max 2", "max 6 cost 20", "max 1", "max 3"])
@@ -416,8 +488,8 @@ test "slots that clearly gain get a payback" with scenarios {
   })
 }
 
-test "max, cost and margin change nothing but the advice" with scenarios {
-  text = gearbox_with(["max 4 cost 150", "cost 900", "max 4", "max 1", "max 3"])
+test "max, cost, module and margin change nothing but the advice" with scenarios {
+  text = gearbox_with(["max 4 cost 150", "cost 900 module 5", "max 4", "max 1", "max 3"])
   with_tool(() => {
     expect run_command("- --shifts 5 --slots 0", input: "{text}margin 3")
       == run_command("gearbox --shifts 5 --slots 0")

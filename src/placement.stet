@@ -9,7 +9,7 @@ pub const portions = 12
 type Search {
   line: read Line,
   trials: Trials,
-  rooms: List<Size>,  // how much of the budget each buffer could take
+  rooms: List<Size>,  // how much of the budget each buffer could take, in whole modules
   scores: Map<List<Size>, Int> = Map(),
 }
 
@@ -31,10 +31,10 @@ pub spec fn is_full(buffer: NamedBuffer, slots: Int) -> Bool {
   buffer.max_slots is some(most) and buffer.slots + slots + buffer.module > most
 }
 
-// Every buffer is taken right up to its max.
-pub spec fn fills_all_room(line: Line, extra: [Size]) -> Bool {
+// No buffer can take another module, within its max and what's left of the budget.
+pub spec fn has_no_place_left(line: Line, extra: [Size], budget: Int) -> Bool {
   extra.size == line.buffers.size and every at, buffer in line.buffers {
-    buffer.max_slots is some(most) and buffer.slots + extra[at] == most
+    is_full(buffer, extra[at]) or extra.sum() + buffer.module > budget
   }
 }
 
@@ -58,9 +58,9 @@ pub fn with_extra_slots(line: Line, extra: [Size]) -> Line {
 pub fn search(line: Line, trials: Trials, budget: Size) -> List<Size> {
   require budget >= 1
 
-  // The whole budget is placed, unless the room runs out, and never more.
-  claim is_within_max(line, result)
-  claim result.sum() == budget or (result.sum() < budget and fills_all_room(line, result))
+  // Whole modules are placed until no buffer can take another, and never more than the budget.
+  claim is_within_max(line, result) and is_in_modules(line, result)
+  claim result.sum() <= budget and has_no_place_left(line, result, budget)
 
   // It sees only the shifts that it's given.
   claim before Trials.outputs(used, _) { used == trials }
@@ -86,40 +86,42 @@ pub fn search(line: Line, trials: Trials, budget: Size) -> List<Size> {
 
   search.keep_better(edit best, search.fill(in_one, budget, portion))
 
-  shared_out: List<Size> = rooms.map(room => min(room, budget / count))
+  shared_out: List<Size> = line.buffers.map(buffer => buffer.room_for(budget / count))
   proof sum_bounds(shared_out, slots => slots, 0, budget / count)
   search.keep_better(edit best, search.fill(shared_out, budget, portion))
 
-  search.rearrange(best, portion)
+  search.rearrange(best, budget, portion)
 }
 
-// Adds slots a portion at a time, each where it does the most good, until the budget is placed.
+// Adds slots a portion at a time, each where it does the most good, until no more will fit.
 fn Search.fill(edit self, start: [Size], budget: Size, portion: Size) -> List<Size> {
-  claim if start.sum() <= budget { result.sum() == budget }
+  claim if start.sum() <= budget { result.sum() <= budget }
   claim @rooms == old @rooms and if is_within(start, @rooms) { is_within(result, @rooms) }
 
   var extra = copy start
-  while extra.sum() < budget {
-    extra = @add_where_best(extra, min(portion, budget - extra.sum()))
-  }
-
+  while @add_where_best(extra, budget, portion) is some(next) { extra = next }
   extra
 }
 
-// Adds these slots to one buffer, or as many of them as it has room for.
-fn Search.add_where_best(edit self, extra: [Size], slots: Size) -> List<Size> {
-  claim result.sum() <= extra.sum() + slots
-  claim @rooms == old @rooms and if is_within(extra, @rooms) { is_within(result, @rooms) }
+// Adds the modules that hold a portion to one buffer, or as many of them as fit. Returns none if no
+// buffer can take a module.
+fn Search.add_where_best(edit self, extra: [Size], budget: Size, portion: Size) -> List<Size>? {
+  claim @rooms == old @rooms
+  claim if result is some(next) {
+    next.sum() <= budget and if is_within(extra, @rooms) { is_within(next, @rooms) }
+  }
 
   var best: List<Size>? = none
   for at, room in copy @rooms {
-    if extra[at] == room { continue }
-    other = plus(extra, at, min(slots, room - extra[at]))
+    module = @line.buffers[at].module
+    most = min(room - extra[at], budget - extra.sum()).round_down(module)
+    if most == 0 { continue }
+    other = plus(extra, at, min(portion.round_up(module), most))
     if best is some(leader) and not @adds_more_per_slot(extra, other, leader) { continue }
     best = other
   }
 
-  best else panic("there's room for the whole budget")
+  best
 }
 
 fn Search.adds_more_per_slot(edit self, start: [Size], one: [Size], other: [Size]) -> Bool {
@@ -130,17 +132,17 @@ fn Search.adds_more_per_slot(edit self, start: [Size], one: [Size], other: [Size
 }
 
 // Moves portions between buffers until no move helps.
-fn Search.rearrange(edit self, start: [Size], portion: Size) -> List<Size> {
-  claim result.sum() == start.sum()
+fn Search.rearrange(edit self, start: [Size], budget: Size, portion: Size) -> List<Size> {
+  claim if start.sum() <= budget { result.sum() <= budget }
   claim @rooms == old @rooms and if is_within(start, @rooms) { is_within(result, @rooms) }
 
   var best = copy start
   loop {
     before = @score(best)
     for at in 0..best.size {
-      step = min(portion, best[at])
+      step = min(portion.round_up(@line.buffers[at].module), best[at])
       if step > 0 {
-        @keep_better(edit best, @fill(plus(best, at, -step), start.sum(), portion))
+        @keep_better(edit best, @fill(plus(best, at, -step), budget, portion))
       }
     }
 

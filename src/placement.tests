@@ -106,3 +106,31 @@ test "costs don't change where slots go" {
 
   expect search(priced, few_shifts, 4) == search(line, few_shifts, 4)
 }
+
+fn with_modules(take line: Line, modules: [Size]) -> Line {
+  for at, edit buffer in line.buffers { buffer.module = modules[at] }
+  line
+}
+
+// Tells whether these are whole modules that fit, and no buffer could take another.
+fn is_finished(line: Line, budget: Int, extra: [Size]) -> Bool {
+  extra.sum() <= budget and [0, 1, 2].all(at => {
+    buffer = line.buffers[at]
+    left = min(budget - extra.sum(), (buffer.max_slots else budget) - extra[at])
+    extra[at] % buffer.module == 0 and 0 <= left < buffer.module
+  })
+}
+
+test "whole modules are placed until no buffer can take another" {
+  modules: List<Size> = [each(1, 4), each(3, 5), each(2, 1_000_000_000)]
+  rooms: List<Size?> = [each<Size?>(none, 3, 9), each<Size?>(none, 7), none]
+  row = Line { ..row_of(unsteady, unsteady, unsteady, unsteady), shift: 20 * minute, warmup: 0 }
+  line = with_modules(with_rooms(row, rooms), modules)
+  budget = each(1, 3, 5, 13, 29, 1_000_000_000)
+  expect is_finished(line, budget, search(line, few_shifts, budget))
+}
+
+test "a module goes where it helps, even if others would use more of the slots" {
+  line = with_modules(row_of(quick, unsteady, unsteady, quick), [5, 3, 5])
+  expect search(line, few_shifts, 5) == [0, 3, 0]
+}

@@ -179,7 +179,8 @@ pub fn slots(line: Line, budget: Budget, advice: Advice) -> Text {
   placed = advice.additions.sum(addition => addition.slots)
   var body = ""
   if budget is :slots(asked) and placed < asked {
-    body += "There's room for only {placed.with_commas()} of the {asked.with_commas()} slots.\n"
+    limited_by = if line.free_slots() == placed { "There's room for" } else { "Whole modules use" }
+    body += "{limited_by} only {placed.with_commas()} of the {asked.with_commas()} slots.\n"
   }
 
   body += "{conclusion(advice.gain)}\n"
@@ -195,21 +196,25 @@ pub fn slots(line: Line, budget: Budget, advice: Advice) -> Text {
 }
 
 pub fn no_advice(line: Line, budget: Budget) -> Text {
-  reason = match budget {
-    _ if not line.has_room() => "No buffer has room for another slot."
-    :money(amount) if line.buffers.any(buffer => buffer.can_buy_module(amount)) =>
-      "No placement that was tried adds any output."
-    :money(amount) if line.has_room_for_module() => if line.buffers.any(
-      buffer => buffer.can_buy_slot(amount)
-    ) {
-      "No whole module fits the budget."
-    } else {
-      "No slot fits the budget."
-    }
-    else => "No buffer has room for a whole module."
+  section(slots_heading(budget, 0), reason_for_no_advice(line, budget))
+}
+
+fn reason_for_no_advice(line: Line, budget: Budget) -> Text {
+  // If a buffer has room for a module and got none, then that module is too large.
+  if budget is :slots(count)
+      and (line.has_room_for_module() or line.buffers.all(buffer => buffer.module > count)) {
+    return "No whole module fits in {count.with_noun("slot", "slots")}."
   }
 
-  section(slots_heading(budget, 0), reason)
+  match budget {
+    :money(amount) if line.buffers.any(buffer => buffer.can_buy_module(amount)) =>
+      "No placement that was tried adds any output."
+    _ if not line.has_room() => "No buffer has room for another slot."
+    _ if not line.has_room_for_module() => "No buffer has room for a whole module."
+    :money(amount) if line.buffers.any(buffer => buffer.can_buy_slot(amount)) =>
+      "No whole module fits the budget."
+    else => "No slot fits the budget."
+  }
 }
 
 fn slots_heading(budget: Budget, placed: Int) -> Text {
