@@ -90,6 +90,7 @@ pub fn search(line: Line, trials: Trials, budget: Size) -> List<Size> {
   proof sum_bounds(shared_out, slots => slots, 0, budget / count)
   search.keep_better(edit best, search.fill(shared_out, budget, portion))
 
+  search.try_large_first(edit best, nothing, budget, portion)
   search.rearrange(best, budget, portion)
 }
 
@@ -131,6 +132,29 @@ fn Search.adds_more_per_slot(edit self, start: [Size], one: [Size], other: [Size
     > i128(@score(other) - @score(start)) * (one.sum() - start.sum())
 }
 
+// Small steps can use up the slots that a large module needs. So for each size that's larger than a
+// portion, this places one such module before it fills the rest.
+fn Search.try_large_first(
+  edit self,
+  edit best: List<Size>,
+  start: [Size],
+  budget: Size,
+  portion: Size,
+) {
+  for module in Set.of(@line.buffers.map(buffer => buffer.module)) {
+    if module <= portion or start.sum() + module > budget { continue }
+
+    var first = copy start
+    for at, room in copy @rooms {
+      if @line.buffers[at].module == module and start[at] + module <= room {
+        @keep_better(edit first, plus(start, at, module))
+      }
+    }
+
+    @keep_better(edit best, @fill(first, budget, portion))
+  }
+}
+
 // Moves portions between buffers until no move helps.
 fn Search.rearrange(edit self, start: [Size], budget: Size, portion: Size) -> List<Size> {
   claim if start.sum() <= budget { result.sum() <= budget }
@@ -143,6 +167,7 @@ fn Search.rearrange(edit self, start: [Size], budget: Size, portion: Size) -> Li
       step = min(portion.round_up(@line.buffers[at].module), best[at])
       if step > 0 {
         @keep_better(edit best, @fill(plus(best, at, -step), budget, portion))
+        @try_large_first(edit best, plus(best, at, -best[at]), budget, portion)
       }
     }
 

@@ -134,3 +134,21 @@ test "a module goes where it helps, even if others would use more of the slots" 
   line = with_modules(row_of(quick, unsteady, unsteady, quick), [5, 3, 5])
   expect search(line, few_shifts, 5) == [0, 3, 0]
 }
+
+// Single slots can add the most at first, but soon leave too few for a module.
+test "with modules of several sizes, it comes within 1% of the best of all placements" {
+  stations = row_of(unsteady, unsteady, "cycle 50s, breaks every 30m for 5m", unsteady)
+  modules: List<Size> = each([1, 5, 6], [3, 8, 1], [6, 1, 4])
+  line = with_modules(stations, modules)
+  budget = each(7, 10, 13)
+  output = few_shifts.outputs(with_extra_slots(line, search(line, few_shifts, budget))).sum()
+  for first in 0..=budget {
+    for second in 0..=budget - first {
+      for third in 0..=budget - first - second {
+        other: List<Size> = [first, second, third]
+        if not is_finished(line, budget, other) { continue }
+        expect output * 100 >= few_shifts.outputs(with_extra_slots(line, other)).sum() * 99
+      }
+    }
+  }
+}
