@@ -27,7 +27,7 @@ spec fn gains_shown(advice: Advice) -> Int {
 fn search(line: Line, trials: Trials, budget: Budget) -> List<Size> {
   claim placement.is_within_max(line, result) and placement.is_in_modules(line, result)
   claim match budget {
-    :slots(count) => result.sum() <= count and placement.has_no_place_left(line, result, count)
+    :slots(count) => placement.is_complete(line, count, result)
     :money(amount) => purchase.price_of(line, result) <= amount
   }
 

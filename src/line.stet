@@ -56,9 +56,10 @@ pub data NamedBuffer {
 
 pub fn NamedBuffer.has_room(self) -> Bool { @max_slots != @slots }
 
-// Returns how many of these extra slots the buffer can take, in whole modules.
-pub fn NamedBuffer.room_for(self, wanted: Size) -> Size {
-  slots = if @max_slots is some(most) { min(wanted, most - @slots) } else { wanted }
+// Returns how many of the wanted slots the buffer can take, in whole modules, beside those that
+// have been added already.
+pub fn NamedBuffer.room_for(self, wanted: Size, added: Size = 0) -> Size {
+  slots = if @max_slots is some(most) { min(wanted, most - @slots - added) } else { wanted }
   slots.round_down(@module)
 }
 

@@ -1,5 +1,5 @@
 // Searches for the buffers where a budget of extra slots adds the most output.
-import ./line { Line, NamedBuffer }
+import ./line { Count, Line, NamedBuffer }
 import ./trials { Trials }
 
 // A large budget is handed out in about this many portions, so it takes no more trials.
@@ -9,9 +9,14 @@ pub const portions = 12
 type Search {
   line: read Line,
   trials: Trials,
-  rooms: List<Size>,  // how much of the budget each buffer could take, in whole modules
+  budget: Size,
+  portion: Count,
   scores: Map<List<Size>, Int> = Map(),
 }
+  // Every trial runs the same shifts.
+  claim every method {
+    before Trials.outputs(used, _) { used == old @trials }
+  }
 
 // No buffer is taken past its max.
 pub spec fn is_within_max(line: Line, extra: [Size]) -> Bool {
@@ -31,15 +36,15 @@ pub spec fn is_full(buffer: NamedBuffer, slots: Int) -> Bool {
   buffer.max_slots is some(most) and buffer.slots + slots + buffer.module > most
 }
 
-// No buffer can take another module, within its max and what's left of the budget.
-pub spec fn has_no_place_left(line: Line, extra: [Size], budget: Int) -> Bool {
-  extra.size == line.buffers.size and every at, buffer in line.buffers {
-    is_full(buffer, extra[at]) or extra.sum() + buffer.module > budget
-  }
+spec fn fits(line: Line, budget: Int, extra: [Size]) -> Bool {
+  is_within_max(line, extra) and is_in_modules(line, extra) and extra.sum() <= budget
 }
 
-spec fn is_within(extra: [Size], rooms: [Size]) -> Bool {
-  extra.size == rooms.size and every at, slots in extra { slots <= rooms[at] }
+// The placement fits, and no buffer can take another module within its max and the budget.
+pub spec fn is_complete(line: Line, budget: Int, extra: [Size]) -> Bool {
+  fits(line, budget, extra) and every at, buffer in line.buffers {
+    is_full(buffer, extra[at]) or extra.sum() + buffer.module > budget
+  }
 }
 
 pub fn with_extra_slots(line: Line, extra: [Size]) -> Line {
@@ -59,8 +64,7 @@ pub fn search(line: Line, trials: Trials, budget: Size) -> List<Size> {
   require budget >= 1
 
   // Whole modules are placed until no buffer can take another, and never more than the budget.
-  claim is_within_max(line, result) and is_in_modules(line, result)
-  claim result.sum() <= budget and has_no_place_left(line, result, budget)
+  claim is_complete(line, budget, result)
 
   // It sees only the shifts that it's given.
   claim before Trials.outputs(used, _) { used == trials }
@@ -69,60 +73,84 @@ pub fn search(line: Line, trials: Trials, budget: Size) -> List<Size> {
   rooms = line.buffers.map(buffer => buffer.room_for(budget))
   if rooms.sum() <= budget { return rooms }
 
-  var search = Search { line, trials, rooms }
+  var search = Search { line, trials, budget, portion: budget.ceil_div(portions) }
   count = line.buffers.size
-  portion = budget.ceil_div(portions)
   nothing = List.filled(count, Size(0))
-  var best = search.fill(nothing, budget, portion)
+  var best = search.fill(nothing)
 
   // Adding a little at a time misses a buffer that needs many slots before any help, and buffers
   // that only help together.
   var in_one = plus(nothing, 0, rooms[0])
   for at in 1..count {
-    invariant in_one.sum() <= budget
+    invariant fits(line, budget, in_one)
 
     search.keep_better(edit in_one, plus(nothing, at, rooms[at]))
   }
 
-  search.keep_better(edit best, search.fill(in_one, budget, portion))
+  search.keep_better(edit best, search.fill(in_one))
 
   shared_out: List<Size> = line.buffers.map(buffer => buffer.room_for(budget / count))
   proof sum_bounds(shared_out, slots => slots, 0, budget / count)
-  search.keep_better(edit best, search.fill(shared_out, budget, portion))
+  search.keep_better(edit best, search.fill(shared_out))
 
-  search.try_large_first(edit best, nothing, budget, portion)
-  search.rearrange(best, budget, portion)
+  search.try_large_first(edit best, nothing)
+  search.rearrange(best)
 }
 
 // Adds slots a portion at a time, each where it does the most good, until no more will fit.
-fn Search.fill(edit self, start: [Size], budget: Size, portion: Size) -> List<Size> {
-  claim if start.sum() <= budget { result.sum() <= budget }
-  claim @rooms == old @rooms and if is_within(start, @rooms) { is_within(result, @rooms) }
+fn Search.fill(edit self, start: [Size]) -> List<Size> {
+  proved require fits(@line, @budget, start)
+  claim is_complete(@line, @budget, result)
 
   var extra = copy start
-  while @add_where_best(extra, budget, portion) is some(next) { extra = next }
+  while @add_where_best(extra) is some(next) { extra = next }
   extra
 }
 
 // Adds the modules that hold a portion to one buffer, or as many of them as fit. Returns none if no
 // buffer can take a module.
-fn Search.add_where_best(edit self, extra: [Size], budget: Size, portion: Size) -> List<Size>? {
-  claim @rooms == old @rooms
-  claim if result is some(next) {
-    next.sum() <= budget and if is_within(extra, @rooms) { is_within(next, @rooms) }
+fn Search.add_where_best(edit self, extra: [Size]) -> List<Size>? {
+  proved require fits(@line, @budget, extra)
+  claim match result {
+    some(next) => fits(@line, @budget, next)
+    none => is_complete(@line, @budget, extra)
   }
 
   var best: List<Size>? = none
-  for at, room in copy @rooms {
-    module = @line.buffers[at].module
-    most = min(room - extra[at], budget - extra.sum()).round_down(module)
-    if most == 0 { continue }
-    other = plus(extra, at, min(portion.round_up(module), most))
+  for at in 0..extra.size {
+    // There's no leader only while no buffer can take a module.
+    invariant best is not none or every earlier in 0..at {
+      is_full(@line.buffers[earlier], extra[earlier])
+        or extra.sum() + @line.buffers[earlier].module > @budget
+    }
+
+    other = add(@line, @budget, extra, at, @step(at)) else continue
     if best is some(leader) and not @adds_more_per_slot(extra, other, leader) { continue }
     best = other
   }
 
   best
+}
+
+// The slots in the fewest of this buffer's modules that hold a portion.
+fn Search.step(self, at: Size) -> Size {
+  claim result >= @line.buffers[at].module and result % @line.buffers[at].module == 0
+
+  @portion.round_up(@line.buffers[at].module)
+}
+
+// Adds as many of the wanted slots as fit, in whole modules. Returns none if no module does.
+fn add(line: Line, budget: Size, extra: [Size], at: Size, wanted: Size) -> List<Size>? {
+  proved require fits(line, budget, extra)
+  claim match result {
+    some(more) => fits(line, budget, more)
+    none => is_full(line.buffers[at], extra[at])
+      or line.buffers[at].module > min(wanted, budget - extra.sum())
+  }
+
+  slots = line.buffers[at].room_for(min(wanted, budget - extra.sum()), added: extra[at])
+  if slots == 0 { return none }
+  plus(extra, at, slots)
 }
 
 fn Search.adds_more_per_slot(edit self, start: [Size], one: [Size], other: [Size]) -> Bool {
@@ -134,41 +162,37 @@ fn Search.adds_more_per_slot(edit self, start: [Size], one: [Size], other: [Size
 
 // Small steps can use up the slots that a large module needs. So for each size that's larger than a
 // portion, this places one such module before it fills the rest.
-fn Search.try_large_first(
-  edit self,
-  edit best: List<Size>,
-  start: [Size],
-  budget: Size,
-  portion: Size,
-) {
+fn Search.try_large_first(edit self, edit best: List<Size>, start: [Size]) {
+  proved require fits(@line, @budget, start), is_complete(@line, @budget, best)
+  claim is_complete(@line, @budget, best)
+
   for module in Set.of(@line.buffers.map(buffer => buffer.module)) {
-    if module <= portion or start.sum() + module > budget { continue }
+    if module <= @portion or start.sum() + module > @budget { continue }
 
     var first = copy start
-    for at, room in copy @rooms {
-      if @line.buffers[at].module == module and start[at] + module <= room {
-        @keep_better(edit first, plus(start, at, module))
+    for at in 0..start.size {
+      if @line.buffers[at].module == module
+          and add(@line, @budget, start, at, module) is some(other) {
+        @keep_better(edit first, other)
       }
     }
 
-    @keep_better(edit best, @fill(first, budget, portion))
+    @keep_better(edit best, @fill(first))
   }
 }
 
 // Moves portions between buffers until no move helps.
-fn Search.rearrange(edit self, start: [Size], budget: Size, portion: Size) -> List<Size> {
-  claim if start.sum() <= budget { result.sum() <= budget }
-  claim @rooms == old @rooms and if is_within(start, @rooms) { is_within(result, @rooms) }
+fn Search.rearrange(edit self, start: [Size]) -> List<Size> {
+  proved require is_complete(@line, @budget, start)
+  claim is_complete(@line, @budget, result)
 
   var best = copy start
   loop {
     before = @score(best)
     for at in 0..best.size {
-      step = min(portion.round_up(@line.buffers[at].module), best[at])
-      if step > 0 {
-        @keep_better(edit best, @fill(plus(best, at, -step), budget, portion))
-        @try_large_first(edit best, plus(best, at, -best[at]), budget, portion)
-      }
+      if best[at] == 0 { continue }
+      @keep_better(edit best, @fill(plus(best, at, -min(@step(at), best[at]))))
+      @try_large_first(edit best, plus(best, at, -best[at]))
     }
 
     if @score(best) == before { return best }
@@ -176,7 +200,7 @@ fn Search.rearrange(edit self, start: [Size], budget: Size, portion: Size) -> Li
 }
 
 fn Search.keep_better(edit self, edit best: List<Size>, take other: List<Size>) {
-  claim @rooms == old @rooms and (best == old best or best == old other)
+  claim best == old best or best == old other
 
   if @score(other) > @score(best) { best = other }
 }

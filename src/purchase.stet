@@ -135,8 +135,14 @@ fn buy(line: Line, budget: Money, extra: [Size], at: Size, wanted: Size) -> List
   buffer = line.buffers[at]
   price = buffer.cost else return extra
   slots = min(wanted, (budget - cost(line, extra)) / price)
-  bought = plus(extra, at, buffer.room_for(extra[at] + slots) - extra[at])
+  bought = plus(extra, at, buffer.room_for(slots, added: extra[at]))
   proof price_changes_at(line, extra, bought, at)
+  spec added = bought[at] - extra[at]
+  prove price_of(line, bought) == price_of(line, extra) + added * price
+  prove if added + buffer.module > (budget - price_of(line, extra)) / price {
+    (added + buffer.module) * price > budget - price_of(line, extra)
+  }
+
   bought
 }
 
@@ -299,7 +305,7 @@ fn traded(line: Line, budget: Money, extra: [Size], from: Size, to: Size) -> Lis
   claim if result is some(other) { fits(line, budget, other) }
 
   buyer = line.buffers[to]
-  wanted = buyer.room_for(extra[to] + step(line, budget, to)) - extra[to]
+  wanted = buyer.room_for(step(line, budget, to), added: extra[to])
   shortfall = buyer.cost_of(wanted) - (budget - cost(line, extra))
   if shortfall <= 0 or extra[from] == 0 { return none }
 
