@@ -77,7 +77,13 @@ pub fn advise(line: Line, trials: Trials, baseline: Baseline, budget: Budget) ->
 
 fn assess(line: Line, trials: Trials, baseline: Baseline, extra: [Size]) -> Advice {
   require extra.size == line.buffers.size, extra.sum() >= 1
+
+  // The table lists the very slots that are measured and priced, and no buffer twice.
   claim result.additions.sum(addition => addition.slots) == extra.sum()
+  claim every row in 1..result.additions.size {
+    result.additions[row - 1].buffer < result.additions[row].buffer
+  }
+
   claim result.cost == purchase.price_of(line, extra)
 
   // Each gain is measured on the shifts of `trials`, and its noise allows for all the gains that
@@ -104,6 +110,10 @@ fn assess(line: Line, trials: Trials, baseline: Baseline, extra: [Size]) -> Advi
   for buffer, slots in extra {
     // No slot is left out. Without this, a proof that starts with no cache runs out of memory.
     invariant additions.sum(addition => addition.slots) == extra[..buffer].sum()
+
+    // The rows are in file order.
+    invariant every addition in additions { addition.buffer < buffer }
+    invariant every row in 1..additions.size { additions[row - 1].buffer < additions[row].buffer }
 
     // There will be `chosen` additions.
     invariant additions.size == extra[..buffer].count(each => each > 0)

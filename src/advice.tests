@@ -65,3 +65,18 @@ test "with one buffer, its gain is the total, and counts as one comparison" {
   expect advice_for(balanced(9, 1), 1)
     == Advice { additions: [Addition { buffer: 1, slots: 1, gain }], gain }
 }
+
+test "with modules, the gains and the cost are those of the listed slots, and not of the budget" {
+  text = balanced(0, 0)
+    .replace("ab 0", "ab 0 module 2 cost 10")
+    .replace("bc 0", "bc 0 module 4 cost 100")
+  both = outputs_with(2, 4)
+  expect advice_for(text, 7) == Advice {
+    additions: [
+      Addition { buffer: 0, slots: 2, gain: noise.gain(outputs_with(0, 4), both, 3) },
+      Addition { buffer: 1, slots: 4, gain: noise.gain(outputs_with(2, 0), both, 3) },
+    ],
+    gain: noise.gain(outputs_with(0, 0), both, 3),
+    cost: 420,
+  }
+}
