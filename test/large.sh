@@ -62,3 +62,18 @@ sed 's/^buffer .*/& cost 1/' long.line > priced.line
 timeout 120 "$PROGRAM" priced.line --shifts 2 --budget 1000000000 > out
 grep -qx 'Where to spend 1,000,000,000' out
 grep -qE '^  It costs [0-9]{1,3}\.$' out
+
+# The largest module at the dearest price, and a billion slots in modules of very different sizes.
+sed 's/^buffer b .*/& module 1000000000/' dearest.line > largest_module.line
+"$PROGRAM" largest_module.line --shifts 1000 --slots 1000000000 > out
+grep -qF 'It costs 1,000,000,000,000,000,000.' out
+"$PROGRAM" largest_module.line --shifts 1000 --slots 999999999 > out
+grep -qx '  No whole module fits in 999,999,999 slots.' out
+
+sed -e 's/^buffer b.*0 2 .*/& module 300000000/' -e 's/^buffer b.*[1-9] 2 .*/& module 3/' \
+  priced.line > modules.line
+timeout 120 "$PROGRAM" modules.line --shifts 2 --slots 1000000000 > out
+grep -qx '  Whole modules use only 999,999,999 of the 1,000,000,000 slots.' out
+timeout 120 "$PROGRAM" modules.line --shifts 2 --budget 1000000000 > out
+grep -qx 'Where to spend 1,000,000,000' out
+awk '/^  b[0-9]+ / { rows++; gsub(/[+,]/, "", $3); if ($3 % 3) bad = 1 } END { exit bad || !rows }' out
