@@ -8,7 +8,7 @@ Simulates a production line over many seeded shifts. It shows how much of each s
 
 | Option | Meaning | Default |
 |-|-|-|
-| `--slots N` | extra buffer slots to place; 0 skips the search | 5 |
+| `--slots N` | the most extra buffer slots to place; 0 skips the search | 5 |
 | `--budget N` | the most to spend on slots, from 1 to a billion. It needs a line with costs, and can't be used with `--slots` | |
 | `--shifts N` | shifts in each trial; four times as many halve the noise | 50 |
 | `--seed N` | the same seed gives the same report | 1 |
@@ -51,6 +51,7 @@ Times are in `s`, `m` or `h`. A comment begins with `# `. [examples/gearbox.line
 | `margin 12.50` | what one more shipped part earns, from 0.01 to a billion. It's only needed for the payback |
 | `buffer NAME 4` | a buffer and its slots. With 0, parts are handed straight over |
 | `buffer NAME 4 max 6 cost 900` | the same, with the most slots that it may have in all, and the whole-number price of each extra one. Both are optional, in either order. If any buffer has a cost, each one that isn't at its `max` needs one |
+| `buffer NAME 2 module 4` | extra slots come only in modules of 4, so the advice adds 4, 8, 12 and so on. It's a whole number from 1 to a billion, 1 by default, and goes in any order with `max` and `cost`. The present slots needn't be a multiple of it. `cost` is still the price of one slot, and the report still counts slots |
 | `station NAME` | one machine, which the lines below describe. For machines in parallel, give several stations the same buffers |
 | `starts` or `takes [4] BUFFER` | it uses raw material, which never runs out, or parts from a buffer. An assembly has several `takes` |
 | `gives BUFFER` or `ships` | where its good parts go |
@@ -66,8 +67,8 @@ Times are in `s`, `m` or `h`. A comment begins with `# `. [examples/gearbox.line
 - **Output** is the parts shipped in a shift. The rating beside it is what the line would ship with no variation, breakdowns, changeovers, scrap or rework. On a simple line, the slowest machine sets it. A line whose reworked parts ship by another route can beat it.
 - **A dead branch** gets a warning, which lists the stations that were blocked from start to end of any shift, or starved from start to end of every shift. The output and the bottleneck are then those of what still ran. If the whole line jammed, the report says that instead.
 - **The bottleneck** is the station that adds the most output when its times are cut by 10%. If that gain is inconclusive, the report says so. If no station clearly adds any, as when stations tie, those whose gain plus noise is below the largest gain are left out, and it's the one of the rest that waits least.
-- **Extra slots** are placed by trying many placements on one set of shifts, and the gain is then measured on another. It's the best placement found, and a better one may exist. `--slots` ignores costs, and places all that there's room for.
-- **A budget** goes to the placement that ships most in the search's shifts. If at most 100 placements fit, all are tried, and ties go to the cheaper. With more, it's the best found by weighing gains against prices. Money that adds nothing there is left over.
+- **Extra slots** are placed by trying many placements on one set of shifts, and the gain is then measured on another. It's the best placement found, and a better one may exist. `--slots` ignores costs, and places whole modules until no buffer can take another. If that leaves some slots over, the report says how many it used.
+- **A budget** goes to the placement of whole modules that ships most in the search's shifts. If at most 100 placements fit, all are tried, and ties go to the cheaper. With more, it's the best found by weighing gains against prices. Money that adds nothing there is left over.
 - **The payback** is the cost divided by the margin times the total gain, rounded up, and its range allows for that gain's noise. It's given only for a clear gain, and not beside a warning about the slots.
 - **Noise** is a 95% confidence interval, widened so that it holds for all the gains in a table together. A gain that's no larger is **inconclusive**. The noise can't allow for a breakdown or changeover that the shifts seldom meet. The report warns of the rarest one that's expected under 30 times, unless it's too short to matter, and says how many shifts would do.
 
@@ -95,8 +96,9 @@ Proved:
 - In each shift, a station's five times add up to the shift's length. Its five percentages add up to 100.
 - In the tables and the advice on slots, a gain is worded as inconclusive exactly when it's no larger than its noise, as a gain exactly when it's above that, and in a table, as a loss exactly when output falls by more than the noise. Putting those words in the right row, and the sentence about the bottleneck, are only tested.
 - If any speed-up is a clear gain, the bottleneck is the station with the largest gain in the table. Clear or not, the bottleneck's gain plus its noise is never below another station's gain. Each gain there compares today's line with that station's speed-up, on the same shifts. That a speed-up cuts its times by 10%, and that with no clear gain the bottleneck is the busiest of those that might add the most, are only tested.
-- The advice never takes a buffer past its `max`. `--slots` places all its slots and no more, unless it takes every buffer to its `max` with fewer. The search runs only on later shifts than those that measure its gain.
-- Under `--budget`, the advice costs no more than the budget. In the search's shifts, it ships no less than all that fits in any one buffer, and taking a slot from any buffer lowers its output. A file with costs is refused if a buffer with room has none.
+- The advice gives each buffer a whole number of its modules, and never takes it past its `max`. `--slots` places no more than it's given, and stops only when no buffer can take another module. The search runs only on later shifts than those that measure its gain.
+- The advice's gain and cost are those of the very slots that it lists. That the report prints those two, and bases the payback on them, is only tested.
+- Under `--budget`, the advice costs no more than the budget. In the search's shifts, it ships no less than all the modules that fit in any one buffer, and taking a module from any buffer lowers its output. A file with costs is refused if a buffer with room has none.
 - A payback is worded exactly when there are costs, a margin and a total gain above its noise. Its three numbers are the fewest shifts that earn the cost, at that gain and at each end of its noise. Leaving it out beside a warning, and printing the costs and those numbers, are only tested.
 - The noise of each gain in a table is worked out for as many comparisons as that table has gains, counting the total for several buffers. The formula itself is only tested.
 - The output gets some warning if a stop is rare, or a station was blocked for a whole shift or starved for the whole of every shift. That it's the right warning, with the right stations and numbers, and that it's then printed, are only tested.
@@ -112,5 +114,5 @@ Only tested:
 - That a full loop swaps whenever it can, which is compared with a search of every ring on generated lines. The tool's own search has the limit of 8 ways.
 - How the random draws are spread, the size of the noise and the rate of false alarms.
 - How good the placement is, which is compared with every placement on small lines. That includes finding the very best, and breaking ties, when at most 100 placements fit a budget.
-- How many trials a large budget takes, and which reason is given when there's nothing to advise.
+- How many trials a large budget takes, and which reason is given when slots are left over or there's nothing to advise.
 - Reading the file, turning times into percentages, the rating, the other warnings, laying out the report, and that a seed repeats it.
