@@ -85,23 +85,30 @@ Times are in `s`, `m` or `h`. A comment begins with `# `. [examples/gearbox.line
 
 ## What's proved and what's tested
 
-The proofs are about runs that finish. They don't show that a run never panics or stalls.
+The proofs are about runs that finish. They don't show that a run never panics or stalls. They also start from the line as it was read, and end at the figures and words that are worked out. Reading the file, and printing each figure and warning in its place, are only tested.
 
-Proved:
-- A buffer never holds more parts than the line gives it slots, and no move changes its size.
-- A blocked machine keeps its part, and can't be loaded, until its turn comes. Each part taken from a buffer frees the first machine waiting on that buffer, and nothing else frees any. When a full loop swaps parts, its machines go first, and the others keep their order.
-- A station can be loaded exactly when it's free and every part that it needs is present, and it takes exactly those. A loop that swaps takes exactly its stations' parts too. That each starts as soon as it can is only tested.
+Proved about the line:
+- A buffer never holds more parts than the line gives it slots, and its size never changes during a run.
+- A blocked machine keeps its part, and takes no new one, until its turn comes. Each part taken from a buffer frees the first machine waiting on that buffer, and nothing else frees any. When a full loop swaps parts, its machines go first, and the others keep their order.
+- A station can take parts exactly when it's free and every part that it needs is present, and it takes exactly those. So do the stations of a loop that swaps. That each starts as soon as it can is only tested.
 - The parts on the line at the start, plus those started, equal those shipped, scrapped, built into others and still in buffers and machines.
 - In each shift and in the totals, the parts scrapped are the sum of the stations' scrap, and the parts shipped are the good parts of the stations that ship. The other stations' good counts, and the rework counts, are only tested.
 - In each shift, a station's five times add up to the shift's length. Its five percentages add up to 100.
-- In the tables and the advice on slots, a gain is worded as inconclusive exactly when it's no larger than its noise, as a gain exactly when it's above that, and in a table, as a loss exactly when output falls by more than the noise. Putting those words in the right row, and the sentence about the bottleneck, are only tested.
-- If any speed-up is a clear gain, the bottleneck is the station with the largest gain in the table. Clear or not, the bottleneck's gain plus its noise is never below another station's gain. Each gain there compares today's line with that station's speed-up, on the same shifts. That a speed-up cuts its times by 10%, and that with no clear gain the bottleneck is the busiest of those that might add the most, are only tested.
-- The advice gives each buffer a whole number of its modules, and never takes it past its `max`. `--slots` places no more than it's given, and stops only when no buffer can take another module. The search runs only on later shifts than those that measure its gain.
-- The advice's gain and cost are those of the very slots that it lists. That the report prints those two, and bases the payback on them, is only tested.
-- Under `--budget`, the advice costs no more than the budget. In the search's shifts, it ships no less than all the modules that fit in any one buffer, and taking a module from any buffer lowers its output. A file with costs is refused if a buffer with room has none.
-- A payback is worded exactly when there are costs, a margin and a total gain above its noise. Its three numbers are the fewest shifts that earn the cost, at that gain and at each end of its noise. Leaving it out beside a warning, and printing the costs and those numbers, are only tested.
-- The noise of each gain in a table is worked out for as many comparisons as that table has gains, counting the total for several buffers. The formula itself is only tested.
-- The output gets some warning if a stop is rare, or a station was blocked for a whole shift or starved for the whole of every shift. That it's the right warning, with the right stations and numbers, and that it's then printed, are only tested.
+- The output gets some warning if a stop is rare, or a station was blocked for a whole shift or starved for the whole of every shift. That it's the right warning, with the right stations and numbers, is only tested.
+
+Proved about gains and the bottleneck:
+- In the tables and the advice on slots, a change in output is called inconclusive exactly when it's no larger than its noise, and a gain exactly when output rises by more. In the tables, any other is called a loss. The sentence about the bottleneck is only tested.
+- A gain's noise allows for all the gains in its table, and for their total if slots go in several buffers. The formulas for a gain and its noise are only tested.
+- Each station's gain compares today's line with that station's speed-up, on the same shifts. That a speed-up cuts its times by 10% is only tested.
+- If any speed-up is a clear gain, the bottleneck is the station with the largest gain. In every case, its gain plus its noise reaches every other station's gain. Which station is named when no gain is clear is otherwise only tested.
+
+Proved about the advice on slots:
+- Each buffer gets a whole number of its modules, and never goes past its `max`.
+- `--slots N` places at most N, and stops only when another module in any buffer would pass N or that buffer's `max`.
+- Under `--budget`, the advice costs no more than the budget. A file with costs is refused if a buffer with room has none.
+- The budget's search finds a placement that ships no less than spending all that it can on any one buffer, and that would ship less with one module fewer anywhere. Both hold in the search's own shifts. That this search gets the whole budget, and that its placement is the one advised, are only tested.
+- The advice's gain and cost are those of the very slots that it lists. The gain is measured on shifts that the search never saw.
+- A payback is given only if there are costs, a margin and a total gain above its noise. For a given cost and gain, its three numbers are the fewest shifts that earn the cost, at that gain and at each end of its noise. That it uses the advice's cost and gain, and is left out beside a warning, are only tested.
 
 The compiler also checks that a run can't use the clock or the system's random numbers.
 
@@ -113,6 +120,7 @@ Only tested:
 - When things happen, and which of the five activities gets the time. These are compared with a tick-by-tick model on generated lines, and with results from theory.
 - That a full loop swaps whenever it can, which is compared with a search of every ring on generated lines. The tool's own search has the limit of 8 ways.
 - How the random draws are spread, the size of the noise and the rate of false alarms.
+- That the warm-up is long enough for the figures to hold, or else gets a warning.
 - How good the placement is, which is compared with every placement on small lines. That includes finding the very best, and breaking ties, when at most 100 placements fit a budget.
 - How many trials a large budget takes, and which reason is given when slots are left over or there's nothing to advise.
-- Reading the file, turning times into percentages, the rating, the other warnings, laying out the report, and that a seed repeats it.
+- Turning times into percentages, the rating, the other warnings, and that a seed repeats its report.
