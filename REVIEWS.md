@@ -107,3 +107,74 @@ station Join
 - Odd numbers and units, decimal commas, CR and CR LF, a byte-order mark, odd spaces and names, an empty file, a folder, the same line twice, a report as input, and a full disk.
 - An assembly that's starved by a machine beside it, which gets its warning. A loop through nine parallel assemblies ran the same in two orders, so it didn't show the limit of 8 ways.
 - 50 stations took 30 s, and 90 s with modules and `--budget 10000`.
+
+## 2027-01-07, second review, at a6b9a6a
+
+The code hasn't changed since the review above, so its bugs still stand. Here are two more, worst first.
+
+### Bug 3: an overloaded repair bench gives 30% too much output, and a payback for slots that add nothing
+
+```
+margin 10
+buffer parts 20 cost 100
+buffer repairs 10 cost 100
+station Make
+  starts
+  cycle 55s
+  breaks every 1h for 5m
+  gives parts
+station Test
+  takes parts
+  cycle 58s
+  rework 1.5% to repairs
+  ships
+station Repair
+  takes repairs
+  cycle 90m
+  ships
+```
+
+**Right answer.** Repair finishes at most 5.33 parts a shift, and gets 1.5% of all parts. So the line can't keep up more than 5.33 ÷ 1.5% = 356 a shift, however many slots it has, and Repair is the bottleneck. With `warmup 400h` and `--shifts 1000`, the program agrees: 359.09 ± 6.57, with Repair named and no gain from a quicker Make. With 15 slots in `repairs`, that run gives 354.27 ± 6.66. A warning that the warm-up is too short would also do. The default 8h meets README.md's advice of five times any cycle.
+
+**What it did.** With `--seed 3`, there's no warning anywhere. It prints `470.40 ± 11.25 parts a shift` and `Bottleneck: Make`, and says that 5 slots in `repairs` are a clear gain, and that `It pays for itself in 5 shifts`. Its own account shows the parts on the line rising from 636 to 849.
+- Seeds 1 to 40 all give 454 or more. Thirty have no warning at all, and of those, 22 name Make and 12 promise a payback.
+- Seed 1 warns under the output, but still says that those slots pay for themselves in 4 shifts.
+- `--shifts 200` warns in all three sections, and gives no payback.
+
+NOTES.md says that "few shifts can miss" piling up. This counts as a bug because it's the default number of shifts, on three seeds in four, and the error is ten times the printed noise. Unlike bug 1, it needs no assembly or large count.
+
+### Bug 4: listing the stations out of flow order turns 22 seconds into 10 minutes
+
+This prints a straight line of 50 stations, with no rework, from the shipping end back:
+
+```python
+for i in range(1, 50): print(f'buffer b{i} 2')
+for i in range(50, 0, -1):
+  print(f'station S{i}', f'takes b{i-1}' if i > 1 else 'starts', 'cycle 60s' if i == 50 else 'cycle 50s',
+        'variation 10%', f'gives b{i}' if i < 50 else 'ships', sep='\n')
+```
+
+**Right answer.** The same time in any order, since it's the same line. README.md asks for no order, and says that 50 stations take "a minute or two" on four cores. An engineer could well list them by name or asset number.
+
+**What it did.** With no options, on four cores, it took 9 min 38 s. The outputs agreed within their noise in every order.
+
+| Stations | In flow order | Shuffled | Reversed |
+|-|-|-|-|
+| 10 | 0.7 s | 1.9 s | 3.7 s |
+| 20 | 2.8 s | 17 s | 33 s |
+| 30 | 6.5 s | 77 s | 116 s |
+| 50 | 22 s | not run | 578 s |
+
+### For the owner to decide
+
+This follows README.md's definition of the bottleneck, so it isn't counted as a bug.
+
+5. **Should machines in parallel be judged together?** A 50s feeder supplies twelve mills (`cycle 12m`, `variation 10%`), which supply a 50s packer (`breaks every 1h for 8m`), through buffers of 10. The mills work 96% of the time and are never starved. The report names the packer, whose speed-up adds 6 a shift, and with `--shifts 2000` it names no rival. Cutting all the mills' times by 10% adds about 41, but the table only shows about 3 for each.
+
+### Also tried, with no bug found
+- 2,017 random straight lines with `cost`, `max` and `module`, where at most 100 placements fit the budget. Each placement was written into the file and run on the search's shifts. The advice was always the best one, with ties broken as NOTES.md says.
+- A lone station with scrap, rework, breakdowns and changeovers together: 258.44 ± 0.06, where theory gives 258.46.
+- A rare breakdown, which got its warning. With about the shifts that it advised, the warning went, and the noise covered the true output.
+- examples/gearbox.line cut short at every byte, which was refused unless only the last newline was lost. Through a link, through a pipe and on one core, it gave the same report.
+- Options that are out of range, missing a value or in conflict, and the largest seed.
+- A million 5-minute shifts of two stations took 4 s and 670 MB. Five bottling stations at about 0.1s a part took 58 s. A rework loop around 20 stations in flow order took 4 s.
