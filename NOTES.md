@@ -1,7 +1,7 @@
 # Notes
 
 ## Open questions
-- **What should the report say when a slot would fit, but a module wouldn't?** The ticket only words the case where modules are larger than `--slots`. "No buffer has room for another slot" and "No slot fits the budget" would be false, so there we say "No buffer has room for a whole module" and "No whole module fits the budget".
+None.
 
 ## Rules that must always hold
 1. A buffer never holds more parts than it has slots.
@@ -44,8 +44,8 @@
 - `--budget` is refused beside any `--slots`, even `--slots 0`, and on a line with no buffers.
 - If at most 100 placements of whole modules fit `--budget`, counting the empty one, the advice is the one that ships most in the search's shifts. Ties go to the cheaper, and then to more slots in the earlier buffer. With more, it never ships less there than buying all that fits in any one buffer.
 - Under `--budget`, taking one module from any buffer in the advice lowers the output in the search's shifts. A billion to spend, at 1 a slot, takes only a few times as long as `--slots 1000000000`.
-- With nothing to advise under `--slots`, the section says that no whole module fits if every module is too large, or if only buffers with larger ones have room for a module. Otherwise it says that no buffer has room for a slot, or else for a module.
-- With nothing to advise under `--budget`, it gives the first reason that applies: no buffer has room for a slot, none has room for a module, no slot fits the budget, no module does, or no placement that was tried adds any output.
+- With nothing to advise under `--slots`, the section says that no whole module fits if every module is too large, or if only buffers with larger ones have room for a module. Otherwise it says "No buffer has room for another slot.", or else "No buffer has room for a whole module."
+- With nothing to advise under `--budget`, it gives the first reason that applies: no buffer has room for a slot, none has room for a module, no slot fits the budget, "No whole module fits the budget.", or no placement that was tried adds any output.
 - The payback is cost ÷ (margin × the printed total gain), rounded up, and its range uses that gain plus and minus its noise. It needs a margin, a clear total gain, and no warning in its own section. Warnings in other sections don't withhold it, and nor does filling up after `warmup 0s`, which gets no warning.
 - A gain's noise allows for a deviation of at least half a part a shift, since only whole parts are counted. The output's noise doesn't, so a steady station that makes 23.04 parts a shift can show 23.00 ± 0.00.
 - Times go from 0.001s to 100,000h, counts, slots and money up to a billion, and shifts from 2 to a million.
