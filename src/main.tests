@@ -200,6 +200,80 @@ test "a gain that's measured while a buffer fills comes with a warning" with sce
   })
 }
 
+// Repair finishes 5.33 parts a shift and gets 1.5% of them all, so the line can keep up only 356.
+const overloaded_bench = """
+  station Make, starts, cycle 55s, breaks every 1h for 5m, gives parts
+  station Test, takes parts, cycle 58s, rework 1.5% to repairs, ships
+  station Repair, takes repairs, cycle 90m, ships
+  """
+
+const output_changes =
+  "the output changes after a longer warm-up, so the figures may be off. " + "Try `warmup 80h`."
+
+// Returns the whole report on a description in which a comma stands for a line break.
+fn full_report(text: Str, options: Str) -> Text {
+  result = run_command("- {options}", input: text.replace(",", "\n"))
+  expect result.exit_code == 0
+  result.stdout
+}
+
+test "an overloaded repair bench comes with a warning, and no payback" with scenarios {
+  buffers = "margin 10, buffer parts 20 cost 100, buffer repairs 10 cost 100"
+  with_tool(() => {
+    text = full_report("{buffers}, {overloaded_bench}", "--seed 3")
+    expect output_lines(text) == [
+      "470.40 ± 11.25 parts a shift.",
+      "That's 95% of the line's rating, which is 496.54 with no variation, stops, scrap or rework.",
+      "Warning: {output_changes}",
+    ]
+    expect text.cut_text("Where to put 5 extra slots\n").1 == """
+        The best placement found adds 11.68 ± 10.52 parts a shift.
+        It costs 500.
+        Warning: with these slots, {output_changes}
+
+        Buffer   Slots now  Add  Cost  Gain a shift    Noise
+        repairs         10   +5   500        +11.68  ± 10.52  clear gain
+
+      """
+  })
+}
+
+// Mould makes 480 caps a shift, so the line ships 0.53 in the long run.
+test "an assembly that's slow to fill comes with a warning" with scenarios {
+  with_tool(() => {
+    text = full_report(
+      """
+        buffer caps 900, station Mould, starts, cycle 1m, gives caps
+        station Pack, takes 900 caps, cycle 5m, ships
+        """,
+      "--slots 5",
+    )
+    expect output_lines(text) == [
+      "0.94 ± 0.07 parts a shift.",
+      "That's 100% of the line's rating, which is 0.94 with no variation, stops, scrap or rework.",
+      "Warning: {output_changes}",
+    ]
+    expect text.contains("lower the noise.\n  Warning: with these slots, {output_changes}\n\n")
+  })
+}
+
+test "slots that unsettle a settled line come with a warning, and no payback" with scenarios {
+  buffers = "margin 10, buffer parts 20 max 20, buffer repairs 1 cost 100"
+  with_tool(() => {
+    text = full_report("{buffers}, {overloaded_bench}", "--slots 12")
+    expect output_lines(text)[0] == "339.44 ± 32.22 parts a shift." and text.count("Warning") == 1
+    expect text.cut_text("Where to put 12 extra slots\n").1 == """
+        The best placement found adds 136.92 ± 30.67 parts a shift.
+        It costs 1,200.
+        Warning: with these slots, {output_changes}
+
+        Buffer   Slots now  Add   Cost  Gain a shift    Noise
+        repairs          1  +12  1,200       +136.92  ± 30.67  clear gain
+
+      """
+  })
+}
+
 // Spare is the busiest, but it makes only 2 of the 371 parts in a shift.
 test "with no clear gain, a spare that can't add the most isn't named" with scenarios {
   with_tool(() => {
