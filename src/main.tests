@@ -274,6 +274,28 @@ test "slots that unsettle a settled line come with a warning, and no payback" wi
   })
 }
 
+// The buffer before Weld always pays, while the rest of the line settles early or late. Spare's
+// cycle may be too long for the warm-up, and Test may pile parts up or overload Repair.
+test "a clear gain has a payback exactly when neither line is warned of as unsettled"
+    with scenarios {
+  text = """
+    margin 10, warmup {each("0s", "8h")}, buffer blanks 0 cost 100
+    station Press, starts, cycle 3m, variation 80%, gives blanks
+    station Weld, takes blanks, cycle 3m, variation 80%, ships
+    station Spare, starts, cycle {each("1h", "2h")}, ships
+    buffer repairs {each("2 max 2", "9 max 9", "900 max 900", "2 cost 1")}
+    station Test, starts, cycle 3m, rework 5% to repairs, ships
+    station Repair, takes repairs, cycle {each("20m", "90m")}, ships
+    """
+  with_tool(() => {
+    whole = full_report(text, "--slots 8")
+    (_, some(advice)) = whole.cut_text("Where to put") else panic("there's advice")
+    is_unsettled = output_lines(whole).any(row => row.contains("warm-up"))
+    expect advice.contains("The best placement found adds")
+    expect advice.contains("It pays for itself") == not (is_unsettled or advice.contains("Warning"))
+  })
+}
+
 // Spare is the busiest, but it makes only 2 of the 371 parts in a shift.
 test "with no clear gain, a spare that can't add the most isn't named" with scenarios {
   with_tool(() => {

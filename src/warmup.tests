@@ -14,6 +14,7 @@ const usual_trials = Trials { seed: 1, shifts: 50 }
 // A wrong figure is excused only by the warning that gives its cause.
 const still_filling = "the buffers were still filling up after the warm-up"
 const short_warmup = "Warning: the warm-up is too short"
+const output_changes = "the output changes after a longer warm-up"
 
 // Good parts leave by Pack and the others by Repair, so a buffer that's filling adds to the output.
 fn line_with_two_exits(slots: Int, pack_minutes: Int) -> Line {
@@ -79,6 +80,71 @@ test "a lone station's output is what theory says, or comes with a warning" {
 
   // This allows for the noise of all these cases together, and for a bias of 1%.
   expect (mean - expected).abs() <= 2.0 * margin + expected / 100.0
+}
+
+// Repair gets 1.5% of the parts. If it can't keep up, it sets the pace once `repairs` is
+// full.
+fn line_with_bench(slots: Int, repair_minutes: Int) -> Line {
+  read_line("""
+    buffer repairs {slots}
+    station Test, starts, ships, cycle 1m, rework 1.5% to repairs
+    station Repair, takes repairs, ships, cycle {repair_minutes}m
+    """)
+}
+
+// Pack ships nothing until Mould has made a whole box of caps, at 160 a shift.
+fn line_with_boxes(caps: Int) -> Line {
+  read_line("""
+    buffer caps {caps}, station Mould, starts, gives caps, cycle 3m
+    station Pack, takes {caps} caps, ships, cycle 5m
+    """)
+}
+
+// The check can miss a small error, so this allows three times the noise.
+fn expect_near_or_warned(line: Line, truth: F64) {
+  trials = Trials { seed: each(1, 2, 3), shifts: 50 }
+  today = baseline.measure(line, trials)
+  text = report.output(line, trials, today)
+  if text.contains(still_filling) or text.contains(output_changes) { return }
+
+  (mean, margin) = (F64(today.output.mean.units) / 100.0, F64(today.output.noise.units) / 100.0)
+  expect (mean - truth).abs() <= 3.0 * margin + truth / 100.0
+}
+
+test "the output with a repair bench is near what theory says, or comes with a warning" {
+  minutes = each(20, 90, 96)
+  truth = min(480.0, 480.0 / F64(minutes) / 0.015)
+  expect_near_or_warned(line_with_bench(each(2, 8, 10, 14, 30), minutes), truth)
+}
+
+test "the output of a large assembly is near what theory says, or comes with a warning" {
+  caps = each(10, 100, 250, 300, 330, 400, 600)
+  expect_near_or_warned(line_with_boxes(caps), 160.0 / F64(caps))
+}
+
+// The rule, worked out from the printed tables: Student's t is 3.5004 for 50 shifts at 99.9%.
+fn differs_after_ten_warmups(line: Line) -> Bool {
+  before = usual_trials.outputs(line)
+  after = usual_trials.outputs(Line { ..line, warmup: 10 * line.warmup })
+  changes = List.filled_by(50, at => F64(after[at] - before[at]))
+  mean = changes.sum() / 50.0
+  deviation = (changes.sum(change => (change - mean).powi(2)) / 49.0).sqrt()
+  mean.abs() > 3.5004 * max(deviation, 0.5) / 50.0.sqrt()
+}
+
+test "today's line and the advised one are warned of exactly when ten warm-ups change the output" {
+  design = each(
+    line_with_bench(each(0, 3, 6, 9), each(20, 70, 90)),
+    line_with_boxes(each(100, 300, 400, 1000)),
+  )
+  line = Line { ..design, warmup: each(0, 2, 8) * hour }
+  today = baseline.measure(line, usual_trials)
+  expect report.output(line, usual_trials, today).contains(output_changes)
+    == differs_after_ten_warmups(line)
+
+  found = advice.advise(line, usual_trials, today, :slots(4)) else panic("there's room")
+  expect report.slots(line, :slots(4), found).contains(output_changes)
+    == differs_after_ten_warmups(with_extra_slots(line, [4]))
 }
 
 test "the station with the longest cycle and stops sets the warm-up that's needed" {
