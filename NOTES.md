@@ -19,6 +19,7 @@ None.
 13. Each buffer's advised slots are a whole number of its modules.
 14. The gain, cost and payback are those of the very slots in the table.
 15. `module 1` gives the same report as no `module`.
+16. No payback is promised beside a warning that today's line or the advised one hasn't settled.
 
 ## Other rules
 - Cycle times are lognormal. Times between breakdowns and repair times are exponential. A changeover's time is fixed.
@@ -32,6 +33,7 @@ None.
 - A line is refused if a buffer has no station on one side, a station can never get its parts, or its good parts can never ship.
 - The report warns if the whole line jams for good, in any shift. It then lists no blocked or starved stations. Otherwise it lists them in file order, by today's exact times, with the number of shifts for each blocked one. Those warnings come after the others, blocked before starved, and only a rare stop's comes later.
 - The report warns if parts were still piling up after the warm-up. It checks that for today's line, with the bottleneck's speed-up, and with the advised slots, but not with the other speed-ups. Piling up that's within the trial noise gets no warning, so few shifts can miss it.
+- The report warns if the output changes after a longer warm-up, just after the place for the warning about piling up. It checks today's line and the advised one, and not the speed-ups. A warm-up of 100,000h has no longer one, and so never gets this warning.
 - The report warns if the warm-up is under five times a station's cycle, mean repair and changeover put together, and says what would do. A warm-up of `0s` is taken as meant, and gets no warnings about its length.
 - A stop's spacing is the `every` time for breakdowns, and the batch times the cycle for changeovers. Its expected count is the station's working time in all of today's measured shifts, divided by that spacing. It's rare if that count is above 0 and under 30, and its mean length is at least a thousandth of its spacing.
 - The report warns of the rare stop with the lowest count, even with `warmup 0s`. Ties go to the earlier station, and then to breakdowns. It advises the shifts run, times 40, divided by the count and rounded up, unless that's over a million.
@@ -46,6 +48,6 @@ None.
 - Under `--budget`, taking one module from any buffer in the advice lowers the output in the search's shifts. A billion to spend, at 1 a slot, takes only a few times as long as `--slots 1000000000`.
 - With nothing to advise under `--slots`, the section says that no whole module fits if every module is too large, or if only buffers with larger ones have room for a module. Otherwise it says "No buffer has room for another slot.", or else "No buffer has room for a whole module."
 - With nothing to advise under `--budget`, it gives the first reason that applies: no buffer has room for a slot, none has room for a module, no slot fits the budget, "No whole module fits the budget.", or no placement that was tried adds any output.
-- The payback is cost ÷ (margin × the printed total gain), rounded up, and its range uses that gain plus and minus its noise. It needs a margin, a clear total gain, and no warning in its own section. Warnings in other sections don't withhold it, and nor does filling up after `warmup 0s`, which gets no warning.
+- The payback is cost ÷ (margin × the printed total gain), rounded up, and its range uses that gain plus and minus its noise. It needs a margin, a clear total gain, no warning in its own section, and none of the output's three about the warm-up. Other warnings don't withhold it, and nor does filling up after `warmup 0s`, which gets no warning.
 - A gain's noise allows for a deviation of at least half a part a shift, since only whole parts are counted. The output's noise doesn't, so a steady station that makes 23.04 parts a shift can show 23.00 ± 0.00.
 - Times go from 0.001s to 100,000h, counts, slots and money up to a billion, and shifts from 2 to a million.

@@ -16,7 +16,9 @@ pub data Advice {
   additions: List<Addition>,
   gain: Estimate,
   cost: Int = 0,
-  is_still_filling: Bool = false,  // with these slots, so the gain may not last
+  // With these slots, each of the rest is a sign that the gain may not last.
+  is_still_filling: Bool = false,
+  changes_with_warmup: Bool = false,
 }
 
 // The gains that the advice shows: one for each buffer, and their total if there are several.
@@ -104,7 +106,8 @@ fn assess(line: Line, trials: Trials, baseline: Baseline, extra: [Size]) -> Advi
 
   chosen = extra.count(slots => slots > 0)
   comparisons = if chosen == 1 { 1 } else { chosen + 1 }  // each buffer's gain, and their total
-  outputs = trials.outputs(with_extra_slots(line, extra))
+  advised = with_extra_slots(line, extra)
+  outputs = trials.outputs(advised)
 
   var additions = List<Addition>()
   for buffer, slots in extra {
@@ -139,6 +142,7 @@ fn assess(line: Line, trials: Trials, baseline: Baseline, extra: [Size]) -> Advi
     additions,
     gain: noise.gain(baseline.outputs(), outputs, comparisons),
     cost: purchase.cost(line, extra),
-    is_still_filling: warmup.is_still_filling(trials.run(with_extra_slots(line, extra))),
+    is_still_filling: warmup.is_still_filling(trials.run(advised)),
+    changes_with_warmup: warmup.changes_output(advised, trials, outputs),
   }
 }

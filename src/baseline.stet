@@ -21,6 +21,7 @@ pub data Baseline {
   rating: Estimate,  // the output if nothing went wrong
   stations: List<StationSummary>,
   ledger: Ledger,
+  changes_with_warmup: Bool = false,  // A longer warm-up gives another output.
 }
 
 spec fn is_total(ledger: Ledger, shifts: [Shift]) -> Bool {
@@ -44,6 +45,7 @@ pub fn measure(line: Line, trials: Trials) -> Baseline {
     .sum(at => shipped_by(line.stations[at], result.stations[at].tally))
 
   shifts = trials.run(line)
+  outputs = shifts.map(shift => shift.ledger.shipped)
   var ledger = Ledger(0)
   for shift in shifts { ledger = ledger.plus(shift.ledger) }
 
@@ -52,10 +54,11 @@ pub fn measure(line: Line, trials: Trials) -> Baseline {
 
   Baseline {
     shifts,
-    output: noise.average(shifts.map(shift => shift.ledger.shipped)),
+    output: noise.average(outputs),
     rating: noise.average(trials.outputs(without_losses(line))),
     stations: List.filled_by(line.stations.size, station => summarize(shifts, station)),
     ledger,
+    changes_with_warmup: warmup.changes_output(line, trials, outputs),
   }
 }
 

@@ -87,7 +87,7 @@ fn run(options: Options) uses files.read, Stdin, Stdout {
   if line.buffers.is_empty() { return print("\n" + report.no_buffers()) }
   found = advice.advise(line, trials, today, budget)
     else return print("\n" + report.no_advice(line, budget))
-  print("\n" + report.slots(line, budget, found))
+  print("\n" + report.slots(line, today, budget, found))
 }
 
 fn report_error(exit_code: u8, message: Str) -> u8 {

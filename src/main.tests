@@ -187,7 +187,8 @@ test "a gain that's measured while a buffer fills comes with a warning" with sce
       input: "buffer passed 2, {split}, cycle 3m".replace(",", "\n"),
     ).stdout
     expect slots.contains("The best placement found adds ")
-    expect slots.count("Warning") == 1
+    expect slots.count("Warning") == 2
+    expect slots.contains("Warning: with these slots, {output_changes}")
     expect slots.contains("Warning: with these slots, the buffers were still filling up")
 
     speedup = run_command(

@@ -63,17 +63,24 @@ fn warnings(line: Line, baseline: Baseline) -> Text {
       + "A line that can't do that would have waited, and might have stopped for good.\n"
   }
 
+  text += warmup_warnings(line, baseline)
+  if jams == 0 {
+    text += blocked_warning(line, baseline) + starved_warning(line, baseline)
+  }
+
+  text + rare_stop_warning(line, baseline)
+}
+
+fn warmup_warnings(line: Line, baseline: Baseline) -> Text {
+  var text = ""
   if line.warmup > 0 and warmup.shortfall(line) is some(short) {
     text += "Warning: the warm-up is too short for {line.stations[short.station].name}'s cycle or "
       + "stops, so the figures may be off. Try `warmup {duration(short.needed.round_up(hour))}`.\n"
   }
 
   if baseline.is_still_filling() { text += filling_warning(line, "") }
-  if jams == 0 {
-    text += blocked_warning(line, baseline) + starved_warning(line, baseline)
-  }
-
-  text + rare_stop_warning(line, baseline)
+  if baseline.changes_with_warmup { text += changing_warning(line, "") }
+  text
 }
 
 fn blocked_warning(line: Line, baseline: Baseline) -> Text {
@@ -123,6 +130,11 @@ fn filling_warning(line: Line, change: Str) -> Text {
   if line.warmup == 0 { return "" }
   "Warning: {change}the buffers were still filling up after the warm-up. "
     + "Try a `warmup` longer than {duration(line.warmup)}.\n"
+}
+
+fn changing_warning(line: Line, change: Str) -> Text {
+  "Warning: {change}the output changes after a longer warm-up, so the figures may be off. "
+    + "Try `warmup {duration(warmup.longer(line))}`.\n"
 }
 
 pub fn time(line: Line, baseline: Baseline) -> Text {
@@ -175,7 +187,7 @@ pub fn limit(line: Line, finding: Finding) -> Text {
   section("Bottleneck: {name}", body + "\n" + grid(rows))
 }
 
-pub fn slots(line: Line, budget: Budget, advice: Advice) -> Text {
+pub fn slots(line: Line, baseline: Baseline, budget: Budget, advice: Advice) -> Text {
   placed = advice.additions.sum(addition => addition.slots)
   var body = ""
   if budget is :slots(asked) and placed < asked {
@@ -185,8 +197,7 @@ pub fn slots(line: Line, budget: Budget, advice: Advice) -> Text {
 
   body += "{conclusion(advice.gain)}\n"
   if line.has_costs() { body += "It costs {advice.cost.with_commas()}.\n" }
-  warning = if advice.is_still_filling { filling_warning(line, "with these slots, ") } else { "" }
-  body += if warning.is_empty() { payback_sentence(line, advice) } else { warning }
+  body += slot_warnings(line, advice) + payback_sentence(line, baseline, advice)
   body += "\n{additions_table(line, advice)}"
   if advice.additions.size > 1 {
     body += "\nA buffer's gain is with the other slots in place.\n"
@@ -225,11 +236,24 @@ fn slots_heading(budget: Budget, placed: Int) -> Text {
   }
 }
 
-fn payback_sentence(line: Line, advice: Advice) -> Text {
-  // Nobody is told that slots pay for themselves when their gain could be chance.
-  claim result.is_empty()
-    != (line.has_costs() and line.margin is not none and advice.gain.mean > advice.gain.noise)
+fn slot_warnings(line: Line, advice: Advice) -> Text {
+  change = "with these slots, "
+  var text = ""
+  if advice.is_still_filling { text += filling_warning(line, change) }
+  if advice.changes_with_warmup { text += changing_warning(line, change) }
+  text
+}
 
+fn payback_sentence(line: Line, baseline: Baseline, advice: Advice) -> Text {
+  // Nobody is told that slots pay for themselves when their gain could be chance, or may not last.
+  claim result.is_empty()
+    != (line.has_costs()
+      and line.margin is not none
+      and advice.gain.mean > advice.gain.noise
+      and warmup_warnings(line, baseline).is_empty()
+      and slot_warnings(line, advice).is_empty())
+
+  if not (warmup_warnings(line, baseline) + slot_warnings(line, advice)).is_empty() { return "" }
   if not line.has_costs() { return "" }
   margin = line.margin else return ""
   shifts = payback.estimate(advice.cost, margin, advice.gain) else return ""

@@ -23,7 +23,8 @@ test "each buffer's row has its own gain and verdict, and the total decides the 
     Addition { buffer: 0, slots: 4, gain: clear_loss },
     Addition { buffer: 2, slots: 5, gain: clear_gain },
   ]
-  expect slots(three_stations(), :slots(9), Advice { additions, gain: within_noise }) == """
+  advice = Advice { additions, gain: within_noise }
+  expect slots(three_stations(), settled_baseline(), :slots(9), advice) == """
     Where to put 9 extra slots
       Inconclusive: the best placement found changes output by -2.00 a shift, within the noise of ± 2.00.
       More --shifts would lower the noise.
@@ -94,6 +95,13 @@ fn made_up_baseline() -> Baseline {
     stations: [StationSummary { shares: [40, 30, 15.5, 10, 4.5], tally }],
     ledger,
   }
+}
+
+// The same, but each shift ends with as many parts on the line as it began with.
+fn settled_baseline() -> Baseline {
+  var baseline = made_up_baseline()
+  for edit shift in baseline.shifts { shift.ledger = Ledger(7) }
+  baseline
 }
 
 test "each time and count is printed under its own name" {
@@ -189,7 +197,7 @@ fn priced_line() -> Line {
 fn money_lines(line: Line, gain: Estimate, is_still_filling: Bool = false) -> List<Text> {
   additions: List<Addition> = [Addition { buffer: 1, slots: 1_000_000_000, gain: clear_gain }]
   advice = Advice { additions, gain, cost: 1_000_000_000 * 1_000_000_000, is_still_filling }
-  text = slots(line, :slots(1_000_000_000), advice)
+  text = slots(line, settled_baseline(), :slots(1_000_000_000), advice)
   text.cut_text("\n\n").0.lines()[2..].map(row => Text(row.trim()))
 }
 
@@ -219,4 +227,46 @@ test "a warning takes the payback's place, but a line with no warm-up gets no wa
   ]
   expect money_lines(Line { ..priced_line(), warmup: 0 }, clear_gain, is_still_filling: true)
     == money_lines(priced_line(), clear_gain)
+}
+
+// The sentences after the cost, for a slot that clearly gains.
+fn sentences_after_cost(line: Line, baseline: Baseline, advice: Advice) -> List<Text> {
+  text = slots(line, baseline, :slots(1), advice)
+  text.cut_text("\n\n").0.lines()[3..].map(row => Text(row.trim()))
+}
+
+fn one_slot() -> Advice {
+  additions: List<Addition> = [Addition { buffer: 1, slots: 1, gain: clear_gain }]
+  Advice { additions, gain: clear_gain, cost: 3 }
+}
+
+test "of the output's warnings, just those about the warm-up withhold the payback" {
+  (is_short, is_filling, changes) = (each(false, true), each(false, true), each(false, true))
+  line = Line { ..priced_line(), warmup: if is_short { minute } else { 8 * hour } }
+  var baseline = if is_filling { made_up_baseline() } else { settled_baseline() }
+  baseline.changes_with_warmup = changes
+  baseline.shifts[0].is_jammed = each(false, true)
+  baseline.shifts[1].gridlocks = each(0, 1)
+  baseline.shifts[2].stations[0] = spending([(:blocked, 8 * hour)])
+
+  payback: Text = "It pays for itself in 100 shifts (50 to 30,000 within the noise)."
+  expect sentences_after_cost(line, baseline, one_slot())
+    == if is_short or is_filling or changes { [] } else { [payback] }
+}
+
+test "the warning that the output changes comes just after the one about filling up" {
+  filling = "the buffers were still filling up after the warm-up. Try a `warmup` longer than 8h."
+  changing =
+    "the output changes after a longer warm-up, so the figures may be off. " + "Try `warmup 80h`."
+  var baseline = Baseline { ..made_up_baseline(), changes_with_warmup: true }
+  baseline.shifts[0].stations[0] = spending([(:blocked, 8 * hour)])
+  expect warnings_for(baseline)[..3] == [
+    "Warning: {filling}",
+    "Warning: {changing}",
+    "Warning: blocked from start to end of a shift: Cut (1 shift).",
+  ]
+
+  advice = Advice { ..one_slot(), is_still_filling: true, changes_with_warmup: true }
+  expect sentences_after_cost(priced_line(), settled_baseline(), advice)
+    == ["Warning: with these slots, {filling}", "Warning: with these slots, {changing}"]
 }

@@ -1,15 +1,30 @@
 // Looks for signs that a warm-up was too short for a line to settle.
-import ./line { Line, Station }
+import ./line { Line, Station, Time, max_time }
 import ./noise
 import ./shift { Shift }
+import ./trials { Trials }
+
+// Judging a sign as one of 50 comparisons takes 99.9% confidence, so a false warning is rare.
+const comparisons = 50
 
 // Tells whether parts were still piling up during the shifts.
 pub fn is_still_filling(shifts: [Shift]) -> Bool {
   opening = shifts.map(shift => shift.ledger.opening)
   closing = shifts.map(shift => shift.ledger.closing)
+  noise.gain(opening, closing, comparisons).verdict() is :gain
+}
 
-  // Judging it as one of many comparisons makes a false warning rare.
-  noise.gain(opening, closing, 50).verdict() is :gain
+// The warm-up that a line's own is checked against.
+pub fn longer(line: Line) -> Time { min(10 * line.warmup, max_time) }
+
+// Tells whether the same shifts ship more or less after the longer warm-up. `outputs` is what they
+// ship after the line's own.
+pub fn changes_output(line: Line, trials: Trials, outputs: [Int]) -> Bool {
+  claim if line.warmup == 0 { not result }
+
+  if longer(line) == line.warmup { return false }
+  later = trials.outputs(Line { ..line, warmup: longer(line) })
+  noise.gain(outputs, later, comparisons).verdict() is not :inconclusive
 }
 
 // Every run begins with its machines empty and in order. That shows in the output until a station's

@@ -38,9 +38,9 @@ fn expect_lasting(gain: Estimate, line: Line, changed: Line) {
 test "the gain from extra slots lasts, or comes with a warning" {
   line = line_with_two_exits(each(0, 3), each(6, 10, 15, 30))
   budget = advice.Budget.slots(each(2, 40, 400))
-  found = advice.advise(line, usual_trials, baseline.measure(line, usual_trials), budget)
-    else panic("there's room")
-  if report.slots(line, budget, found).contains(still_filling) { return }
+  today = baseline.measure(line, usual_trials)
+  found = advice.advise(line, usual_trials, today, budget) else panic("there's room")
+  if report.slots(line, today, budget, found).contains(still_filling) { return }
 
   var extra = List.filled(2, Size(0))
   for addition in found.additions { extra[addition.buffer] = addition.slots }
@@ -101,25 +101,30 @@ fn line_with_boxes(caps: Int) -> Line {
 }
 
 // The check can miss a small error, so this allows three times the noise.
-fn expect_near_or_warned(line: Line, truth: F64) {
-  trials = Trials { seed: each(1, 2, 3), shifts: 50 }
+fn is_near_or_warned(line: Line, seed: Size, truth: F64) -> Bool {
+  trials = Trials { seed: u64(seed), shifts: 50 }
   today = baseline.measure(line, trials)
   text = report.output(line, trials, today)
-  if text.contains(still_filling) or text.contains(output_changes) { return }
-
   (mean, margin) = (F64(today.output.mean.units) / 100.0, F64(today.output.noise.units) / 100.0)
-  expect (mean - truth).abs() <= 3.0 * margin + truth / 100.0
+  text.contains(still_filling)
+    or text.contains(output_changes)
+    or (mean - truth).abs() <= 3.0 * margin + truth / 100.0
 }
 
 test "the output with a repair bench is near what theory says, or comes with a warning" {
   minutes = each(20, 90, 96)
   truth = min(480.0, 480.0 / F64(minutes) / 0.015)
-  expect_near_or_warned(line_with_bench(each(2, 8, 10, 14, 30), minutes), truth)
+  expect is_near_or_warned(line_with_bench(each(2, 8, 10, 14, 30), minutes), each(1, 2, 3), truth)
 }
 
-test "the output of a large assembly is near what theory says, or comes with a warning" {
+// A shift ships one box or none, so the noise now and then hides even a large change.
+test "the output of a large assembly is nearly always near theory, or comes with a warning" {
   caps = each(10, 100, 250, 300, 330, 400, 600)
-  expect_near_or_warned(line_with_boxes(caps), 160.0 / F64(caps))
+  line = line_with_boxes(caps)
+  expect List
+      .filled_by(20, seed => is_near_or_warned(line, seed, 160.0 / F64(caps)))
+      .count(is_fine => not is_fine)
+    <= 1
 }
 
 // The rule, worked out from the printed tables: Student's t is 3.5004 for 50 shifts at 99.9%.
@@ -143,8 +148,26 @@ test "today's line and the advised one are warned of exactly when ten warm-ups c
     == differs_after_ten_warmups(line)
 
   found = advice.advise(line, usual_trials, today, :slots(4)) else panic("there's room")
-  expect report.slots(line, :slots(4), found).contains(output_changes)
+  expect report.slots(line, today, :slots(4), found).contains(output_changes)
     == differs_after_ten_warmups(with_extra_slots(line, [4]))
+}
+
+test "the longer warm-up is ten times the line's own, up to the most that a file may give" {
+  lengths = ["0s", "0.001s", "8h", "10000h", "10000.001h", "100000h"]
+  expect lengths.map(length => longer(read_line("warmup {length}")))
+    == [0, 10_000, 80 * hour, max_time, max_time, max_time]
+}
+
+test "chance alone seldom makes a settled line's output change with the warm-up" {
+  line = read_line("""
+    shift 30m, warmup 1h, buffer a 2
+    station A, starts, gives a, cycle 1m, variation 100%
+    station B, takes a, ships, cycle 1m, variation 100%
+    """)
+  studies = List.filled_by(300, seed => Trials { seed: u64(seed), shifts: 10 })
+
+  // At plain 95% confidence, about 15 of these would be warned of.
+  expect studies.count(trials => changes_output(line, trials, trials.outputs(line))) <= 2
 }
 
 test "the station with the longest cycle and stops sets the warm-up that's needed" {
