@@ -424,6 +424,32 @@ test "a jam of the whole line gets only its own warning" with scenarios {
   })
 }
 
+// Cut's rejects go into `right`, which so gets more parts than `left`, and fills up sooner or
+// later.
+fn lopsided(right: Str, rework: Int) -> Text {
+  """
+    margin 10, buffer left 2 max 2, buffer right {right}
+    station Cut, starts, cycle 1m, rework {rework}% to right, gives left
+    station Turn, starts, cycle 1m, gives right
+    station Join, takes left, takes right, cycle 50s, ships
+    """
+}
+
+test "slots that only put off a jam come with a warning, and no payback" with scenarios {
+  with_tool(() => {
+    text = full_report(lopsided("2 cost 10 module 110", 10), "--budget 1200")
+    expect text.cut_text("Where to spend 1,200\n").1 == """
+        The best placement found adds 9.18 ± 8.28 parts a shift.
+        It costs 1,100.
+        Warning: with these slots, the line jammed for good in 50 shifts, with every station starved or blocked.
+
+        Buffer  Slots now   Add   Cost  Gain a shift   Noise
+        right           2  +110  1,100         +9.18  ± 8.28  clear gain
+
+      """
+  })
+}
+
 // The example line, with these settings for its five buffers.
 fn gearbox_with(settings: [Str]) -> Text {
   var text = "", at = 0
