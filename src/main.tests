@@ -450,6 +450,23 @@ test "slots that only put off a jam come with a warning, and no payback" with sc
   })
 }
 
+// These jam in no shift, in some or in all.
+test "the advice warns of the very jams that the file would report with its slots" with scenarios {
+  (start, rework, added) = ("warmup {each("0s", "1h", "8h")}", each(0, 1, 10), each(3, 12, 50, 400))
+  with_tool(() => {
+    edited = full_report("{start}, {lopsided("{2 + added}", rework)}", "--shifts 10 --slots 0")
+    whole = full_report("{start}, {lopsided("2 cost 1", rework)}", "--shifts 10 --slots {added}")
+    (_, some(advice)) = whole.cut_text("Where to put") else panic("there's advice")
+    if output_lines(edited).first_where(row => row.contains("jammed")) is some(warning) {
+      expect advice.lines().first_where(row => row.contains("Warning"))?.trim()
+        == warning.replace("Warning: ", "Warning: with these slots, ")
+      expect not advice.contains("It pays for itself")
+    } else {
+      expect not advice.contains("jammed")
+    }
+  })
+}
+
 // The example line, with these settings for its five buffers.
 fn gearbox_with(settings: [Str]) -> Text {
   var text = "", at = 0
