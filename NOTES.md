@@ -19,7 +19,7 @@ None.
 13. Each buffer's advised slots are a whole number of its modules.
 14. The gain, cost and payback are those of the very slots in the table.
 15. `module 1` gives the same report as no `module`.
-16. No payback is promised beside a warning that today's line or the advised one hasn't settled.
+16. No payback is promised beside a warning that today's line or the advised one hasn't settled, or that the advised one jams.
 
 ## Other rules
 - Cycle times are lognormal. Times between breakdowns and repair times are exponential. A changeover's time is fixed.
@@ -32,6 +32,7 @@ None.
 - Shifts are independent. Each follows its own warm-up from an empty line, which lasts a random time between `warmup` and twice that.
 - A line is refused if a buffer has no station on one side, a station can never get its parts, or its good parts can never ship.
 - The report warns if the whole line jams for good, in any shift. It then lists no blocked or starved stations. Otherwise it lists them in file order, by today's exact times, with the number of shifts for each blocked one. Those warnings come after the others, blocked before starved, and only a rare stop's comes later.
+- If the line jams in any measured shift with the advised slots, that's the first warning in their section, even with `warmup 0s`.
 - The report warns if parts were still piling up after the warm-up. It checks that for today's line, with the bottleneck's speed-up, and with the advised slots, but not with the other speed-ups. Piling up that's within the trial noise gets no warning, so few shifts can miss it.
 - The report warns if the output changes after a longer warm-up, just after the place for the warning about piling up. It checks today's line and the advised one, and not the speed-ups. A warm-up of 100,000h has no longer one, and so never gets this warning.
 - The report warns if the warm-up is under five times a station's cycle, mean repair and changeover put together, and says what would do. A warm-up of `0s` is taken as meant, and gets no warnings about its length.

@@ -66,7 +66,7 @@ Times are in `s`, `m` or `h`. A comment begins with `# `. [examples/gearbox.line
 
 - **Output** is the parts shipped in a shift. The rating beside it is what the line would ship with no variation, breakdowns, changeovers, scrap or rework. On a simple line, the slowest machine sets it. A line whose reworked parts ship by another route can beat it.
 - **A line that hasn't settled** gets a warning if its buffers were still filling up, or if the warm-up is short beside a station's cycle and stops. Today's line and the one with the advised slots are also run for the same shifts with ten times the warm-up, or 100,000h if that's less. If the output then differs either way at 99.9% confidence, the report says to try that warm-up. The printed figures always come from the file's own, and `warmup 0s` gets none of these warnings.
-- **A dead branch** gets a warning, which lists the stations that were blocked from start to end of any shift, or starved from start to end of every shift. The output and the bottleneck are then those of what still ran. If the whole line jammed, the report says that instead.
+- **A dead branch** gets a warning, which lists the stations that were blocked from start to end of any shift, or starved from start to end of every shift. The output and the bottleneck are then those of what still ran. If the whole line jammed, the report says that instead. It also says so if the line jams with the advised slots.
 - **The bottleneck** is the station that adds the most output when its times are cut by 10%. If that gain is inconclusive, the report says so. If no station clearly adds any, as when stations tie, those whose gain plus noise is below the largest gain are left out, and it's the one of the rest that waits least.
 - **Extra slots** are placed by trying many placements on one set of shifts, and the gain is then measured on another. It's the best placement found, and a better one may exist. `--slots` ignores costs, and places whole modules until no buffer can take another. If that leaves some slots over, the report says how many it used.
 - **A budget** goes to the placement of whole modules that ships most in the search's shifts. If at most 100 placements fit, all are tried, and ties go to the cheaper. With more, it's the best found by weighing gains against prices. Money that adds nothing there is left over.

@@ -51,10 +51,7 @@ fn warnings(line: Line, baseline: Baseline) -> Text {
 
   var text = ""
   jams = baseline.shifts.count(shift => shift.is_jammed)
-  if jams > 0 {
-    text += "Warning: the line jammed for good in {jams.with_noun("shift", "shifts")}, "
-      + "with every station starved or blocked.\n"
-  }
+  if jams > 0 { text += jam_warning(jams, "") }
 
   gridlocks = baseline.shifts.sum(shift => shift.gridlocks)
   if gridlocks > 0 {
@@ -69,6 +66,12 @@ fn warnings(line: Line, baseline: Baseline) -> Text {
   }
 
   text + rare_stop_warning(line, baseline)
+}
+
+// `change` says how the line differed from today's.
+fn jam_warning(jams: Int, change: Str) -> Text {
+  "Warning: {change}the line jammed for good in {jams.with_noun("shift", "shifts")}, "
+    + "with every station starved or blocked.\n"
 }
 
 fn warmup_warnings(line: Line, baseline: Baseline) -> Text {
@@ -125,7 +128,7 @@ fn rare_stop_warning(line: Line, baseline: Baseline) -> Text {
   text + "\n"
 }
 
-// `change` says how the line differed from today's. A line with no warm-up is meant to fill up.
+// A line with no warm-up is meant to fill up.
 fn filling_warning(line: Line, change: Str) -> Text {
   if line.warmup == 0 { return "" }
   "Warning: {change}the buffers were still filling up after the warm-up. "
@@ -239,6 +242,7 @@ fn slots_heading(budget: Budget, placed: Int) -> Text {
 fn slot_warnings(line: Line, advice: Advice) -> Text {
   change = "with these slots, "
   var text = ""
+  if advice.jams > 0 { text += jam_warning(advice.jams, change) }
   if advice.is_still_filling { text += filling_warning(line, change) }
   if advice.changes_with_warmup { text += changing_warning(line, change) }
   text

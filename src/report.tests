@@ -270,3 +270,13 @@ test "the warning that the output changes comes just after the one about filling
   expect sentences_after_cost(priced_line(), settled_baseline(), advice)
     == ["Warning: with these slots, {filling}", "Warning: with these slots, {changing}"]
 }
+
+test "a jam is the slots' first warning, and withholds the payback even with no warm-up" {
+  jam: Text = "Warning: with these slots, the line jammed for good in 1 shift, "
+    + "with every station starved or blocked."
+  advice = Advice { ..one_slot(), jams: 1, is_still_filling: true }
+  sentences = sentences_after_cost(priced_line(), settled_baseline(), advice)
+  expect sentences.size == 2 and sentences[0] == jam and sentences[1].contains("still filling up")
+  expect sentences_after_cost(Line { ..priced_line(), warmup: 0 }, settled_baseline(), advice)
+    == [jam]
+}
