@@ -173,6 +173,15 @@ test "a warm-up that's short beside a repair comes with a warning" with scenario
   })
 }
 
+test "a warm-up that's longer than a file may give isn't advised" with scenarios {
+  with_tool(() => {
+    expect output_lines(report_on("station Kiln, starts, cycle 30000h, ships")) == [
+      "0.00 ± 0.00 parts a shift.",
+      "Warning: the warm-up is too short for Kiln's cycle or stops, so the figures may be off.",
+    ]
+  })
+}
+
 // While Test can pile parts up in front of Pack, it also sends more to Repair, which ships them.
 // That ends when the buffer is full, so neither of these gains would last.
 test "a gain that's measured while a buffer fills comes with a warning" with scenarios {
