@@ -182,6 +182,32 @@ test "a warm-up that's longer than a file may give isn't advised" with scenarios
   })
 }
 
+// Returns the shortest time that follows a warning's advice, which may have none.
+fn advised_warmup(warning: Str) -> Text? {
+  if warning.cut_text("Try `warmup ").1 is some(rest) { return Text(rest.trim_suffix("`.")) }
+  hours = try warning.cut_text("Try a `warmup` longer than ").1
+  "{hours.trim_suffix("h.")}.001h"
+}
+
+// Between them, these get each warning about the warm-up in each section that can have it.
+test "every warm-up that the report advises is one that a file may give" with scenarios {
+  (pack, slots) = each(
+    ("takes a, cycle {each("300h", "20000h", "20000.001h", "100000h")}", each(2, 9999)),
+    ("takes 900 a, cycle 1h", 900),
+  )
+  line = """
+    shift 50000h, buffer a {slots}, station Cut, starts, gives a, cycle 100h
+    station Pack, ships, {pack}
+    """
+  warmup = each("9999h", "10001h", "99999h", "100000h")
+  with_tool(() => {
+    for row in full_report("warmup {warmup}, {line}", "--shifts 20 --slots 1").lines() {
+      advised = advised_warmup(row) else continue
+      expect run_on("warmup {advised}, station Kiln, starts, ships, cycle 1000h").stderr == ""
+    }
+  })
+}
+
 // While Test can pile parts up in front of Pack, it also sends more to Repair, which ships them.
 // That ends when the buffer is full, so neither of these gains would last.
 test "a gain that's measured while a buffer fills comes with a warning" with scenarios {
