@@ -20,6 +20,7 @@ None.
 14. The gain, cost and payback are those of the very slots in the table.
 15. `module 1` gives the same report as no `module`.
 16. No payback is promised beside a warning that today's line or the advised one hasn't settled, or that the advised one jams.
+17. The report never advises a warm-up that a file may not give.
 
 ## Other rules
 - Cycle times are lognormal. Times between breakdowns and repair times are exponential. A changeover's time is fixed.
@@ -36,6 +37,7 @@ None.
 - The report warns if parts were still piling up after the warm-up. It checks that for today's line, with the bottleneck's speed-up, and with the advised slots, but not with the other speed-ups. Piling up that's within the trial noise gets no warning, so few shifts can miss it.
 - The report warns if the output changes after a longer warm-up, just after the place for the warning about piling up. It checks today's line and the advised one, and not the speed-ups. A warm-up of 100,000h has no longer one, and so never gets this warning.
 - The report warns if the warm-up is under five times a station's cycle, mean repair and changeover put together, and says what would do. A warm-up of `0s` is taken as meant, and gets no warnings about its length.
+- A warning's "Try" sentence is left out if it would ask for a warm-up over 100,000h. That includes "Try a `warmup` longer than 100000h."
 - A stop's spacing is the `every` time for breakdowns, and the batch times the cycle for changeovers. Its expected count is the station's working time in all of today's measured shifts, divided by that spacing. It's rare if that count is above 0 and under 30, and its mean length is at least a thousandth of its spacing.
 - The report warns of the rare stop with the lowest count, even with `warmup 0s`. Ties go to the earlier station, and then to breakdowns. It advises the shifts run, times 40, divided by the count and rounded up, unless that's over a million.
 - Where a full loop's assemblies are short of a shared part, the limit of 8 ways is on the ways to each buffer, each of which spares a different mix of parts.

@@ -3,7 +3,7 @@ import unicode { Align }
 import ./advice { Advice, Budget }
 import ./baseline { Baseline }
 import ./bottleneck { Finding, speedup_percent }
-import ./line { Line, hour, minute, second }
+import ./line { Line, Time, hour, max_time, minute, second }
 import ./noise { Amount, Estimate, Verdict }
 import ./payback
 import ./shift { Shift }
@@ -78,7 +78,9 @@ fn warmup_warnings(line: Line, baseline: Baseline) -> Text {
   var text = ""
   if line.warmup > 0 and warmup.shortfall(line) is some(short) {
     text += "Warning: the warm-up is too short for {line.stations[short.station].name}'s cycle or "
-      + "stops, so the figures may be off. Try `warmup {duration(short.needed.round_up(hour))}`.\n"
+      + "stops, so the figures may be off."
+    if Time.of(short.needed.round_up(hour)) is some(needed) { text += " {try_warmup(needed)}" }
+    text += "\n"
   }
 
   if baseline.is_still_filling() { text += filling_warning(line, "") }
@@ -131,14 +133,21 @@ fn rare_stop_warning(line: Line, baseline: Baseline) -> Text {
 // A line with no warm-up is meant to fill up.
 fn filling_warning(line: Line, change: Str) -> Text {
   if line.warmup == 0 { return "" }
-  "Warning: {change}the buffers were still filling up after the warm-up. "
-    + "Try a `warmup` longer than {duration(line.warmup)}.\n"
+  var text = "Warning: {change}the buffers were still filling up after the warm-up."
+  if line.warmup < max_time {
+    text += " Try a `warmup` longer than {duration(line.warmup)}."
+  }
+
+  text + "\n"
 }
 
 fn changing_warning(line: Line, change: Str) -> Text {
   "Warning: {change}the output changes after a longer warm-up, so the figures may be off. "
-    + "Try `warmup {duration(warmup.longer(line))}`.\n"
+    + "{try_warmup(warmup.longer(line))}\n"
 }
+
+// A Time is one that a file may give.
+fn try_warmup(length: Time) -> Text { "Try `warmup {duration(length)}`." }
 
 pub fn time(line: Line, baseline: Baseline) -> Text {
   var rows: List<List<Text>> = [["Station"] + Activity.all.map(activity => Text(activity.title))]

@@ -280,3 +280,17 @@ test "a jam is the slots' first warning, and withholds the payback even with no 
   expect sentences_after_cost(Line { ..priced_line(), warmup: 0 }, settled_baseline(), advice)
     == [jam]
 }
+
+test "a longer warm-up is advised up to the very limit, and past it only the warning is left" {
+  (cycle, length, short_advice, filling_advice) = each(
+    (20_000 * hour, 99_999 * hour, " Try `warmup 100000h`.", " Try a `warmup` longer than 99999h."),
+    (20_000 * hour + 1, max_time, "", ""),
+  )
+  var line = Line { ..three_stations(), warmup: length }
+  line.stations[0].cycle = cycle
+  expect warmup_warnings(line, made_up_baseline()).lines() == [
+    "Warning: the warm-up is too short for Cut's cycle or stops, so the figures may be off."
+      + short_advice,
+    "Warning: the buffers were still filling up after the warm-up." + filling_advice,
+  ]
+}
