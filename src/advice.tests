@@ -1,3 +1,4 @@
+import random
 import ./helpers { read_line }
 
 fn advice_for(text: Str, budget: Count, seed: u64 = 1) -> Advice {
@@ -78,5 +79,60 @@ test "with modules, the gains and the cost are those of the listed slots, and no
     ],
     gain: noise.gain(outputs_with(0, 0), both, 3),
     cost: 420,
+  }
+}
+
+// Each branch is an assembly of two or three parts, and then some quick stations. It loses output
+// at every changeover, until all of its buffers can hold what their feeders make meanwhile.
+fn assemblies(edit rng: random.Rng, branches: Int) -> Line {
+  var buffers = List<Text>(), stations = List<Text>()
+  for branch in 0..branches {
+    batch = 4 + rng.below(4)
+    var join = "station Join{branch}, cycle 30s, changeover every {batch} parts for {30 * batch}s"
+    for side in 0..2 + rng.below(2) {
+      (name, count) = ("part{branch}{side}", 1 + Int(rng.below(4) == 0))
+      module = 1 + Int(rng.below(4) == 0)
+      buffers.push("buffer {name} {2 * count - 2} cost {1 + rng.below(3)} module {module}")
+      stations.push("station Make{branch}{side}, starts, cycle {60 / count}s, gives {name}")
+      join += ", takes {count} {name}"
+    }
+
+    stations.push("{join}, gives done{branch}0")
+    for at in 0..3 {
+      buffers.push("buffer done{branch}{at} 2 cost {1 + rng.below(3)}")
+      outlet = if at == 2 { "ships" } else { "gives done{branch}{at + 1}" }
+      stations.push("station Pack{branch}{at}, takes done{branch}{at}, cycle 20s, {outlet}")
+    }
+  }
+
+  rng.shuffle(edit buffers)
+  rng.shuffle(edit stations)
+  read_line("shift 4h, warmup 20m, {buffers.join(", ")}, {stations.join(", ")}")
+}
+
+test "wherever an assembly's buffers stand, the advice is as good as adding to them all" (
+  seed: u64,
+) {
+  var rng = random.new(seed)
+  line = assemblies(edit rng, 1 + rng.below(2))
+  assembly = rng.choice(line.stations.filter(station => station.needs.size > 1))
+    else panic("there's an assembly")
+
+  // The engineer adds room for a few cycles' parts, and the search gets a budget that would do.
+  cycles = 1 + rng.below(3)
+  var by_hand = List.filled(line.buffers.size, Size(0))
+  for need in assembly.needs {
+    by_hand[need.buffer] = (cycles * need.count).round_up(line.buffers[need.buffer].module)
+  }
+
+  spare = rng.below(3)
+  trials = Trials { seed, shifts: 2 }
+  for budget in [
+    Budget.slots(by_hand.sum() + spare),
+    :money(purchase.cost(line, by_hand) + spare),
+  ] {
+    // The 1% allows for parts that straddle a shift's ends.
+    expect 100 * trials.outputs(with_extra_slots(line, search(line, trials, budget))).sum()
+      >= 99 * trials.outputs(with_extra_slots(line, by_hand)).sum()
   }
 }
