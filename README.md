@@ -68,7 +68,7 @@ Times are in `s`, `m` or `h`. A comment begins with `# `. [examples/gearbox.line
 - **A line that hasn't settled** gets a warning if its buffers were still filling up, or if the warm-up is short beside a station's cycle and stops. Today's line and the one with the advised slots are also run for the same shifts with ten times the warm-up, or 100,000h if that's less. If the output then differs either way at 99.9% confidence, the report says to try that warm-up. The printed figures always come from the file's own, and `warmup 0s` gets none of these warnings.
 - **A dead branch** gets a warning, which lists the stations that were blocked from start to end of any shift, or starved from start to end of every shift. The output and the bottleneck are then those of what still ran. If the whole line jammed, the report says that instead. It also says so if the line jams with the advised slots.
 - **The bottleneck** is the station that adds the most output when its times are cut by 10%. If that gain is inconclusive, the report says so. If no station clearly adds any, as when stations tie, those whose gain plus noise is below the largest gain are left out, and it's the one of the rest that waits least.
-- **Extra slots** are placed by trying many placements on one set of shifts, and the gain is then measured on another. It's the best placement found, and a better one may exist. `--slots` ignores costs, and places whole modules until no buffer can take another. If that leaves some slots over, the report says how many it used.
+- **Extra slots** are placed by trying many placements on one set of shifts, and the gain is then measured on another. The search also tries adding to all the buffers that an assembly takes from, together. It's the best placement found, and a better one may exist. `--slots` ignores costs, and places whole modules until no buffer can take another. If that leaves some slots over, the report says how many it used.
 - **A budget** goes to the placement of whole modules that ships most in the search's shifts. If at most 100 placements fit, all are tried, and ties go to the cheaper. With more, it's the best found by weighing gains against prices. Money that adds nothing there is left over.
 - **The payback** is the cost divided by the margin times the total gain, rounded up, and its range allows for that gain's noise. It's given only for a clear gain, and not beside a warning about the slots, or one that today's line hasn't settled.
 - **Noise** is a 95% confidence interval, widened so that it holds for all the gains in a table together. A gain that's no larger is **inconclusive**. The noise can't allow for a breakdown or changeover that the shifts seldom meet. The report warns of the rarest one that's expected under 30 times, unless it's too short to matter, and says how many shifts would do.
@@ -81,6 +81,7 @@ Times are in `s`, `m` or `h`. A comment begins with `# `. [examples/gearbox.line
 - **An assembly reserves nothing while it waits.** One that takes 2 from a buffer can starve for good beside a machine that takes them one at a time.
 - **The check with a longer warm-up can miss, and can rarely warn by chance.** It misses a change that's within its noise, and a line that takes still longer to settle. It warns of a settled line about once in a thousand checks.
 - **Too few shifts can still name the wrong station** as the bottleneck. If its gain or its lead is inconclusive, run more.
+- **Other buffers that only help together may be missed.** The search tries each assembly's buffers together, but not, for instance, those of two assemblies that hold each other up.
 - **A large budget can buy slots that were only lucky** in the search's shifts. Their rows then usually say inconclusive.
 - **A billion to spend takes up to about four times as long as a billion `--slots`.** If every buffer has a `max`, it can be about seven times, since `--slots` then fills them with no search.
 - **A branch that jams late in a shift may get no warning.**
@@ -123,6 +124,6 @@ Only tested:
 - That a full loop swaps whenever it can, which is compared with a search of every ring on generated lines. The tool's own search has the limit of 8 ways.
 - How the random draws are spread, the size of the noise and the rate of false alarms.
 - That the warm-up is long enough for the figures to hold, or else gets a warning.
-- How good the placement is, which is compared with every placement on small lines. That includes finding the very best, and breaking ties, when at most 100 placements fit a budget.
+- How good the placement is, which is compared with every placement on small lines, and with slots added to all of an assembly's buffers on generated ones. That includes finding the very best, and breaking ties, when at most 100 placements fit a budget.
 - How many trials a large budget takes, and which reason is given when slots are left over or there's nothing to advise.
 - Turning times into percentages, the rating, the other warnings, and that a seed repeats its report.

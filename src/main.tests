@@ -823,7 +823,7 @@ test "an assembly's two buffers get their slots together" with scenarios {
 test "an odd slot doesn't keep an assembly's buffers from theirs" with scenarios {
   set_time_limit(120s)
   with_tool(() => {
-    expect advice_on(paired, "--slots 5").contains("adds 137.22 ± 0.40 parts a shift.")
+    expect advice_on(paired, "--slots 5").contains("adds 137.22 ± 0.42 parts a shift.")
   })
 }
 

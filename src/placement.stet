@@ -1,4 +1,5 @@
 // Searches for the buffers where a budget of extra slots adds the most output.
+import ./assembly { Purse }
 import ./line { Count, Line, NamedBuffer }
 import ./trials { Trials }
 
@@ -94,7 +95,58 @@ pub fn search(line: Line, trials: Trials, budget: Size) -> List<Size> {
   search.keep_better(edit best, search.fill(shared_out))
 
   search.try_large_first(edit best, nothing)
-  search.rearrange(best)
+  search.try_assemblies(search.rearrange(best), nothing)
+}
+
+// Starts again, with steps that add to all of an assembly's buffers at once. Returns `best` unless
+// that ships more.
+fn Search.try_assemblies(edit self, best: [Size], start: [Size]) -> List<Size> {
+  proved require fits(@line, @budget, start), is_complete(@line, @budget, best)
+  claim is_complete(@line, @budget, result)
+
+  var found = @fill_with_assemblies(start)
+
+  // Steps that add more for each slot may have used up those that an assembly needs.
+  for other in assembly_steps(@line, @budget, start) {
+    if @score(other) > @score(found) { @keep_better(edit found, @fill_with_assemblies(other)) }
+  }
+
+  if @score(found) > @score(best) { @rearrange(found) } else { best }
+}
+
+// Like `fill`, but for as long as steps add output, one may go to all of an assembly's buffers.
+fn Search.fill_with_assemblies(edit self, start: [Size]) -> List<Size> {
+  proved require fits(@line, @budget, start)
+  claim is_complete(@line, @budget, result)
+
+  var extra = copy start
+  while @add_where_best(extra) is some(single) {
+    var next = single
+    for other in assembly_steps(@line, @budget, extra) {
+      if @adds_more_per_slot(extra, other, next) { next = other }
+    }
+
+    if @score(next) <= @score(extra) { break }
+    extra = next
+  }
+
+  @fill(extra)
+}
+
+// The placements that add to all of one assembly's buffers.
+fn assembly_steps(line: Line, budget: Size, extra: [Size]) -> List<List<Size>> {
+  proved require fits(line, budget, extra)
+  claim every other in result { fits(line, budget, other) }
+
+  prices = List.filled(extra.size, 1)
+  var placements = List<List<Size>>()
+  for wanted in assembly.steps(line, Purse { extra, left: budget - extra.sum(), prices }) {
+    var more = copy extra
+    for at in 0..extra.size { more = add(line, budget, more, at, wanted[at]) else continue }
+    placements.push(more)
+  }
+
+  placements
 }
 
 // Adds slots a portion at a time, each where it does the most good, until no more will fit.

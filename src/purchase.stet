@@ -1,5 +1,6 @@
 // Searches for the extra slots that add the most output for a budget in money. A placement is the
 // number of extra slots for each buffer, which is a whole number of its modules.
+import ./assembly { Purse }
 import ./line { Line, Money }
 import ./placement { is_full, is_in_modules, is_within_max, plus, portions, with_extra_slots }
 import ./trials { Trials }
@@ -191,6 +192,36 @@ fn step(line: Line, budget: Money, at: Size) -> Size {
   budget.ceil_div(portions * price).round_up(line.buffers[at].module)
 }
 
+// The placements that add a step to one buffer.
+fn buffer_steps(line: Line, budget: Money, extra: [Size]) -> List<List<Size>> {
+  proved require fits(line, budget, extra)
+  claim every other in result { fits(line, budget, other) }
+
+  var placements = List<List<Size>>()
+  for at in 0..extra.size {
+    other = buy(line, budget, extra, at, step(line, budget, at))
+    if other[at] > extra[at] { placements.push(other) }
+  }
+
+  placements
+}
+
+// The placements that add to all of one assembly's buffers.
+fn assembly_steps(line: Line, budget: Money, extra: [Size]) -> List<List<Size>> {
+  proved require fits(line, budget, extra)
+  claim every other in result { fits(line, budget, other) }
+
+  prices = line.buffers.map(buffer => buffer.cost_of(1))
+  var placements = List<List<Size>>()
+  for wanted in assembly.steps(line, Purse { extra, left: budget - cost(line, extra), prices }) {
+    var more = copy extra
+    for at in 0..extra.size { more = buy(line, budget, more, at, wanted[at]) }
+    placements.push(more)
+  }
+
+  placements
+}
+
 // Gives the same money to each buffer in which the budget could buy a module.
 fn shared_out(line: Line, budget: Money) -> List<Size> {
   claim fits(line, budget, result)
@@ -246,9 +277,26 @@ fn Search.explore(edit self) {
   // Buying a step at a time misses buffers that only help together, so it also starts from an even
   // share of the money for each. If those shares fill all the room, there are no prices to weigh.
   shares = shared_out(@line, @budget)
-  if with_extra_slots(@line, shares).has_room_for_module() { @fill(no_slots(@line)) }
+  has_room_left = with_extra_slots(@line, shares).has_room_for_module()
+  if has_room_left { @fill(no_slots(@line)) }
   @fill(shares)
+  @improve()
+  if has_room_left { @try_assemblies() }
+}
 
+// Starts again, with steps that add to all of an assembly's buffers at once.
+fn Search.try_assemblies(edit self) {
+  @fill(no_slots(@line), with_assemblies: true)
+  loop {
+    @improve()
+    before = copy @best
+    @score_each(assembly_steps(@line, @budget, before))
+    if @best == before { return }
+  }
+}
+
+// Makes small changes to the best placement until none helps.
+fn Search.improve(edit self) {
   loop {
     @trim()
     before = copy @best
@@ -259,23 +307,24 @@ fn Search.explore(edit self) {
 }
 
 // Buys a step at a time, each where it adds the most for its price, while any step adds output.
-fn Search.fill(edit self, start: [Size]) {
+fn Search.fill(edit self, start: [Size], with_assemblies: Bool = false) {
   proved require fits(@line, @budget, start)
 
   var extra = copy start
-  while @best_step(extra) is some(next) { extra = next }
+  while @best_step(extra, with_assemblies) is some(next) { extra = next }
 }
 
-fn Search.best_step(edit self, extra: [Size]) -> List<Size>? {
+fn Search.best_step(edit self, extra: [Size], with_assemblies: Bool) -> List<Size>? {
   proved require fits(@line, @budget, extra)
   claim if result is some(next) { fits(@line, @budget, next) }
 
+  var others = buffer_steps(@line, @budget, extra)
+  if with_assemblies { others.append(assembly_steps(@line, @budget, extra)) }
+
   now = @score(extra)
   var next: List<Size>? = none, best_rate = 0.0
-  for at in 0..extra.size {
-    other = buy(@line, @budget, extra, at, step(@line, @budget, at))
-    if other[at] == extra[at] { continue }
-    rate = F64(@score(other) - now) / F64(@line.buffers[at].cost_of(other[at] - extra[at]))
+  for other in others {
+    rate = F64(@score(other) - now) / F64(cost(@line, other) - cost(@line, extra))
     if rate > best_rate { (next, best_rate) = (other, rate) }
   }
 
