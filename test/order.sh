@@ -14,6 +14,7 @@ row() {
 }
 
 reversed() { awk '{ rows[NR] = $0 } END { for (i = NR; i > 0; i--) print rows[i] }'; }
+shuffled() { awk '{ print NR * 17 % 37, $0 }' | sort -n | cut -d ' ' -f 2-; }
 
 # Reports on standard input, into the file out. Prints the processor's seconds, which depend less on
 # what else is running than the clock's do.
@@ -42,3 +43,23 @@ expect_same_time straight 50 reversed
 grep -qxF '  479.90 ± 0.70 parts a shift.' out
 grep -qxF '  = On the line as shifts ended   4,392' out
 grep -qxF '  S30                          +53.72  ± 0.64  clear gain' out
+
+# One long loop, which is often full.
+row | sed '30s/$/, rework 30% to b1/' > long_loop
+
+# A short loop that often swaps, inside a long one that seldom does.
+row | sed -e '29s/$/, rework 20% to b28/' -e '30s/$/, rework 1% to b1/' > nested_loops
+
+# Good parts go around, with no rework.
+{ row; echo 'station Audit, takes b29, cycle 10m, gives b1'; } > audit_loop
+
+# Two assemblies in a loop share a buffer that's too small, so it jams while Hand goes on.
+{
+  echo 'station Seals, starts, cycle 10s, gives seals, buffer seals 0'
+  row | sed -e '5s/$/, takes seals/' -e '25s/$/, takes seals/' -e '30s/$/, rework 20% to b1/'
+  echo 'station Hand, starts, cycle 10s, ships'
+} > jammed_loop
+
+for line in long_loop nested_loops audit_loop jammed_loop; do
+  expect_same_time "$line" 4 reversed shuffled
+done
