@@ -41,6 +41,7 @@ None.
 - A stop's spacing is the `every` time for breakdowns, and the batch times the cycle for changeovers. Its expected count is the station's working time in all of today's measured shifts, divided by that spacing. It's rare if that count is above 0 and under 30, and its mean length is at least a thousandth of its spacing.
 - The report warns of the rare stop with the lowest count, even with `warmup 0s`. Ties go to the earlier station, and then to breakdowns. It advises the shifts run, times 40, divided by the count and rounded up, unless that's over a million.
 - Where a full loop's assemblies are short of a shared part, the limit of 8 ways is on the ways to each buffer, each of which spares a different mix of parts.
+- Stations may be listed in any order, and none takes more than about twice as long as flow order. The order still breaks ties and sets each station's random draws.
 - With no clear gain, the bottleneck's rivals come only from the stations that weren't left out. The noise of its lead still allows for all the line's stations.
 - `--slots` places modules until no buffer can take another, even where they gain nothing, and ignores costs in choosing. It goes by output, and not by how many slots are used. More than 12 slots are placed in about 12 portions, each rounded up to whole modules.
 - Under both options, the search also tries adding to all the buffers that an assembly takes from, for each assembly. It tries up to six sizes, both evenly and in proportion to the parts that a cycle takes, and leaves out a buffer in which no module fits. A budget that fills all the room tries that instead.

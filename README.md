@@ -13,7 +13,7 @@ Simulates a production line over many seeded shifts. It shows how much of each s
 | `--shifts N` | shifts in each trial; four times as many halve the noise | 50 |
 | `--seed N` | the same seed gives the same report | 1 |
 
-A file named `-` is standard input. The exit code is 1 for a mistake in the line, 2 for a bad option or an unreadable file, and 3 if the report couldn't be written. On four cores, the example takes under a second, and a line of 50 stations a minute or two.
+A file named `-` is standard input. The exit code is 1 for a mistake in the line, 2 for a bad option or an unreadable file, and 3 if the report couldn't be written. On four cores, the example takes about a second, and a line of 50 stations a minute or two, in whatever order they're listed.
 
 ## Describing a line
 
@@ -122,6 +122,7 @@ Checked as it runs:
 Only tested:
 - When things happen, and which of the five activities gets the time. These are compared with a tick-by-tick model on generated lines, and with results from theory.
 - That a full loop swaps whenever it can, which is compared with a search of every ring on generated lines. The tool's own search has the limit of 8 ways.
+- That the order of the stations doesn't set the run time, and that the searches that are skipped for speed change no swap.
 - How the random draws are spread, the size of the noise and the rate of false alarms.
 - That the warm-up is long enough for the figures to hold, or else gets a warning.
 - How good the placement is, which is compared with every placement on small lines, and with slots added to all of an assembly's buffers on generated ones. That includes finding the very best, and breaking ties, when at most 100 placements fit a budget.

@@ -1,5 +1,6 @@
 // Simulates one shift, after a warm-up that begins with an empty line. This module decides when
 // things happen, and the Floor moves the parts. Times are in microseconds from the warm-up's start.
+import graph { Graph }
 import ./dice { Dice, Luck }
 import ./floor { Destination, Floor }
 import ./ledger { Ledger }
@@ -37,6 +38,12 @@ type Neighbors { feeders: List<Size> = [], takers: List<Size> = [] }
 // A station's outlet that leads back to it or to an earlier station. Every loop has at least one.
 type LoopEnd { station: Size, buffer: Size }
 
+// How a search for a ring ended. If it gave up, at `max_ways`, there may still be one.
+type RingSearch = found(List<Size>) | impossible | gave_up
+
+// All that a search for a ring reads of a blocked station. It has one for each of its needs.
+type Wait { station: Size, outlet: Size?, parts_present: Int }
+
 // A station's place in a queue that's ordered by time, and then by position on the line.
 type Turn { time: Int, station: Size }
 
@@ -46,7 +53,11 @@ type Simulation {
   line: read Line,
   warmup: ProofOnly<Int>,
   neighbors: List<Neighbors>,
+  // By the file's order, which decides the ring that moves first. Nearly every outlet can be one.
   loop_ends: List<LoopEnd>,
+  // By the order of the flow, so there are few. Only these are checked at every event.
+  watched_ends: List<LoopEnd>,
+  last_stuck: List<Wait> = [],  // how things stood when a search last found no ring
   floor: Floor,
   states: List<StationState>,
   now: Int = 0,
@@ -100,11 +111,13 @@ fn Simulation.new(line: Line, luck: Luck) -> Simulation {
 
   count = line.stations.size
   neighbors = find_neighbors(line)
+  loop_ends = find_loop_ends(line, neighbors, (station, next) => next <= station)
   var simulation = Simulation {
     line,
     warmup: proof_only(luck.warmup),
     neighbors,
-    loop_ends: find_loop_ends(line, neighbors),
+    loop_ends,
+    watched_ends: if loop_ends.is_empty() { [] } else { find_watched_ends(line, neighbors) },
     floor: Floor(line.buffers.map(buffer => buffer.slots), line.stations.map(each => each.needs)),
     states: List.filled_by(
       count,
@@ -136,17 +149,42 @@ fn find_neighbors(line: Line) -> List<Neighbors> {
   neighbors
 }
 
-fn find_loop_ends(line: Line, neighbors: [Neighbors]) -> List<LoopEnd> {
+fn find_loop_ends(
+  line: Line,
+  neighbors: [Neighbors],
+  leads_back: fn(Size, Size) -> Bool,
+) -> List<LoopEnd> {
   var ends = List<LoopEnd>()
   for at, station in line.stations {
     for buffer in station.outlets() {
-      if neighbors[buffer].takers.any(next => next <= at) {
+      if neighbors[buffer].takers.any(next => leads_back(at, next)) {
         ends.push(LoopEnd { station: at, buffer })
       }
     }
   }
 
   ends
+}
+
+// Orders the stations as their good parts flow, and leaves out the outlets that are in no loop.
+fn find_watched_ends(line: Line, neighbors: [Neighbors]) -> List<LoopEnd> {
+  good_parts = Graph.of(line.stations, (edges, station) => {
+    if station.gives_to is some(buffer) { edges.add_all(neighbors[buffer].takers) }
+  })
+
+  var from_end = List.filled(line.stations.size, 0)
+  for place, station in good_parts.postorder(List.filled_by(line.stations.size, at => Int(at))) {
+    from_end[station] = place
+  }
+
+  all_parts = Graph.of(line.stations, (edges, station) => {
+    for buffer in station.outlets() { edges.add_all(neighbors[buffer].takers) }
+  })
+
+  loops = all_parts.strongly_connected_components().labels
+  find_loop_ends(line, neighbors, (station, next) => {
+    from_end[next] >= from_end[station] and loops[next] == loops[station]
+  })
 }
 
 // What finishes exactly at `end` is included, and what starts then is left for the next period.
@@ -172,35 +210,94 @@ fn Simulation.restart_counts(edit self) {
   for edit state in @states { state.tally = Tally {} }
 }
 
-// Starts every station that can start. The one that has waited longest has first call on parts.
+// Starts every station that can start.
 fn Simulation.start_stations(edit self) {
   loop {
-    while @hopeful.pop(is_earlier) is some(turn) {
-      if @floor.load(turn.station) {
-        @begin_job(turn.station)
-        @release_feeders(turn.station)
-      }
-    }
-
-    if not @clear_gridlock() { return }
+    @start_free_stations()
+    @clear_gridlock(@next_ring() else return)
   }
 }
 
-// Frees one ring of stations that block each other, and returns false if there's none.
-fn Simulation.clear_gridlock(edit self) -> Bool {
-  for index in 0..@loop_ends.size {
-    end = @loop_ends[index]
-    if @only_obstacle(end.station) != end.buffer { continue }
-    ring = @find_ring(end) else continue
-    if not @floor.pass_around(ring) { panic("a ring that has its parts can move") }
+// The one that has waited longest has first call on parts.
+fn Simulation.start_free_stations(edit self) {
+  while @hopeful.pop(is_earlier) is some(turn) {
+    if @floor.load(turn.station) {
+      @begin_job(turn.station)
+      @release_feeders(turn.station)
+    }
+  }
+}
 
-    for station in ring { @begin_job(station) }
-    for station in ring { @release_feeders(station) }
-    @gridlocks += 1
-    return true
+// Frees a ring of stations that block each other.
+fn Simulation.clear_gridlock(edit self, ring: [Size]) {
+  if not @floor.pass_around(ring) { panic("a ring that has its parts can move") }
+
+  for station in ring { @begin_job(station) }
+  for station in ring { @release_feeders(station) }
+  @gridlocks += 1
+}
+
+// A search is slow, so it's only made if stations wait for each other, and something has changed.
+fn Simulation.next_ring(edit self) -> List<Size>? {
+  suspects = @ring_suspects([])
+  if suspects.is_empty() { return none }
+
+  var waits = List<Wait>()
+  for station in suspects {
+    for need in @line.stations[station].needs {
+      parts_present = @floor.buffers[need.buffer].present()
+      waits.push(Wait { station, outlet: @only_obstacle(station), parts_present })
+    }
   }
 
-  false
+  if waits == @last_stuck { return none }
+  ring = @first_ring(suspects)
+  if ring is none { @last_stuck = waits }
+  ring
+}
+
+// Returns a ring through the first loop end that has one.
+fn Simulation.first_ring(self, take suspects: List<Size>) -> List<Size>? {
+  var ruled_out = List<Size>()
+  for end in @loop_ends {
+    if not suspects.has(end.station) or @only_obstacle(end.station) != end.buffer { continue }
+    match @find_ring(end) {
+      :found(ring) => return ring
+      :gave_up => {}
+      :impossible => {
+        ruled_out.push(end.station)
+        suspects = @ring_suspects(ruled_out)
+      }
+    }
+  }
+
+  none
+}
+
+// Every ring passes through a watched end, whose station then waits for itself and all the others.
+fn Simulation.ring_suspects(self, ruled_out: [Size]) -> List<Size> {
+  var suspects = List<Size>()
+  for end in @watched_ends {
+    if @only_obstacle(end.station) != end.buffer { continue }
+    stations = @held_up_after(end.buffer, ruled_out)
+    if stations.has(end.station) { suspects.append(stations) }
+  }
+
+  suspects
+}
+
+// Returns the blocked stations that keep this buffer full, and those that they're waiting for.
+fn Simulation.held_up_after(self, buffer: Size, ruled_out: [Size]) -> List<Size> {
+  var found = List<Size>(), outlet = buffer, followed = 0
+  loop {
+    for taker in @neighbors[outlet].takers {
+      if @only_obstacle(taker) is not none and not ruled_out.has(taker) { found.push_unique(taker) }
+    }
+
+    if followed == found.size { return found }
+    outlet = @only_obstacle(found[followed]) else panic("only blocked stations are found")
+    followed += 1
+  }
 }
 
 // Returns the buffer that a station is blocked on, if nothing else keeps it from starting.
@@ -211,22 +308,23 @@ fn Simulation.only_obstacle(self, station: Size) -> Size? {
 
 // Finds a ring through this loop end that has parts enough for all its stations. If two assemblies
 // in the shortest one are counting on the same part, it looks for another way around.
-fn Simulation.find_ring(self, end: LoopEnd) -> List<Size>? {
+fn Simulation.find_ring(self, end: LoopEnd) -> RingSearch {
   var scarce = List<Size>()  // the buffers that a ring has run short of
   loop {
-    ring = try @shortest_ring(end, scarce)
-    scarce.push(@find_shortage(ring) else return ring)
+    search = @shortest_ring(end, scarce)
+    :found(ring) = search else return search
+    scarce.push(@find_shortage(ring) else return search)
   }
 }
 
 // Searches breadth first for a ring with no buffer in it twice, and no shortage of a scarce part.
-fn Simulation.shortest_ring(self, end: LoopEnd, scarce: [Size]) -> List<Size>? {
+fn Simulation.shortest_ring(self, end: LoopEnd, scarce: [Size]) -> RingSearch {
   (first, buffer) = (end.station, end.buffer)
   var chains: List<(List<Size>, Size)> = [([first], buffer)]  // each with the buffer at its end
   var tried = 0
   while tried < chains.size {
     (chain, last_buffer) = copy chains[tried]
-    if @neighbors[last_buffer].takers.has(first) { return chain }
+    if @neighbors[last_buffer].takers.has(first) { return :found(chain) }
     for taker in @neighbors[last_buffer].takers {
       next_buffer = @only_obstacle(taker) else continue
       if @is_worth_following(chain, taker, next_buffer, chains, scarce) {
@@ -237,7 +335,12 @@ fn Simulation.shortest_ring(self, end: LoopEnd, scarce: [Size]) -> List<Size>? {
     tried += 1
   }
 
-  none
+  is_cut_short = chains.any(((_, outlet)) => ways_to(outlet, chains) >= max_ways)
+  if is_cut_short { :gave_up } else { :impossible }
+}
+
+fn ways_to(outlet: Size, chains: [(List<Size>, Size)]) -> Int {
+  chains.count(((_, seen)) => seen == outlet)
 }
 
 // A second way to the same buffer is worth following only if it spares a scarce part.
@@ -249,7 +352,7 @@ fn Simulation.is_worth_following(
   known: [(List<Size>, Size)],
   scarce: [Size],
 ) -> Bool {
-  ways = known.count(((_, seen)) => seen == outlet)
+  ways = ways_to(outlet, known)
   if scarce.is_empty() { return ways == 0 }
 
   longer = chain + [taker]
