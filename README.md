@@ -111,7 +111,8 @@ Proved about the advice on slots:
 - Under `--budget`, the advice costs no more than the budget. A file with costs is refused if a buffer with room has none.
 - The budget's search finds a placement that ships no less than spending all that it can on any one buffer, and that would ship less with one module fewer anywhere. Both hold in the search's own shifts. That this search gets the whole budget, and that its placement is the one advised, are only tested.
 - The advice's gain and cost are those of the very slots that it lists. The gain is measured on shifts that the search never saw.
-- A payback is given only if there are costs, a margin and a total gain above its noise. For a given cost and gain, its three numbers are the fewest shifts that earn the cost, at that gain and at each end of its noise. That it uses the advice's cost and gain, and is left out beside a warning, are only tested.
+- A payback is given only if there are costs, a margin and a total gain above its noise. For a given cost and gain, its three numbers are the fewest shifts that earn the cost, at that gain and at each end of its noise. That it uses the advice's cost and gain is only tested.
+- No payback is given if the line jams in any measured shift with the advised slots, or if today's line or the advised one was found not to have settled. Filling up after `warmup 0s` doesn't count. Finding that a line hasn't settled is only tested.
 
 The compiler also checks that a run can't use the clock or the system's random numbers.
 
@@ -124,7 +125,7 @@ Only tested:
 - That a full loop swaps whenever it can, which is compared with a search of every ring on generated lines. The tool's own search has the limit of 8 ways.
 - That the order of the stations doesn't set the run time, and that the searches that are skipped for speed change no swap.
 - How the random draws are spread, the size of the noise and the rate of false alarms.
-- That the warm-up is long enough for the figures to hold, or else gets a warning.
+- That the warm-up is long enough for the figures to hold, or else nearly always gets a warning, and that any warm-up that's advised is one that a file may give.
 - How good the placement is, which is compared with every placement on small lines, and with slots added to all of an assembly's buffers on generated ones. That includes finding the very best, and breaking ties, when at most 100 placements fit a budget.
 - How many trials a large budget takes, and which reason is given when slots are left over or there's nothing to advise.
 - Turning times into percentages, the rating, the other warnings, and that a seed repeats its report.

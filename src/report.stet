@@ -266,6 +266,18 @@ fn payback_sentence(line: Line, baseline: Baseline, advice: Advice) -> Text {
       and warmup_warnings(line, baseline).is_empty()
       and slot_warnings(line, advice).is_empty())
 
+  // However the warnings are worded, no sign of a jam or an unsettled line leaves a payback.
+  claim if advice.jams > 0 or advice.changes_with_warmup or baseline.changes_with_warmup {
+    result.is_empty()
+  }
+
+  claim if line.warmup > 0
+      and (advice.is_still_filling
+        or baseline.is_still_filling()
+        or warmup.shortfall(line) is not none) {
+    result.is_empty()
+  }
+
   if not (warmup_warnings(line, baseline) + slot_warnings(line, advice)).is_empty() { return "" }
   if not line.has_costs() { return "" }
   margin = line.margin else return ""
