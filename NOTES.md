@@ -44,7 +44,7 @@ None.
 - Stations may be listed in any order, and none takes more than about twice as long as flow order. The order still breaks ties and sets each station's random draws.
 - With no clear gain, the bottleneck's rivals come only from the stations that weren't left out. The noise of its lead still allows for all the line's stations.
 - `--slots` places modules until no buffer can take another, even where they gain nothing, and ignores costs in choosing. It goes by output, and not by how many slots are used. More than 12 slots are placed in about 12 portions, each rounded up to whole modules.
-- Under both options, the search also tries adding to all the buffers that an assembly takes from, for each assembly. It tries up to six sizes, both evenly and in proportion to the parts that a cycle takes, and leaves out a buffer in which no module fits. A budget that fills all the room tries that instead.
+- Under both options, the search also tries adding to all the buffers that an assembly takes from, for each assembly. It tries up to six sizes, both evenly and in proportion to the parts that a cycle takes, and leaves out a buffer in which no module fits.
 - When slots are left over, the report says "There's room for only" if every buffer is then at its `max`, and otherwise "Whole modules use only".
 - A buffer with no `max` always has room, even past a billion slots.
 - If any buffer has a cost, even one at its `max`, the line has costs. The first buffer that has room and no cost is then reported as the mistake, even if that room is less than a module.

@@ -77,3 +77,21 @@ grep -qx '  Whole modules use only 999,999,999 of the 1,000,000,000 slots.' out
 timeout 120 "$PROGRAM" modules.line --shifts 2 --budget 1000000000 > out
 grep -qx 'Where to spend 1,000,000,000' out
 awk '/^  b[0-9]+ / { rows++; gsub(/[+,]/, "", $3); if ($3 % 3) bad = 1 } END { exit bad || !rows }' out
+
+# A row of assemblies, the last of which takes a billion of one part, with the most slots and money.
+awk 'BEGIN {
+  print "shift 1h\nstation S0\nstarts\ncycle 1m\ngives b0"
+  print "station Pins\nstarts\ncycle 1m\ngives pins\nbuffer pins 1000000000 cost 1000000000"
+  for (i = 1; i <= 10; i++) {
+    print "station F" i "\nstarts\ncycle 50s\nvariation 50%\ngives p" i "\nbuffer p" i " 0 cost 1"
+    print "station S" i "\ntakes b" (i - 1) "\ntakes p" i "\ncycle 50s\nvariation 50%"
+    print "gives b" i "\nbuffer b" (i - 1) " 0 cost 1"
+  }
+  print "buffer b10 0 cost 1\nstation Pack\ntakes b10\ncycle 30s\nships"
+  print "station Box\ntakes b10\ntakes 1000000000 pins\ncycle 30s\nships"
+}' > assemblies.line
+timeout 120 "$PROGRAM" assemblies.line --shifts 4 --slots 1000000000 > out
+grep -qx 'Where to put 1,000,000,000 extra slots' out
+grep -qF 'The best placement found adds' out
+timeout 120 "$PROGRAM" assemblies.line --shifts 4 --budget 1000000000 > out
+grep -qE '^  It costs [0-9]{1,3}\.$' out
