@@ -1,5 +1,6 @@
 // These tests run the real main on a simulated machine.
 import server/scenarios { CommandResult, run_command, start_command }
+import ./helpers { opening_lines, with_line_breaks }
 
 // Nothing here is random, so the whole report can be worked out by hand. Fit takes a minute, and
 // each of its parts costs Cut 30 seconds and Pins two lots of 6. At 54 seconds, Fit would make 6 or
@@ -29,21 +30,21 @@ fn with_tool(scene: fn()) {
   scenarios.run(main, autostart: false, files: [("steady", steady), ("gearbox", gearbox)], scene)
 }
 
-// Runs the tool on a description in which a comma stands for a line break.
-fn run_on(text: Str) -> CommandResult {
-  run_command("- --shifts 5", input: text.replace(",", "\n"))
+// Runs the tool on a description of a line.
+fn run_on(text: Str, options: Str) -> CommandResult {
+  run_command("- {options}", input: with_line_breaks(text))
 }
 
-// Returns the report on such a description, over the default 50 shifts and with no extra slots.
-fn report_on(text: Str, seed: Int = 1) -> Text {
-  result = run_command("- --slots 0 --seed {seed}", input: text.replace(",", "\n"))
+// Returns the report of a run that has to succeed. By default, it skips the search for slots.
+fn report_on(text: Str, options: Str = "--slots 0") -> Text {
+  result = run_on(text, options)
   expect result.exit_code == 0
   result.stdout
 }
 
-// The lines of a report's first section, below its heading.
-fn output_lines(text: Str) -> List<Text> {
-  text.cut_text("\n\n").0.lines()[1..].map(row => Text(row.trim()))
+// Returns a report's last section.
+fn advice_in(report: Str) -> Text {
+  "Where to " + (report.cut_text("\nWhere to ").1 else panic("there's no advice"))
 }
 
 test "the report on a steady line" with scenarios {
@@ -110,14 +111,18 @@ test "the defaults are 5 slots, 50 shifts and seed 1" with scenarios {
 
 test "slots that help are recommended, if any are asked for and there's a buffer" with scenarios {
   with_tool(() => {
-    helped = run_on("""
-      shift 2h, buffer a 0, station A, starts, gives a, cycle 30s, variation 80%
-      station B, takes a, ships, cycle 30s, variation 80%
-      """).stdout
+    helped = report_on(
+      """
+        shift 2h, buffer a 0, station A, starts, gives a, cycle 30s, variation 80%
+        station B, takes a, ships, cycle 30s, variation 80%
+        """,
+      "--shifts 5",
+    )
     expect helped.contains("Where to put 5 extra slots\n  The best placement found adds ")
     expect helped.ends_with("clear gain\n")
     expect not run_command("steady --slots 0").stdout.contains("slot")
-    expect run_on("station A, starts, ships, cycle 1m").stdout.ends_with("has no buffers.\n")
+    expect report_on("station A, starts, ships, cycle 1m", "--shifts 5")
+      .ends_with("has no buffers.\n")
   })
 }
 
@@ -125,22 +130,28 @@ test "jams, full loops and a short warm-up are pointed out" with scenarios {
   start = "shift 1h, station A, starts, cycle 10s, gives a,"
   finish = "station B, takes a, cycle 20s, ships,"
   with_tool(() => {
-    expect run_on("buffer a 1, buffer b 1, {start} rework 1% to b, {finish} takes b").stdout
-      .contains("Warning: the line jammed for good in 5 shifts")
-    expect run_on("buffer a 1, {start} {finish} rework 20% to a").stdout
+    expect report_on(
+      "buffer a 1, buffer b 1, {start} rework 1% to b, {finish} takes b",
+      "--shifts 5",
+    ).contains("Warning: the line jammed for good in 5 shifts")
+    expect report_on("buffer a 1, {start} {finish} rework 20% to a", "--shifts 5")
       .contains("Warning: a loop filled up")
-    expect run_on("buffer a 9999, {start} {finish}").stdout.contains("`warmup` longer than 1h")
+    expect report_on("buffer a 9999, {start} {finish}", "--shifts 5")
+      .contains("`warmup` longer than 1h")
   })
 }
 
 test "the rating isn't called a limit, since rework that leaves another way beats it"
     with scenarios {
   with_tool(() => {
-    text = run_on("""
-      buffer a 2, buffer r 2, station Test, starts, gives a, cycle 10s, rework 30% to r
-      station Pack, takes a, ships, cycle 1m
-      station Repair, takes r, ships, cycle 1m
-      """).stdout
+    text = report_on(
+      """
+        buffer a 2, buffer r 2, station Test, starts, gives a, cycle 10s, rework 30% to r
+        station Pack, takes a, ships, cycle 1m
+        station Repair, takes r, ships, cycle 1m
+        """,
+      "--shifts 5",
+    )
     expect text.lines()[2].starts_with("  That's 14")
     expect not text.contains("allows")
   })
@@ -149,11 +160,14 @@ test "the rating isn't called a limit, since rework that leaves another way beat
 // B goes on emptying the buffer, so nothing would stop even if A couldn't swap.
 test "a full loop isn't said to be certain to stop the line" with scenarios {
   with_tool(() => {
-    text = run_on("""
-      buffer a 1, station Cut, starts, gives a, cycle 10s
-      station A, takes a, ships, cycle 1m, rework 10% to a
-      station B, takes a, ships, cycle 1m
-      """).stdout
+    text = report_on(
+      """
+        buffer a 1, station Cut, starts, gives a, cycle 10s
+        station A, takes a, ships, cycle 1m, rework 10% to a
+        station B, takes a, ships, cycle 1m
+        """,
+      "--shifts 5",
+    )
     expect text.contains("a loop filled up") and not text.contains("would have stopped")
   })
 }
@@ -162,20 +176,20 @@ test "a full loop isn't said to be certain to stop the line" with scenarios {
 test "a warm-up that's short beside a repair comes with a warning" with scenarios {
   oven = "station Oven, starts, ships, cycle 10m, breaks every 100h for 24h"
   with_tool(() => {
-    expect run_on(oven).stdout.contains(
+    expect report_on(oven, "--shifts 5").contains(
       "Warning: the warm-up is too short for Oven's cycle or stops, so the figures may be off. "
         + "Try `warmup 121h`.\n"
     )
 
     // Five shifts meet too few breakdowns whatever the warm-up, and that's the only warning left.
-    text = run_on("warmup {each("0s", "121h")}, {oven}").stdout
+    text = report_on("warmup {each("0s", "121h")}, {oven}", "--shifts 5")
     expect text.count("Warning") == 1 and text.contains("too few of Oven's breakdowns")
   })
 }
 
 test "a warm-up that's longer than a file may give isn't advised" with scenarios {
   with_tool(() => {
-    expect output_lines(report_on("station Kiln, starts, cycle 30000h, ships")) == [
+    expect opening_lines(report_on("station Kiln, starts, cycle 30000h, ships")) == [
       "0.00 ± 0.00 parts a shift.",
       "Warning: the warm-up is too short for Kiln's cycle or stops, so the figures may be off.",
     ]
@@ -201,9 +215,10 @@ test "every warm-up that the report advises is one that a file may give" with sc
     """
   warmup = each("9999h", "10001h", "99999h", "100000h")
   with_tool(() => {
-    for row in full_report("warmup {warmup}, {line}", "--shifts 20 --slots 1").lines() {
+    for row in report_on("warmup {warmup}, {line}", "--shifts 20 --slots 1").lines() {
       advised = advised_warmup(row) else continue
-      expect run_on("warmup {advised}, station Kiln, starts, ships, cycle 1000h").stderr == ""
+      kiln = "warmup {advised}, station Kiln, starts, ships, cycle 1000h"
+      expect run_on(kiln, "--shifts 5").stderr == ""
     }
   })
 }
@@ -217,19 +232,13 @@ test "a gain that's measured while a buffer fills comes with a warning" with sce
     station Pack, takes passed, ships
     """
   with_tool(() => {
-    slots = run_command(
-      "- --shifts 20 --slots 900",
-      input: "buffer passed 2, {split}, cycle 3m".replace(",", "\n"),
-    ).stdout
+    slots = report_on("buffer passed 2, {split}, cycle 3m", "--shifts 20 --slots 900")
     expect slots.contains("The best placement found adds ")
     expect slots.count("Warning") == 2
     expect slots.contains("Warning: with these slots, {output_changes}")
     expect slots.contains("Warning: with these slots, the buffers were still filling up")
 
-    speedup = run_command(
-      "- --shifts 20 --slots 0",
-      input: "buffer passed 300, {split}, cycle 118s".replace(",", "\n"),
-    ).stdout
+    speedup = report_on("buffer passed 300, {split}, cycle 118s", "--shifts 20 --slots 0")
     expect speedup.contains("Speeding up Test adds the most output.")
     expect speedup.count("Warning") == 1
     expect speedup.contains("Warning: with Test quicker, the buffers were still filling up")
@@ -246,23 +255,17 @@ const overloaded_bench = """
 const output_changes =
   "the output changes after a longer warm-up, so the figures may be off. " + "Try `warmup 80h`."
 
-// Returns the whole report on a description in which a comma stands for a line break.
-fn full_report(text: Str, options: Str) -> Text {
-  result = run_command("- {options}", input: text.replace(",", "\n"))
-  expect result.exit_code == 0
-  result.stdout
-}
-
 test "an overloaded repair bench comes with a warning, and no payback" with scenarios {
   buffers = "margin 10, buffer parts 20 cost 100, buffer repairs 10 cost 100"
   with_tool(() => {
-    text = full_report("{buffers}, {overloaded_bench}", "--seed 3")
-    expect output_lines(text) == [
+    text = report_on("{buffers}, {overloaded_bench}", "--seed 3")
+    expect opening_lines(text) == [
       "470.40 ± 11.25 parts a shift.",
       "That's 95% of the line's rating, which is 496.54 with no variation, stops, scrap or rework.",
       "Warning: {output_changes}",
     ]
-    expect text.cut_text("Where to put 5 extra slots\n").1 == """
+    expect advice_in(text) == """
+      Where to put 5 extra slots
         The best placement found adds 11.68 ± 10.52 parts a shift.
         It costs 500.
         Warning: with these slots, {output_changes}
@@ -277,14 +280,14 @@ test "an overloaded repair bench comes with a warning, and no payback" with scen
 // Mould makes 480 caps a shift, so the line ships 0.53 in the long run.
 test "an assembly that's slow to fill comes with a warning" with scenarios {
   with_tool(() => {
-    text = full_report(
+    text = report_on(
       """
         buffer caps 900, station Mould, starts, cycle 1m, gives caps
         station Pack, takes 900 caps, cycle 5m, ships
         """,
       "--slots 5",
     )
-    expect output_lines(text) == [
+    expect opening_lines(text) == [
       "0.94 ± 0.07 parts a shift.",
       "That's 100% of the line's rating, which is 0.94 with no variation, stops, scrap or rework.",
       "Warning: {output_changes}",
@@ -296,9 +299,10 @@ test "an assembly that's slow to fill comes with a warning" with scenarios {
 test "slots that unsettle a settled line come with a warning, and no payback" with scenarios {
   buffers = "margin 10, buffer parts 20 max 20, buffer repairs 1 cost 100"
   with_tool(() => {
-    text = full_report("{buffers}, {overloaded_bench}", "--slots 12")
-    expect output_lines(text)[0] == "339.44 ± 32.22 parts a shift." and text.count("Warning") == 1
-    expect text.cut_text("Where to put 12 extra slots\n").1 == """
+    text = report_on("{buffers}, {overloaded_bench}", "--slots 12")
+    expect opening_lines(text)[0] == "339.44 ± 32.22 parts a shift." and text.count("Warning") == 1
+    expect advice_in(text) == """
+      Where to put 12 extra slots
         The best placement found adds 136.92 ± 30.67 parts a shift.
         It costs 1,200.
         Warning: with these slots, {output_changes}
@@ -324,9 +328,9 @@ test "a clear gain has a payback exactly when neither line is warned of as unset
     station Repair, takes repairs, cycle {each("20m", "90m")}, ships
     """
   with_tool(() => {
-    whole = full_report(text, "--slots 8")
-    (_, some(advice)) = whole.cut_text("Where to put") else panic("there's advice")
-    is_unsettled = output_lines(whole).any(row => row.contains("warm-up"))
+    whole = report_on(text, "--slots 8")
+    advice = advice_in(whole)
+    is_unsettled = opening_lines(whole).any(row => row.contains("warm-up"))
     expect advice.contains("The best placement found adds")
     expect advice.contains("It pays for itself") == not (is_unsettled or advice.contains("Warning"))
   })
@@ -390,12 +394,12 @@ test "an output that rare stops make look certain comes with a warning" with sce
     "That's 100% of the line's rating, which is 450.00 with no variation, stops, scrap or rework.",
   ]
   with_tool(() => {
-    expect output_lines(report_on("shift 7.5h, {oven}", seed: 3))
+    expect opening_lines(report_on("shift 7.5h, {oven}", "--slots 0 --seed 3"))
       == figures + [
         "Warning: these shifts meet too few of Oven's breakdowns, so the noise may be too small. "
           + "Try `--shifts 1067`.",
       ]
-    expect output_lines(report_on("shift 7.5h, {press}", seed: 2))
+    expect opening_lines(report_on("shift 7.5h, {press}", "--slots 0 --seed 2"))
       == figures + [
         "Warning: these shifts meet too few of Press's changeovers, so the noise may be too small. "
           + "Try `--shifts 1778`.",
@@ -406,7 +410,7 @@ test "an output that rare stops make look certain comes with a warning" with sce
 test "a seldom stop that's too short to matter gets no warning" with scenarios {
   oven = "station Oven, starts, ships, cycle 1m, breaks every 100h for 5m"
   with_tool(() => {
-    expect output_lines(report_on(oven)) == [
+    expect opening_lines(report_on(oven)) == [
       "479.98 ± 0.05 parts a shift.",
       "That's 100% of the line's rating, which is 480.00 with no variation, stops, scrap or rework.",
     ]
@@ -422,7 +426,7 @@ const jamming = """
 
 test "a branch that jams while another runs comes with a warning" with scenarios {
   with_tool(() => {
-    expect output_lines(report_on("{jamming}, station Hand, starts, cycle 5m, ships")) == [
+    expect opening_lines(report_on("{jamming}, station Hand, starts, cycle 5m, ships")) == [
       "96.00 ± 0.00 parts a shift.",
       "That's 100% of the line's rating, which is 96.00 with no variation, stops, scrap or rework.",
       "Warning: blocked from start to end of a shift: Mould (50 shifts).",
@@ -438,7 +442,7 @@ test "an assembly that never gets its parts comes with a warning" with scenarios
       station Pair, takes 2 a, cycle 30s, ships
       station Single, takes a, cycle 15s, ships
       """)
-    expect output_lines(text) == [
+    expect opening_lines(text) == [
       "1440.00 ± 0.00 parts a shift.",
       "That's 100% of the line's rating, which is 1440.00 with no variation, stops, scrap or rework.",
       "Warning: starved from start to end of every shift: Pair.",
@@ -449,7 +453,7 @@ test "an assembly that never gets its parts comes with a warning" with scenarios
 test "a jam of the whole line gets only its own warning" with scenarios {
   with_tool(() => {
     text = report_on(jamming)
-    expect output_lines(text) == [
+    expect opening_lines(text) == [
       "0.00 ± 0.00 parts a shift.",
       "Warning: the line jammed for good in 50 shifts, with every station starved or blocked.",
     ]
@@ -472,8 +476,9 @@ fn lopsided(right: Str, rework: Int) -> Text {
 
 test "slots that only put off a jam come with a warning, and no payback" with scenarios {
   with_tool(() => {
-    text = full_report(lopsided("2 cost 10 module 110", 10), "--budget 1200")
-    expect text.cut_text("Where to spend 1,200\n").1 == """
+    text = report_on(lopsided("2 cost 10 module 110", 10), "--budget 1200")
+    expect advice_in(text) == """
+      Where to spend 1,200
         The best placement found adds 9.18 ± 8.28 parts a shift.
         It costs 1,100.
         Warning: with these slots, the line jammed for good in 50 shifts, with every station starved or blocked.
@@ -489,10 +494,10 @@ test "slots that only put off a jam come with a warning, and no payback" with sc
 test "the advice warns of the very jams that the file would report with its slots" with scenarios {
   (start, rework, added) = ("warmup {each("0s", "1h", "8h")}", each(0, 1, 10), each(3, 12, 50, 400))
   with_tool(() => {
-    edited = full_report("{start}, {lopsided("{2 + added}", rework)}", "--shifts 10 --slots 0")
-    whole = full_report("{start}, {lopsided("2 cost 1", rework)}", "--shifts 10 --slots {added}")
-    (_, some(advice)) = whole.cut_text("Where to put") else panic("there's advice")
-    if output_lines(edited).first_where(row => row.contains("jammed")) is some(warning) {
+    edited = report_on("{start}, {lopsided("{2 + added}", rework)}", "--shifts 10 --slots 0")
+    whole = report_on("{start}, {lopsided("2 cost 1", rework)}", "--shifts 10 --slots {added}")
+    advice = advice_in(whole)
+    if opening_lines(edited).first_where(row => row.contains("jammed")) is some(warning) {
       expect advice.lines().first_where(row => row.contains("Warning"))?.trim()
         == warning.replace("Warning: ", "Warning: with these slots, ")
       expect not advice.contains("It pays for itself")
@@ -506,6 +511,7 @@ test "the advice warns of the very jams that the file would report with its slot
 fn gearbox_with(settings: [Str]) -> Text {
   var text = "", at = 0
   for row in gearbox.utf8_lossy().lines() {
+    if row.starts_with("#") { continue }  // Its commas would be taken for line breaks.
     text += row
     if row.starts_with("buffer") {
       text += " {settings[at]}"
@@ -518,16 +524,9 @@ fn gearbox_with(settings: [Str]) -> Text {
   text
 }
 
-// Returns the report's last section.
-fn advice_on(text: Str, options: Str) -> Text {
-  result = run_command("- {options}", input: text)
-  expect result.exit_code == 0
-  "Where to " + (result.stdout.cut_text("\nWhere to ").1 else panic("there's no advice"))
-}
-
 test "slots are kept within a max" with scenarios {
   with_tool(() => {
-    expect advice_on(gearbox_with(["", "max 3", "", "", ""]), "--slots 5") == """
+    expect advice_in(report_on(gearbox_with(["", "max 3", "", "", ""]), "--slots 5")) == """
       Where to put 5 extra slots
         The best placement found adds 15.54 ± 3.43 parts a shift.
 
@@ -545,11 +544,12 @@ test "too little room for the slots, or none, is pointed out" with scenarios {
   full = steady.replace("frames 2", "frames 2 max 2")
   with_tool(() => {
     one_free = full.replace("pins 2", "pins 2 max 3")
-    expect advice_on(one_free, "--slots 5000").starts_with(
+    expect advice_in(report_on(one_free, "--slots 5000")).starts_with(
       "Where to put 1 extra slot\n  There's room for only 1 of the 5,000 slots.\n  Inconclusive"
     )
-    expect advice_on(one_free, "--slots 1").starts_with("Where to put 1 extra slot\n  Inconclusive")
-    expect advice_on(full.replace("pins 2", "pins 2 max 2"), "--slots 5")
+    expect advice_in(report_on(one_free, "--slots 1"))
+      .starts_with("Where to put 1 extra slot\n  Inconclusive")
+    expect advice_in(report_on(full.replace("pins 2", "pins 2 max 2"), "--slots 5"))
       == "Where to put extra slots\n  No buffer has room for another slot.\n"
   })
 }
@@ -557,14 +557,14 @@ test "too little room for the slots, or none, is pointed out" with scenarios {
 const press_weld = """
   station Press, starts, cycle 40s, breaks every 40m for 3m, gives blanks
   station Weld, takes blanks, cycle 42s, variation 20%, ships
-  """.replace(",", "\n")
+  """
 
 test "slots are placed in whole modules" with scenarios {
-  text = "buffer blanks 1 module 4\nbuffer frames 0 module 4\n"
+  text = "buffer blanks 1 module 4, buffer frames 0 module 4, "
     + press_weld.replace("ships", "gives frames")
-    + "\nstation Pack\ntakes frames\ncycle 39s\nvariation 30%\nships"
+    + ", station Pack, takes frames, cycle 39s, variation 30%, ships"
   with_tool(() => {
-    expect advice_on(text, "--slots 8") == """
+    expect advice_in(report_on(text, "--slots 8")) == """
       Where to put 8 extra slots
         The best placement found adds 63.84 ± 3.61 parts a shift.
 
@@ -580,24 +580,25 @@ test "slots are placed in whole modules" with scenarios {
 
 test "slots that modules leave over aren't in the gain, the cost or the payback" with scenarios {
   with_tool(() => {
-    expect advice_on("margin 3\nbuffer blanks 1 cost 75 module 4\n{press_weld}", "") == """
-      Where to put 4 extra slots
-        Whole modules use only 4 of the 5 slots.
-        The best placement found adds 15.78 ± 1.24 parts a shift.
-        It costs 300.
-        It pays for itself in 7 shifts (6 to 7 within the noise).
+    expect advice_in(report_on("margin 3, buffer blanks 1 cost 75 module 4, {press_weld}", ""))
+      == """
+        Where to put 4 extra slots
+          Whole modules use only 4 of the 5 slots.
+          The best placement found adds 15.78 ± 1.24 parts a shift.
+          It costs 300.
+          It pays for itself in 7 shifts (6 to 7 within the noise).
 
-        Buffer  Slots now  Add  Cost  Gain a shift   Noise
-        blanks          1   +4   300        +15.78  ± 1.24  clear gain
+          Buffer  Slots now  Add  Cost  Gain a shift   Noise
+          blanks          1   +4   300        +15.78  ± 1.24  clear gain
 
-      """
+        """
   })
 }
 
 // The advice on the steady line, with these settings for its two buffers of 2 slots.
 fn steady_advice(frames: Str, pins: Str, slots: Int) -> Text {
   text = steady.replace("frames 2", "frames 2 {frames}").replace("pins 2", "pins 2 {pins}")
-  advice_on(text, "--shifts 2 --slots {slots}")
+  advice_in(report_on(text, "--shifts 2 --slots {slots}"))
 }
 
 test "slots that are left over are blamed on the room only if it's all used" with scenarios {
@@ -628,9 +629,9 @@ test "with no place for a module, the reason is given" with scenarios {
 
 test "on a line with costs, the slots are priced even if their gain is inconclusive"
     with scenarios {
-  text = "margin 12\n" + gearbox_with(["max 2", "max 2", "max 6 cost 20", "max 1", "max 3"])
+  text = "margin 12, " + gearbox_with(["max 2", "max 2", "max 6 cost 20", "max 1", "max 3"])
   with_tool(() => {
-    expect advice_on(text, "--slots 1 --shifts 30") == """
+    expect advice_in(report_on(text, "--slots 1 --shifts 30")) == """
       Where to put 1 extra slot
         Inconclusive: the best placement found changes output by +0.43 a shift, within the noise of ± 0.43.
         More --shifts would lower the noise.
@@ -646,7 +647,7 @@ test "on a line with costs, the slots are priced even if their gain is inconclus
 test "slots that clearly gain get a payback" with scenarios {
   text = gearbox_with(["max 4 cost 150", "max 3 cost 900", "max 4", "max 1", "max 3 cost 5"])
   with_tool(() => {
-    expect advice_on("margin 400\n{text}", "--slots 5") == """
+    expect advice_in(report_on("margin 400, {text}", "--slots 5")) == """
       Where to put 3 extra slots
         There's room for only 3 of the 5 slots.
         The best placement found adds 11.18 ± 2.53 parts a shift.
@@ -666,7 +667,7 @@ test "slots that clearly gain get a payback" with scenarios {
 test "max, cost, module and margin change nothing but the advice" with scenarios {
   text = gearbox_with(["max 4 cost 150", "cost 900 module 5", "max 4", "max 1", "max 3"])
   with_tool(() => {
-    expect run_command("- --shifts 5 --slots 0", input: "{text}margin 3")
+    expect run_on("{text}margin 3", "--shifts 5 --slots 0")
       == run_command("gearbox --shifts 5 --slots 0")
   })
 }
@@ -675,12 +676,12 @@ const press_trim_pack = """
   station Press, starts, cycle 20s, changeover every 6 parts for 90s, gives blanks
   station Trim, takes blanks, cycle 36s, gives trimmed
   station Pack, takes trimmed, cycle 10s, ships
-  """.replace(",", "\n")
+  """
 
 test "a buffer with room but no cost is a mistake, beside one that has a cost" with scenarios {
-  text = "buffer blanks 1 cost 250\nbuffer trimmed 1 max 2\n{press_trim_pack}"
+  text = "buffer blanks 1 cost 250, buffer trimmed 1 max 2, {press_trim_pack}"
   with_tool(() => {
-    result = run_command("-", input: text)
+    result = run_on(text, "")
     expect result.exit_code == 1 and result.stdout == ""
     expect result.stderr.starts_with("bottleneck: line 2: trimmed has room")
   })
@@ -690,7 +691,7 @@ test "a budget goes to the slots that ship the most for it" with scenarios {
   set_time_limit(120s)
   text = gearbox_with(["max 12 cost 150", "cost 900 max 5", "max 4", "max 3 cost 1200", "max 3"])
   with_tool(() => {
-    expect advice_on("margin 12.50\n{text}", "--budget 3000") == """
+    expect advice_in(report_on("margin 12.50, {text}", "--budget 3000")) == """
       Where to spend 3,000
         The best placement found adds 24.00 ± 3.97 parts a shift.
         It costs 3,000.
@@ -707,9 +708,9 @@ test "a budget goes to the slots that ship the most for it" with scenarios {
 }
 
 test "money that would add nothing is left over" with scenarios {
-  text = "margin 0.35\nbuffer blanks 0 cost 250 max 12\nbuffer trimmed 1 cost 40 max 4\n"
+  text = "margin 0.35, buffer blanks 0 cost 250 max 12, buffer trimmed 1 cost 40 max 4, "
   with_tool(() => {
-    expect advice_on(text + press_trim_pack, "--budget 5000") == """
+    expect advice_in(report_on(text + press_trim_pack, "--budget 5000")) == """
       Where to spend 5,000
         The best placement found adds 204.14 ± 0.23 parts a shift.
         It costs 750.
@@ -732,7 +733,7 @@ test "a budget buys whole modules" with scenarios {
     "max 3",
   ])
   with_tool(() => {
-    expect advice_on("margin 12.50\n{text}", "--budget 3000") == """
+    expect advice_in(report_on("margin 12.50, {text}", "--budget 3000")) == """
       Where to spend 3,000
         The best placement found adds 35.08 ± 4.11 parts a shift.
         It costs 3,000.
@@ -753,9 +754,9 @@ test "a module is bought whole, and no more of them than help" with scenarios {
     margin 2, buffer blanks 0 module 5 cost 20
     station Press, starts, cycle 20s, changeover every 10 parts for 3m, gives blanks
     station Weld, takes blanks, cycle 40s, ships
-    """.replace(",", "\n")
+    """
   with_tool(() => {
-    expect advice_on(text, "--budget 5000") == """
+    expect advice_in(report_on(text, "--budget 5000")) == """
       Where to spend 5,000
         The best placement found adds 205.78 ± 0.42 parts a shift.
         It costs 100.
@@ -780,10 +781,10 @@ test "with nothing to buy, the first reason that applies is given" with scenario
     ("cost 1 module 4 max 4", "max 1", "No buffer has room for a whole module."),
     ("cost 1 module 4 max 1", "max 1", "No buffer has room for another slot."),
   )
-  text = "margin 2\nbuffer blanks 1 {blanks}\nbuffer trimmed 1 {trimmed}\n"
+  text = "margin 2, buffer blanks 1 {blanks}, buffer trimmed 1 {trimmed}, "
     + press_trim_pack.replace("changeover every 6 parts for 90s", "")
   with_tool(() => {
-    expect advice_on(text, "--budget 600") == "Where to spend 600\n  {reason}\n"
+    expect advice_in(report_on(text, "--budget 600")) == "Where to spend 600\n  {reason}\n"
   })
 }
 
@@ -798,14 +799,14 @@ const paired = """
   station Wash, takes tested, cycle 20s, gives washed
   station Label, takes washed, cycle 20s, gives labelled
   station Pack, takes labelled, cycle 20s, ships
-  """.replace(",", "\n")
+  """
 
 test "an assembly's two buffers get their slots together" with scenarios {
   set_time_limit(120s)
   (options, heading) =
     each(("--slots 4", "Where to put 4 extra slots"), ("--budget 500", "Where to spend 500"))
   with_tool(() => {
-    expect advice_on(paired, options) == """
+    expect advice_in(report_on(paired, options)) == """
       {heading}
         The best placement found adds 137.22 ± 0.40 parts a shift.
         It costs 400.
@@ -823,12 +824,12 @@ test "an assembly's two buffers get their slots together" with scenarios {
 test "an odd slot doesn't keep an assembly's buffers from theirs" with scenarios {
   set_time_limit(120s)
   with_tool(() => {
-    expect advice_on(paired, "--slots 5").contains("adds 137.22 ± 0.42 parts a shift.")
+    expect advice_in(report_on(paired, "--slots 5")).contains("adds 137.22 ± 0.42 parts a shift.")
   })
 }
 
 test "a budget is refused beside --slots, out of range or without costs" with scenarios {
-  priced = "buffer blanks 1 cost 250\nbuffer trimmed 1 cost 40\n{press_trim_pack}"
+  priced = "buffer blanks 1 cost 250, buffer trimmed 1 cost 40, {press_trim_pack}"
   (text, options) = each(
     (priced, "600 --slots 5"),
     (priced, "600 --slots 0"),
@@ -836,19 +837,19 @@ test "a budget is refused beside --slots, out of range or without costs" with sc
     (priced, "1000000001"),
     (priced, "1.5"),
     (Text(steady), "600"),
-    (Text("station A\nstarts\nships\ncycle 1m"), "600"),
+    (Text("station A, starts, ships, cycle 1m"), "600"),
   )
   with_tool(() => {
-    result = run_command("- --budget {options}", input: text)
+    result = run_on(text, "--budget {options}")
     expect result.exit_code == 2 and result.stdout == "" and result.stderr.contains("--budget")
   })
 }
 
 test "each kind of mistake has its message and exit code" with scenarios {
   with_tool(() => {
-    expect run_on("shift 1h, station A")
+    expect run_on("shift 1h, station A", "--shifts 5")
       == CommandResult { exit_code: 1, stderr: "bottleneck: line 2: A needs a `cycle`\n" }
-    expect run_on("")
+    expect run_on("", "--shifts 5")
       == CommandResult { exit_code: 1, stderr: "bottleneck: there are no stations\n" }
     expect run_command("x")
       == CommandResult { exit_code: 2, stderr: "bottleneck: \"x\": no such file or folder\n" }
