@@ -1,33 +1,28 @@
-import ./helpers { read_line }
-import ./line { minute }
+import ./helpers { row_of }
 
 const few_shifts = Trials { seed: 1, shifts: 6 }
-
-// Four stations in a row, with no slots between them.
-fn row_of(a: Str, b: Str, c: Str, d: Str) -> Line {
-  read_line("""
-    shift 4h, warmup 1h, buffer ab 0, buffer bc 0, buffer cd 0
-    station A, starts, gives ab, {a}
-    station B, takes ab, gives bc, {b}
-    station C, takes bc, gives cd, {c}
-    station D, takes cd, ships, {d}
-    """)
-}
+const long_shifts = "shift 4h, warmup 1h"
 
 const quick = "cycle 5s"
 const unsteady = "cycle 60s, variation 60%"
 
 test "slots go between the two stations that hold each other up" {
-  expect search(row_of(quick, unsteady, unsteady, quick), few_shifts, 3) == [0, 3, 0]
-  expect search(row_of(quick, quick, unsteady, unsteady), few_shifts, 3)[0] == 0
+  expect search(row_of(long_shifts, [quick, unsteady, unsteady, quick]), few_shifts, 3) == [0, 3, 0]
+  expect search(row_of(long_shifts, [quick, quick, unsteady, unsteady]), few_shifts, 3)[0] == 0
 }
 
 test "slots are shared out along a balanced line" {
-  expect search(row_of(unsteady, unsteady, unsteady, unsteady), few_shifts, 3) == [1, 1, 1]
+  expect search(row_of(long_shifts, [unsteady, unsteady, unsteady, unsteady]), few_shifts, 3)
+    == [1, 1, 1]
 }
 
 test "it comes within 1% of the best of all placements" {
-  line = row_of(unsteady, "cycle 45s, breaks every 20m for 4m", each(quick, unsteady), unsteady)
+  line = row_of(long_shifts, [
+    unsteady,
+    "cycle 45s, breaks every 20m for 4m",
+    each(quick, unsteady),
+    unsteady,
+  ])
   output = few_shifts.outputs(with_extra_slots(line, search(line, few_shifts, 5))).sum()
   for first in 0..=5 {
     for second in 0..=5 - first {
@@ -39,18 +34,14 @@ test "it comes within 1% of the best of all placements" {
 
 test "a budget of any size is placed in full" {
   budget = each(1, 2, 13, 1_000_000_000)
-  expect search(row_of(quick, unsteady, unsteady, unsteady), few_shifts, budget).sum() == budget
+  line = row_of(long_shifts, [quick, unsteady, unsteady, unsteady])
+  expect search(line, few_shifts, budget).sum() == budget
 }
 
 // Short, noisy shifts give the search many false summits to get past.
 test "no simple placement beats the search, and nor does moving one slot" {
   station = "cycle 60s, variation 90%, breaks every 10m for 5m"
-  line = Line {
-    ..row_of(station, station, station, station),
-    shift: 20 * minute,
-    warmup: 10 * minute,
-  }
-
+  line = row_of("shift 20m, warmup 10m", [station, station, station, station])
   budget = each(3, 6, 12)
   for seed in 0..40 {
     two_shifts = Trials { seed: u64(seed), shifts: 2 }
@@ -78,19 +69,22 @@ fn with_rooms(take line: Line, rooms: [Size?]) -> Line {
 }
 
 test "slots go elsewhere once the best buffer is at its max" {
-  line = row_of(quick, unsteady, unsteady, unsteady)
+  line = row_of(long_shifts, [quick, unsteady, unsteady, unsteady])
   expect search(with_rooms(line, [none, 1, none]), few_shifts, 4) == [0, 1, 3]
   expect search(with_rooms(line, [none, 0, 0]), few_shifts, 4) == [4, 0, 0]
 }
 
 test "a buffer with room for less than a portion still gets its slots" {
-  line = with_rooms(row_of(quick, unsteady, unsteady, unsteady), [none, 2, none])
+  line = with_rooms(row_of(long_shifts, [quick, unsteady, unsteady, unsteady]), [none, 2, none])
   expect search(line, few_shifts, each(60, 1_000_000_000))[1] == 2
 }
 
 test "the budget is placed within each max, or else all the room is filled" {
   rooms: List<Size> = [each(0, 1, 30), each(0, 2), each(0, 7)]
-  line = with_rooms(row_of(unsteady, unsteady, unsteady, unsteady), rooms.map(room => some(room)))
+  line = with_rooms(
+    row_of(long_shifts, [unsteady, unsteady, unsteady, unsteady]),
+    rooms.map(room => some(room)),
+  )
   budget = each(1, 3, 9, 29, 1_000_000_000)
   extra = search(line, few_shifts, budget)
   expect extra.sum() == min(budget, rooms.sum())
@@ -98,7 +92,7 @@ test "the budget is placed within each max, or else all the room is filled" {
 }
 
 test "costs don't change where slots go" {
-  line = row_of(quick, unsteady, unsteady, unsteady)
+  line = row_of(long_shifts, [quick, unsteady, unsteady, unsteady])
   var priced = copy line
   for at, edit buffer in priced.buffers {
     buffer.cost = if at == 0 { 1 } else { 1_000_000 }
@@ -124,20 +118,21 @@ fn is_finished(line: Line, budget: Int, extra: [Size]) -> Bool {
 test "whole modules are placed until no buffer can take another" {
   modules: List<Size> = [each(1, 4), each(3, 5), each(2, 1_000_000_000)]
   rooms: List<Size?> = [each<Size?>(none, 3, 9), each<Size?>(none, 7), none]
-  row = Line { ..row_of(unsteady, unsteady, unsteady, unsteady), shift: 20 * minute, warmup: 0 }
+  row = row_of("shift 20m, warmup 0s", [unsteady, unsteady, unsteady, unsteady])
   line = with_modules(with_rooms(row, rooms), modules)
   budget = each(1, 3, 5, 13, 29, 1_000_000_000)
   expect is_finished(line, budget, search(line, few_shifts, budget))
 }
 
 test "a module goes where it helps, even if others would use more of the slots" {
-  line = with_modules(row_of(quick, unsteady, unsteady, quick), [5, 3, 5])
+  line = with_modules(row_of(long_shifts, [quick, unsteady, unsteady, quick]), [5, 3, 5])
   expect search(line, few_shifts, 5) == [0, 3, 0]
 }
 
 // Single slots can add the most at first, but soon leave too few for a module.
 test "with modules of several sizes, it comes within 1% of the best of all placements" {
-  stations = row_of(unsteady, unsteady, "cycle 50s, breaks every 30m for 5m", unsteady)
+  stations =
+    row_of(long_shifts, [unsteady, unsteady, "cycle 50s, breaks every 30m for 5m", unsteady])
   modules: List<Size> = each([1, 5, 6], [3, 8, 1], [6, 1, 4])
   line = with_modules(stations, modules)
   budget = each(7, 10, 13)

@@ -1,19 +1,7 @@
-import ./helpers { read_line }
-import ./line { hour }
+import ./helpers { read_line, row_of }
 
 const two_shifts = Trials { seed: 1, shifts: 2 }
-
-// Four stations in a row. Its three buffers have no slots, and these settings.
-fn row_of(stations: [Str], buffers: [Str]) -> Line {
-  read_line("""
-    shift 30m, warmup 10m
-    buffer ab 0 {buffers[0]}, buffer bc 0 {buffers[1]}, buffer cd 0 {buffers[2]}
-    station A, starts, gives ab, {stations[0]}
-    station B, takes ab, gives bc, {stations[1]}
-    station C, takes bc, gives cd, {stations[2]}
-    station D, takes cd, ships, {stations[3]}
-    """)
-}
+const short_shifts = "shift 30m, warmup 10m"
 
 const steady = "cycle 60s"
 const unsteady = "cycle 60s, variation 60%"
@@ -69,7 +57,7 @@ test "with at most 100 placements, the advice is the best, then the cheapest, th
     (["cost 1 module 4", "cost 2 module 3 max 8", "cost 1 module 5"], 19),
     (["cost 1 module 2", "cost 1 module 4 max 3", "cost 1 module 1000000000"], 7),
   )
-  line = row_of([erratic, erratic, erratic, erratic], settings)
+  line = row_of(short_shifts, [erratic, erratic, erratic, erratic], settings)
   for seed in 0..15 {
     trials = Trials { seed: u64(seed), shifts: 2 }
     expect search(line, trials, budget) == best_of_all(line, trials, budget)
@@ -78,20 +66,24 @@ test "with at most 100 placements, the advice is the best, then the cheapest, th
 
 test "placements are listed if there are 100, counting the empty one, but not 101" {
   stations = [steady, steady, steady, steady]
-  line = row_of(stations, ["cost 1 max 3", "cost 1 max 4", "cost 1 max 4"])
+  line = row_of(short_shifts, stations, ["cost 1 max 3", "cost 1 max 4", "cost 1 max 4"])
   expect every_placement(line, 11)?.sorted() == allowed_placements(line, 11).sorted()
 
-  one_buffer = row_of(stations, ["max 0", "cost 2", "max 0"])
+  one_buffer = row_of(short_shifts, stations, ["max 0", "cost 2", "max 0"])
   expect every_placement(one_buffer, 199)?.size == 100
   expect every_placement(one_buffer, 200) is none
 }
 
 test "only placements of whole modules count toward the 100" {
   stations = [steady, steady, steady, steady]
-  line = row_of(stations, ["cost 1 module 2 max 7", "cost 1 module 3 max 14", "cost 1 module 9"])
+  line = row_of(short_shifts, stations, [
+    "cost 1 module 2 max 7",
+    "cost 1 module 3 max 14",
+    "cost 1 module 9",
+  ])
   expect every_placement(line, 40)?.sorted() == allowed_placements(line, 40).sorted()
 
-  one_buffer = row_of(stations, ["max 0", "cost 2 module 5", "max 0"])
+  one_buffer = row_of(short_shifts, stations, ["max 0", "cost 2 module 5", "max 0"])
   expect every_placement(one_buffer, 999)?.size == 100
   expect every_placement(one_buffer, 1000) is none
 }
@@ -104,7 +96,7 @@ test "with more placements, the advice fits, beats any one buffer, and has no mo
     ["cost 1 module 4", "cost 2 module 3 max 20", "cost 1 module 2"],
     ["cost 1 module 1000000000", "cost 1", "cost 3 module 7 max 30"],
   )
-  line = row_of([erratic, erratic, erratic, erratic], settings)
+  line = row_of(short_shifts, [erratic, erratic, erratic, erratic], settings)
   budget = each(60, 1000, 1_000_000_000)
   expect every_placement(line, budget) is none
   for seed in 0..15 {
@@ -124,7 +116,7 @@ test "with more placements, the advice fits, beats any one buffer, and has no mo
 }
 
 test "nothing is bought for a steady line, whatever the budget" {
-  line = row_of([steady, steady, steady, steady], ["cost 2", "cost 2", "cost 2"])
+  line = row_of(short_shifts, [steady, steady, steady, steady], ["cost 2", "cost 2", "cost 2"])
   expect search(line, two_shifts, each(1, 4, 1_000_000_000)) == [0, 0, 0]
 }
 
@@ -138,7 +130,7 @@ test "with more placements, it comes within 1% of the best of them all" {
     (["cost 1 module 2", "cost 3 module 4", "cost 1 module 3"], 35),
   )
   stations = [unsteady, "cycle 45s, breaks every 20m for 4m", each(steady, unsteady), unsteady]
-  line = Line { ..row_of(stations, settings), shift: 2 * hour }
+  line = row_of("shift 2h, warmup 10m", stations, settings)
   trials = Trials { seed: 1, shifts: 4 }
   expect every_placement(line, budget) is none
   expect shipped(line, trials, search(line, trials, budget)) * 100
@@ -162,9 +154,12 @@ test "slots that only help together are bought together" {
 test "a billion to spend takes under 40 trials for each buffer" {
   station = each(steady, unsteady, erratic)
   setting = each("cost 1", "cost 1 module 7")
-  row = row_of([station, station, station, station], [setting, setting, setting])
+  line = row_of(
+    "shift 8h, warmup 10m",
+    [station, station, station, station],
+    [setting, setting, setting],
+  )
   for seed in 0..10 {
-    line = Line { ..row, shift: 8 * hour }
     var search = Search(line, Trials { seed: u64(seed), shifts: 2 }, 1_000_000_000)
     search.explore()
     expect search.scores.size < 40 * 3

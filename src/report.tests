@@ -1,6 +1,6 @@
 import ./advice { Addition }
 import ./baseline { StationSummary }
-import ./helpers { read_line, spending }
+import ./helpers { opening_lines, read_line, spending }
 import ./ledger { Ledger }
 import ./line { Breakdowns }
 import ./shift { Tally }
@@ -149,10 +149,10 @@ test "every jam and swap is counted, and a line with no warm-up is expected to f
 fn warnings_for(baseline: Baseline) -> List<Text> {
   var line = three_stations()
   line.stations[0].breakdowns = Breakdowns { uptime: 100 * hour, repair: hour }
-  output(line, Trials { seed: 1, shifts: 10 }, baseline).lines()[3..].map(row => Text(row.trim()))
+  opening_lines(output(line, Trials { seed: 1, shifts: 10 }, baseline))[2..]
 }
 
-test "stations that only wait are listed after the older warnings, unless the whole line jammed" {
+test "waiting stations are listed between filling up and a rare stop, unless the whole line jammed" {
   var baseline = made_up_baseline()
   for edit shift in baseline.shifts { shift.stations[2] = spending([(:starved, 8 * hour)]) }
   baseline.shifts[0].stations[0] = spending([(:blocked, 8 * hour)])
@@ -193,52 +193,63 @@ fn priced_line() -> Line {
   line
 }
 
-// The sentences between the conclusion and the table, for a billion slots with this total gain.
-fn money_lines(line: Line, gain: Estimate, is_still_filling: Bool = false) -> List<Text> {
+// The sentences between the advice's conclusion and its table, when it uses all of its budget.
+fn sentences_after_conclusion(line: Line, baseline: Baseline, advice: Advice) -> List<Text> {
+  budget = Budget.slots(advice.additions.sum(addition => addition.slots))
+  opening_lines(slots(line, baseline, budget, advice))[1..]
+}
+
+fn billion_slots(total_gain: Estimate) -> Advice {
   additions: List<Addition> = [Addition { buffer: 1, slots: 1_000_000_000, gain: clear_gain }]
-  advice = Advice { additions, gain, cost: 1_000_000_000 * 1_000_000_000, is_still_filling }
-  text = slots(line, settled_baseline(), :slots(1_000_000_000), advice)
-  text.cut_text("\n\n").0.lines()[2..].map(row => Text(row.trim()))
+  Advice { additions, gain: total_gain, cost: 1_000_000_000 * 1_000_000_000 }
 }
 
 const largest_cost: Text = "It costs 1,000,000,000,000,000,000."
 
 test "the longest payback is given exactly" {
-  expect money_lines(priced_line(), clear_gain) == [
-    largest_cost,
-    "It pays for itself in 33,222,591,362,126,245,848 shifts "
-      + "(16,638,935,108,153,078,203 to 10,000,000,000,000,000,000,000 within the noise).",
-  ]
+  expect sentences_after_conclusion(priced_line(), settled_baseline(), billion_slots(clear_gain))
+    == [
+      largest_cost,
+      "It pays for itself in 33,222,591,362,126,245,848 shifts "
+        + "(16,638,935,108,153,078,203 to 10,000,000,000,000,000,000,000 within the noise).",
+    ]
 }
 
 test "a payback needs costs, a margin and a clear total gain" {
-  expect money_lines(Line { ..three_stations(), margin: 1 }, clear_gain) == []
-  expect money_lines(Line { ..priced_line(), margin: none }, clear_gain) == [largest_cost]
-  expect money_lines(priced_line(), clear_loss) == [largest_cost]
-  expect money_lines(priced_line(), Estimate { mean: 3, noise: 3 })
-    == ["More --shifts would lower the noise.", largest_cost]
+  (line, gain, expected) = each<(Line, Estimate, List<Text>)>(
+    (Line { ..three_stations(), margin: 1 }, clear_gain, []),
+    (Line { ..priced_line(), margin: none }, clear_gain, [largest_cost]),
+    (priced_line(), clear_loss, [largest_cost]),
+    (
+      priced_line(),
+      Estimate { mean: 3, noise: 3 },
+      ["More --shifts would lower the noise.", largest_cost],
+    ),
+  )
+  expect sentences_after_conclusion(line, settled_baseline(), billion_slots(gain)) == expected
 }
 
 test "a warning takes the payback's place, but a line with no warm-up gets no warning" {
-  expect money_lines(priced_line(), clear_gain, is_still_filling: true) == [
+  settled = billion_slots(clear_gain)
+  filling = Advice { ..settled, is_still_filling: true }
+  expect sentences_after_conclusion(priced_line(), settled_baseline(), filling) == [
     largest_cost,
     "Warning: with these slots, the buffers were still filling up after the warm-up. "
       + "Try a `warmup` longer than 8h.",
   ]
-  expect money_lines(Line { ..priced_line(), warmup: 0 }, clear_gain, is_still_filling: true)
-    == money_lines(priced_line(), clear_gain)
-}
-
-// The sentences after the cost, for a slot that clearly gains.
-fn sentences_after_cost(line: Line, baseline: Baseline, advice: Advice) -> List<Text> {
-  text = slots(line, baseline, :slots(1), advice)
-  text.cut_text("\n\n").0.lines()[3..].map(row => Text(row.trim()))
+  expect sentences_after_conclusion(
+    Line { ..priced_line(), warmup: 0 },
+    settled_baseline(),
+    filling,
+  ) == sentences_after_conclusion(priced_line(), settled_baseline(), settled)
 }
 
 fn one_slot() -> Advice {
   additions: List<Addition> = [Addition { buffer: 1, slots: 1, gain: clear_gain }]
   Advice { additions, gain: clear_gain, cost: 3 }
 }
+
+const small_cost: Text = "It costs 3."
 
 test "of the output's warnings, just those about the warm-up withhold the payback" {
   (is_short, is_filling, changes) = (each(false, true), each(false, true), each(false, true))
@@ -250,8 +261,8 @@ test "of the output's warnings, just those about the warm-up withhold the paybac
   baseline.shifts[2].stations[0] = spending([(:blocked, 8 * hour)])
 
   payback: Text = "It pays for itself in 100 shifts (50 to 30,000 within the noise)."
-  expect sentences_after_cost(line, baseline, one_slot())
-    == if is_short or is_filling or changes { [] } else { [payback] }
+  expect sentences_after_conclusion(line, baseline, one_slot())
+    == if is_short or is_filling or changes { [small_cost] } else { [small_cost, payback] }
 }
 
 test "the warning that the output changes comes just after the one about filling up" {
@@ -267,18 +278,19 @@ test "the warning that the output changes comes just after the one about filling
   ]
 
   advice = Advice { ..one_slot(), is_still_filling: true, changes_with_warmup: true }
-  expect sentences_after_cost(priced_line(), settled_baseline(), advice)
-    == ["Warning: with these slots, {filling}", "Warning: with these slots, {changing}"]
+  expect sentences_after_conclusion(priced_line(), settled_baseline(), advice)
+    == [small_cost, "Warning: with these slots, {filling}", "Warning: with these slots, {changing}"]
 }
 
 test "a jam is the slots' first warning, and withholds the payback even with no warm-up" {
   jam: Text = "Warning: with these slots, the line jammed for good in 1 shift, "
     + "with every station starved or blocked."
   advice = Advice { ..one_slot(), jams: 1, is_still_filling: true }
-  sentences = sentences_after_cost(priced_line(), settled_baseline(), advice)
-  expect sentences.size == 2 and sentences[0] == jam and sentences[1].contains("still filling up")
-  expect sentences_after_cost(Line { ..priced_line(), warmup: 0 }, settled_baseline(), advice)
-    == [jam]
+  sentences = sentences_after_conclusion(priced_line(), settled_baseline(), advice)
+  expect sentences.size == 3 and sentences[..2] == [small_cost, jam]
+  expect sentences[2].contains("still filling up")
+  expect sentences_after_conclusion(Line { ..priced_line(), warmup: 0 }, settled_baseline(), advice)
+    == [small_cost, jam]
 }
 
 test "a longer warm-up is advised up to the very limit, and past it only the warning is left" {

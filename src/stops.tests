@@ -1,5 +1,5 @@
 import ./baseline
-import ./helpers { read_line, spending }
+import ./helpers { as_floats, read_line, spending }
 import ./ledger { Ledger }
 import ./line { hour, max_time }
 import ./report
@@ -20,7 +20,7 @@ test "however seldom a station stops, the noise covers its true output or comes 
     if report.output(line, trials, today).contains("the noise may be too small") { continue }
 
     // A stop that costs under a thousandth of the output needs no warning.
-    (mean, margin) = (F64(today.output.mean.units) / 100.0, F64(today.output.noise.units) / 100.0)
+    (mean, margin) = as_floats(today.output)
     if (mean - truth).abs() > margin + truth / 1000.0 { misses += 1 }
   }
 

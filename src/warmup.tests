@@ -2,7 +2,7 @@
 import ./advice
 import ./baseline
 import ./bottleneck
-import ./helpers { read_line }
+import ./helpers { as_floats, read_line }
 import ./line { hour }
 import ./noise { Estimate }
 import ./placement { with_extra_slots }
@@ -76,7 +76,7 @@ test "a lone station's output is what theory says, or comes with a warning" {
 
   minutes = F64(cycle) * (1.0 + F64(repair) / F64(uptime)) + F64(changeover) / F64(batch)
   expected = 480.0 / minutes
-  (mean, margin) = (F64(today.output.mean.units) / 100.0, F64(today.output.noise.units) / 100.0)
+  (mean, margin) = as_floats(today.output)
 
   // This allows for the noise of all these cases together, and for a bias of 1%.
   expect (mean - expected).abs() <= 2.0 * margin + expected / 100.0
@@ -105,7 +105,7 @@ fn is_near_or_warned(line: Line, seed: Size, truth: F64) -> Bool {
   trials = Trials { seed: u64(seed), shifts: 50 }
   today = baseline.measure(line, trials)
   text = report.output(line, trials, today)
-  (mean, margin) = (F64(today.output.mean.units) / 100.0, F64(today.output.noise.units) / 100.0)
+  (mean, margin) = as_floats(today.output)
   text.contains(still_filling)
     or text.contains(output_changes)
     or (mean - truth).abs() <= 3.0 * margin + truth / 100.0
