@@ -1,6 +1,6 @@
 // Runs the real main on a simulated machine. The tests here are of the command itself: the whole
 // report, its options and its exit codes. Those in end_to_end/ use the same helpers, by subject.
-import server/scenarios { CommandResult, run_command, start_command }
+import server/scenarios { CommandResult, run_command, start_command, write_file }
 import ./end_to_end/samples { gearbox, gearbox_with, press_trim_pack, steady }
 import ./helpers { with_line_breaks }
 
@@ -68,6 +68,46 @@ test "the report on a steady line" with scenarios {
     """
   with_tool(() => {
     expect run_command("steady --shifts 10") == CommandResult { stdout: expected }
+  })
+}
+
+test "the report on a named file, with an odd shift, a # in a name and no buffers" with scenarios {
+  expected = """
+    Output over 50 shifts of 440m, with seed 1 (± is the trial noise, at 95% confidence)
+      480.00 ± 0.00 parts a shift.
+      That's 100% of the line's rating, which is 480.00 with no variation, stops, scrap or rework.
+
+    Where the time goes
+      Station   Working  Starved  Blocked  Changeover  Broken
+      Press #2   100.0%     0.0%     0.0%        0.0%    0.0%
+
+    Where the parts go, in all the shifts together
+      Station     Good  Scrapped  Reworked
+      Press #2  24,000         0         0
+
+        On the line as shifts began      50
+      + Started from raw material    24,000
+      - Built into another part           0
+      - Scrapped                          0
+      - Shipped                      24,000
+      = On the line as shifts ended      50
+
+    Bottleneck: Press #2
+      Speeding up Press #2 adds the most output.
+
+      With 10% less time at  Gain a shift   Noise
+      Press #2                     +53.30  ± 0.15  clear gain
+
+    Where to put extra slots
+      This line has no buffers.
+
+    """
+  with_tool(() => {
+    write_file(
+      "press.line",
+      with_line_breaks("shift 440m, station Press #2, starts, cycle 55s, ships"),
+    )
+    expect run_command("press.line") == CommandResult { stdout: expected }
   })
 }
 

@@ -41,3 +41,28 @@ test "an odd slot doesn't keep an assembly's buffers from theirs" with scenarios
     expect advice_in(report_on(paired, "--slots 5")).contains("adds 137.22 ± 0.42 parts a shift.")
   })
 }
+
+test "an assembly that takes several of a part gets its slots in proportion" with scenarios {
+  line = """
+    buffer boxed 2, buffer bolts 4 module 2, buffer frames 0
+    station Pack, takes boxed, cycle 20s, ships
+    station Fit, takes frames, takes 4 bolts, cycle 30s, changeover every 8 parts for 4m
+    gives boxed
+    station Feeder, starts, cycle 15s, gives bolts
+    station Weld, starts, cycle 60s, gives frames
+    """
+  with_tool(() => {
+    text = report_on(line, "--slots 13")
+    expect advice_in(text) == """
+      Where to put 13 extra slots
+        The best placement found adds 105.22 ± 0.69 parts a shift.
+
+        Buffer  Slots now  Add  Gain a shift   Noise
+        bolts           4  +10        +97.74  ± 0.67  clear gain
+        frames          0   +3       +105.22  ± 0.69  clear gain
+
+        A buffer's gain is with the other slots in place.
+
+      """
+  })
+}

@@ -86,6 +86,39 @@ test "a gain that's measured while a buffer fills comes with a warning" with sce
   })
 }
 
+test "each section warns of its own line's filling up" with scenarios {
+  line = """
+    margin 10, buffer passed 400 cost 1, buffer repairs 5 max 5
+    station Test, starts, cycle 1m, rework 50% to repairs, gives passed
+    station Repair, takes repairs, cycle 20s, ships
+    station Pack, takes passed, cycle 3m, ships
+    """
+  with_tool(() => {
+    text = report_on(line, "--slots 900 --shifts 20")
+    expect opening_lines(text) == [
+      "399.65 ± 4.63 parts a shift.",
+      "That's 250% of the line's rating, which is 160.00 with no variation, stops, scrap or rework.",
+      "Warning: the buffers were still filling up after the warm-up. Try a `warmup` longer than 8h.",
+      "Warning: the output changes after a longer warm-up, so the figures may be off. Try `warmup 80h`.",
+    ]
+    expect text.contains(
+      "adds the most output.\n  Warning: with Test quicker, the buffers were still filling up "
+        + "after the warm-up. Try a `warmup` longer than 8h.\n\n"
+    )
+    expect advice_in(text) == """
+      Where to put 900 extra slots
+        Inconclusive: the best placement found changes output by +0.00 a shift, within the noise of ± 0.24.
+        More --shifts would lower the noise.
+        It costs 900.
+        Warning: with these slots, the buffers were still filling up after the warm-up. Try a `warmup` longer than 8h.
+
+        Buffer  Slots now   Add  Cost  Gain a shift   Noise
+        passed        400  +900   900         +0.00  ± 0.24  inconclusive
+
+      """
+  })
+}
+
 // Mould makes 480 caps a shift, so the line ships 0.53 in the long run.
 test "an assembly that's slow to fill comes with a warning" with scenarios {
   with_tool(() => {
@@ -102,6 +135,32 @@ test "an assembly that's slow to fill comes with a warning" with scenarios {
       "Warning: {output_changes}",
     ]
     expect text.contains("lower the noise.\n  Warning: with these slots, {output_changes}\n\n")
+  })
+}
+
+test "a short warm-up withholds the payback, and isn't warned of again with the slots"
+    with scenarios {
+  line = """
+    margin 10, warmup 20m, buffer blanks 0 cost 100
+    station Press, starts, cycle 40s, breaks every 40m for 5m, gives blanks
+    station Weld, takes blanks, cycle 42s, variation 20%, ships
+    """
+  with_tool(() => {
+    text = report_on(line, "--slots 3")
+    expect opening_lines(text) == [
+      "586.02 ± 6.27 parts a shift.",
+      "That's 85% of the line's rating, which is 685.74 with no variation, stops, scrap or rework.",
+      "Warning: the warm-up is too short for Press's cycle or stops, so the figures may be off. Try `warmup 1h`.",
+    ]
+    expect advice_in(text) == """
+      Where to put 3 extra slots
+        The best placement found adds 41.70 ± 2.15 parts a shift.
+        It costs 300.
+
+        Buffer  Slots now  Add  Cost  Gain a shift   Noise
+        blanks          0   +3   300        +41.70  ± 2.15  clear gain
+
+      """
   })
 }
 
@@ -140,6 +199,32 @@ test "slots that unsettle a settled line come with a warning, and no payback" wi
 
         Buffer   Slots now  Add   Cost  Gain a shift    Noise
         repairs          1  +12  1,200       +136.92  ± 30.67  clear gain
+
+      """
+  })
+}
+
+test "with no warm-up, slots that only fill up get a payback and no warning" with scenarios {
+  line = """
+    margin 0.50, shift 7.5h, warmup 0s, buffer repairs 0 cost 10 module 5
+    station Test, starts, cycle 1m, rework 20% to repairs, ships
+    station Repair, takes repairs, cycle 20m, ships
+    """
+  with_tool(() => {
+    text = report_on(line, "--budget 200")
+    expect opening_lines(text) == [
+      "116.86 ± 5.76 parts a shift.",
+      "That's 26% of the line's rating, which is 450.00 with no variation, stops, scrap or rework.",
+    ]
+    expect not text.contains("Warning")
+    expect advice_in(text) == """
+      Where to spend 200
+        The best placement found adds 84.34 ± 5.25 parts a shift.
+        It costs 200.
+        It pays for itself in 5 shifts (5 to 6 within the noise).
+
+        Buffer   Slots now  Add  Cost  Gain a shift   Noise
+        repairs          0  +20   200        +84.34  ± 5.25  clear gain
 
       """
   })

@@ -106,6 +106,18 @@ test "with no place for a module, the reason is given" with scenarios {
   })
 }
 
+test "a lone buffer's module that's too large is the reason, even at its max" with scenarios {
+  line = """
+    buffer blanks 2 max 2 module 4
+    station Press, starts, cycle 20s, gives blanks
+    station Trim, takes blanks, cycle 30s, ships
+    """
+  with_tool(() => {
+    text = report_on(line, "--slots 3")
+    expect advice_in(text) == "Where to put extra slots\n  No whole module fits in 3 slots.\n"
+  })
+}
+
 test "on a line with costs, the slots are priced even if their gain is inconclusive"
     with scenarios {
   text = "margin 12, " + gearbox_with(["max 2", "max 2", "max 6 cost 20", "max 1", "max 3"])

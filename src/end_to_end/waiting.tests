@@ -51,6 +51,37 @@ test "a full loop isn't said to be certain to stop the line" with scenarios {
   })
 }
 
+test "a loop that is out of flow order, and short of a shared part, still swaps" with scenarios {
+  line = """
+    buffer a 0 max 0, buffer b 0 max 0, buffer c 0, buffer seals 0 max 0
+    station Test, takes c, cycle 1m, rework 30% to a, ships
+    station Seal, takes b, takes seals, cycle 10s, gives c
+    station Cut, starts, cycle 10s, gives a
+    station Glue, takes b, cycle 10s, gives c
+    station Fit, takes a, takes seals, cycle 10s, gives b
+    station Seals, starts, cycle 10s, gives seals
+    """
+  with_tool(() => {
+    text = report_on(line, "--slots 2")
+    expect opening_lines(text) == [
+      "338.06 ± 3.17 parts a shift.",
+      "That's 70% of the line's rating, which is 480.00 with no variation, stops, scrap or rework.",
+      "Warning: a loop filled up 7,097 times in these shifts, and its machines had to swap parts.",
+      "A line that can't do that would have waited, and might have stopped for good.",
+    ]
+    expect text.contains("  Seal      9,881 ") and text.contains("  Glue     14,119 ")
+    expect advice_in(text) == """
+      Where to put 2 extra slots
+        Inconclusive: the best placement found changes output by +0.00 a shift, within the noise of ± 0.15.
+        More --shifts would lower the noise.
+
+        Buffer  Slots now  Add  Gain a shift   Noise
+        c               0   +2         +0.00  ± 0.15  inconclusive
+
+      """
+  })
+}
+
 test "a jam of the whole line gets only its own warning" with scenarios {
   with_tool(() => {
     text = report_on(jamming)
