@@ -4,8 +4,8 @@ import ./line { Count, Line, Money }
 import ./noise { Estimate }
 import ./placement { with_extra_slots }
 import ./purchase
+import ./signs { Signs }
 import ./trials { Trials }
-import ./warmup
 
 pub type Budget = slots(Count) | money(Money)
 
@@ -16,10 +16,7 @@ pub data Advice {
   additions: List<Addition>,
   gain: Estimate,
   cost: Int = 0,
-  // With these slots, each of the rest is a sign that the gain may not last.
-  jams: Int = 0,  // the shifts in which the line jammed for good
-  is_still_filling: Bool = false,
-  changes_with_warmup: Bool = false,
+  signs: Signs = Signs {},  // with these slots
 }
 
 // The gains that the advice shows: one for each buffer, and their total if there are several.
@@ -90,7 +87,8 @@ fn assess(line: Line, trials: Trials, baseline: Baseline, extra: [Size]) -> Advi
   claim result.cost == purchase.price_of(line, extra)
 
   // Every measured shift that jams with these slots is counted.
-  claim result.jams == trials.run(with_extra_slots(line, extra)).count(shift => shift.is_jammed)
+  claim result.signs.jams
+    == trials.run(with_extra_slots(line, extra)).count(shift => shift.is_jammed)
 
   // Each gain is measured on the shifts of `trials`, and its noise allows for all the gains that
   // are shown beside it.
@@ -142,13 +140,10 @@ fn assess(line: Line, trials: Trials, baseline: Baseline, extra: [Size]) -> Advi
     additions.push(Addition { buffer, slots, gain: noise.gain(without, outputs, comparisons) })
   }
 
-  shifts = trials.run(advised)
   Advice {
     additions,
     gain: noise.gain(baseline.outputs(), outputs, comparisons),
     cost: purchase.cost(line, extra),
-    jams: shifts.count(shift => shift.is_jammed),
-    is_still_filling: warmup.is_still_filling(shifts),
-    changes_with_warmup: warmup.changes_output(advised, trials, outputs),
+    signs: signs.find(:with_slots, advised, trials, trials.run(advised)),
   }
 }

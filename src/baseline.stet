@@ -3,9 +3,9 @@ import ./ledger { Ledger }
 import ./line { Line, Station }
 import ./noise { Estimate }
 import ./shift { Shift, Tally, agrees_with_ledger, shipped_by }
+import ./signs { Signs }
 import ./timesheet { Activity }
 import ./trials { Trials }
-import ./warmup
 
 pub type Share = Decimal(1)  // in percent
 
@@ -21,7 +21,7 @@ pub data Baseline {
   rating: Estimate,  // the output if nothing went wrong
   stations: List<StationSummary>,
   ledger: Ledger,
-  changes_with_warmup: Bool = false,  // A longer warm-up gives another output.
+  signs: Signs = Signs {},
 }
 
 spec fn is_total(ledger: Ledger, shifts: [Shift]) -> Bool {
@@ -35,6 +35,7 @@ spec fn is_total(ledger: Ledger, shifts: [Shift]) -> Bool {
 
 pub fn measure(line: Line, trials: Trials) -> Baseline {
   claim result.shifts == trials.run(line) and result.stations.size == line.stations.size
+  claim result.signs == signs.find(:today, line, trials, result.shifts)
   claim is_total(result.ledger, result.shifts)
   claim every station in result.stations { station.shares.sum() == 100 }
 
@@ -58,7 +59,7 @@ pub fn measure(line: Line, trials: Trials) -> Baseline {
     rating: noise.average(trials.outputs(without_losses(line))),
     stations: List.filled_by(line.stations.size, station => summarize(shifts, station)),
     ledger,
-    changes_with_warmup: warmup.changes_output(line, trials, outputs),
+    signs: signs.find(:today, line, trials, shifts),
   }
 }
 
@@ -83,8 +84,6 @@ proof fn totals_agree(line: Line, shifts: [Shift]) {
 }
 
 pub fn Baseline.outputs(self) -> List<Int> { @shifts.map(shift => shift.ledger.shipped) }
-
-pub fn Baseline.is_still_filling(self) -> Bool { warmup.is_still_filling(@shifts) }
 
 // Counts the shifts in which a station did only this, from start to end.
 pub fn Baseline.whole_shifts(self, line: Line, station: Size, activity: Activity) -> Int {

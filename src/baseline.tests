@@ -18,8 +18,8 @@ test "shares add up to 100% even when they don't round well" {
 
 test "a buffer that hasn't filled by the end of the warm-up is noticed" {
   stations = "station A, starts, cycle 30s, gives a, station B, takes a, cycle 60s, ships"
-  expect measure(read_line("buffer a 5000, {stations}"), ten_shifts).is_still_filling()
-  expect not measure(read_line("buffer a 50, {stations}"), ten_shifts).is_still_filling()
+  expect measure(read_line("buffer a 5000, {stations}"), ten_shifts).signs.is_still_filling
+  expect not measure(read_line("buffer a 50, {stations}"), ten_shifts).signs.is_still_filling
 }
 
 test "each station's figures are its own, over all the shifts" {
@@ -57,5 +57,5 @@ test "chance alone seldom makes a settled line look as if it's still filling" {
   studies = List.filled_by(300, seed => measure(line, Trials { seed: u64(seed), shifts: 10 }))
 
   // At plain 95% confidence, about 7 of these would be warned of.
-  expect studies.count(baseline => baseline.is_still_filling()) <= 1
+  expect studies.count(baseline => baseline.signs.is_still_filling) <= 1
 }

@@ -4,8 +4,8 @@ import ./baseline { Baseline }
 import ./line { Breakdowns, Changeover, Line, PositiveTime, Station }
 import ./noise { Estimate }
 import ./shift { Shift }
+import ./signs { Signs }
 import ./trials { Trials }
-import ./warmup
 
 pub const speedup_percent = 10
 
@@ -17,9 +17,9 @@ pub type Evidence =
 pub data Finding {
   station: Size,
   evidence: Evidence,
-  rivals: List<Size>,              // the stations that the trials couldn't tell apart from it
-  gains: List<Estimate>,           // what speeding up each station adds
-  is_still_filling: Bool = false,  // with its speed-up, so that gain may not last
+  rivals: List<Size>,       // the stations that the trials couldn't tell apart from it
+  gains: List<Estimate>,    // what speeding up each station adds
+  signs: Signs = Signs {},  // with its speed-up
 }
 
 pub fn find(line: Line, trials: Trials, baseline: Baseline) -> Finding {
@@ -60,12 +60,13 @@ pub fn find(line: Line, trials: Trials, baseline: Baseline) -> Finding {
 
   if gains.any(gain => gain.verdict() is :gain) {
     evidence: Evidence = if gains[best].verdict() is :gain { :speedup } else { :unclear_speedup }
+    quicker = with_quicker_station(line, best)
     return Finding {
       station: best,
       evidence,
       rivals: close_to(outputs, best),
       gains,
-      is_still_filling: warmup.is_still_filling(trials.run(with_quicker_station(line, best))),
+      signs: signs.find(:with_speedup, quicker, trials, trials.run(quicker)),
     }
   }
 

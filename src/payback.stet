@@ -1,6 +1,8 @@
 // Works out how many shifts extra slots take to earn what they cost.
-import ./line { Margin }
+import ./advice { Advice }
+import ./line { Line, Margin }
 import ./noise { Estimate }
+import ./signs { Signs, shows_unsettled }
 
 // These count shifts. The dearest slots, at the least margin and gain, take more than an Int holds.
 pub data Payback { expected: i128, soonest: i128, latest: i128 }
@@ -13,7 +15,22 @@ spec fn is_first_to_cover(shifts: Int, cost: Int, margin: Margin, gain: Int) -> 
   (shifts - 1) * (margin.units * gain) < cost * 10_000 <= shifts * (margin.units * gain)
 }
 
-pub fn estimate(cost: Int, margin: Margin, gain: Estimate) -> Payback? {
+// `today` has the signs of today's line.
+pub fn for_advice(line: Line, today: Signs, advice: Advice) -> Payback? {
+  // Nobody is told that slots pay for themselves when their gain could be chance, or may not last.
+  claim (result is not none)
+    == (line.has_costs()
+      and line.margin is not none
+      and advice.gain.mean > advice.gain.noise
+      and not shows_unsettled(today)
+      and not shows_unsettled(advice.signs)
+      and advice.signs.jams == 0)
+
+  if not line.has_costs() or signs.withhold_payback(today, advice.signs) { return none }
+  estimate(advice.cost, try line.margin, advice.gain)
+}
+
+fn estimate(cost: Int, margin: Margin, gain: Estimate) -> Payback? {
   // No payback is promised for a loss, or for a gain that could be chance.
   claim (result is not none) == (gain.mean > gain.noise)
 

@@ -7,6 +7,7 @@ import ./line { Line, Time, hour, max_time, minute, second }
 import ./noise { Amount, Estimate, Verdict }
 import ./payback
 import ./shift { Shift }
+import ./signs { Signs, shows_unsettled }
 import ./stops
 import ./timesheet { Activity }
 import ./trials { Trials }
@@ -49,10 +50,7 @@ fn warnings(line: Line, baseline: Baseline) -> Text {
     }
   }
 
-  var text = ""
-  jams = baseline.shifts.count(shift => shift.is_jammed)
-  if jams > 0 { text += jam_warning(jams, "") }
-
+  var text = jam_warning(baseline.signs, "")
   gridlocks = baseline.shifts.sum(shift => shift.gridlocks)
   if gridlocks > 0 {
     text += "Warning: a loop filled up {gridlocks.with_noun("time", "times")} in these shifts, "
@@ -60,33 +58,53 @@ fn warnings(line: Line, baseline: Baseline) -> Text {
       + "A line that can't do that would have waited, and might have stopped for good.\n"
   }
 
-  text += warmup_warnings(line, baseline)
-  if jams == 0 {
+  text += warmup_warnings(line, baseline.signs, "")
+  if baseline.signs.jams == 0 {
     text += blocked_warning(line, baseline) + starved_warning(line, baseline)
   }
 
   text + rare_stop_warning(line, baseline)
 }
 
-// `change` says how the line differed from today's.
-fn jam_warning(jams: Int, change: Str) -> Text {
-  "Warning: {change}the line jammed for good in {jams.with_noun("shift", "shifts")}, "
+// Here and below, `change` says how the line that showed these signs differs from today's.
+fn jam_warning(signs: Signs, change: Str) -> Text {
+  claim result.is_empty() == (signs.jams == 0)
+
+  if signs.jams == 0 { return "" }
+  "Warning: {change}the line jammed for good in {signs.jams.with_noun("shift", "shifts")}, "
     + "with every station starved or blocked.\n"
 }
 
-fn warmup_warnings(line: Line, baseline: Baseline) -> Text {
+fn warmup_warnings(line: Line, signs: Signs, change: Str) -> Text {
+  claim result.is_empty() != shows_unsettled(signs)
+
   var text = ""
-  if line.warmup > 0 and warmup.shortfall(line) is some(short) {
-    text += "Warning: the warm-up is too short for {line.stations[short.station].name}'s cycle or "
-      + "stops, so the figures may be off."
+  if signs.short_warmup is some(short) {
+    text += "Warning: {change}the warm-up is too short for {line.stations[short.station].name}'s "
+      + "cycle or stops, so the figures may be off."
     if Time.of(short.needed.round_up(hour)) is some(needed) { text += " {try_warmup(needed)}" }
     text += "\n"
   }
 
-  if baseline.is_still_filling() { text += filling_warning(line, "") }
-  if baseline.changes_with_warmup { text += changing_warning(line, "") }
+  if signs.is_still_filling {
+    text += "Warning: {change}the buffers were still filling up after the warm-up."
+    if line.warmup < max_time {
+      text += " Try a `warmup` longer than {duration(line.warmup)}."
+    }
+
+    text += "\n"
+  }
+
+  if signs.changes_with_warmup {
+    text += "Warning: {change}the output changes after a longer warm-up, so the figures may be "
+      + "off. {try_warmup(warmup.longer(line))}\n"
+  }
+
   text
 }
+
+// A Time is one that a file may give.
+fn try_warmup(length: Time) -> Text { "Try `warmup {duration(length)}`." }
 
 fn blocked_warning(line: Line, baseline: Baseline) -> Text {
   claim every at in 0..line.stations.size {
@@ -129,25 +147,6 @@ fn rare_stop_warning(line: Line, baseline: Baseline) -> Text {
   if stop.shifts_advised(baseline.shifts.size) is some(count) { text += " Try `--shifts {count}`." }
   text + "\n"
 }
-
-// A line with no warm-up is meant to fill up.
-fn filling_warning(line: Line, change: Str) -> Text {
-  if line.warmup == 0 { return "" }
-  var text = "Warning: {change}the buffers were still filling up after the warm-up."
-  if line.warmup < max_time {
-    text += " Try a `warmup` longer than {duration(line.warmup)}."
-  }
-
-  text + "\n"
-}
-
-fn changing_warning(line: Line, change: Str) -> Text {
-  "Warning: {change}the output changes after a longer warm-up, so the figures may be off. "
-    + "{try_warmup(warmup.longer(line))}\n"
-}
-
-// A Time is one that a file may give.
-fn try_warmup(length: Time) -> Text { "Try `warmup {duration(length)}`." }
 
 pub fn time(line: Line, baseline: Baseline) -> Text {
   var rows: List<List<Text>> = [["Station"] + Activity.all.map(activity => Text(activity.title))]
@@ -192,7 +191,7 @@ pub fn limit(line: Line, finding: Finding) -> Text {
     body += "Its lead is inconclusive over: {rivals}.\n"
   }
 
-  if finding.is_still_filling { body += filling_warning(line, "with {name} quicker, ") }
+  body += warmup_warnings(line, finding.signs, "with {name} quicker, ")
 
   var rows: List<List<Text>> = [["With {speedup_percent}% less time at", "Gain a shift", "Noise"]]
   for at, gain in finding.gains { rows.push([line.stations[at].name] + gain_cells(gain)) }
@@ -209,7 +208,9 @@ pub fn slots(line: Line, baseline: Baseline, budget: Budget, advice: Advice) -> 
 
   body += "{conclusion(advice.gain)}\n"
   if line.has_costs() { body += "It costs {advice.cost.with_commas()}.\n" }
-  body += slot_warnings(line, advice) + payback_sentence(line, baseline, advice)
+  change = "with these slots, "
+  body += jam_warning(advice.signs, change) + warmup_warnings(line, advice.signs, change)
+  body += payback_sentence(line, baseline.signs, advice)
   body += "\n{additions_table(line, advice)}"
   if advice.additions.size > 1 {
     body += "\nA buffer's gain is with the other slots in place.\n"
@@ -248,40 +249,10 @@ fn slots_heading(budget: Budget, placed: Int) -> Text {
   }
 }
 
-fn slot_warnings(line: Line, advice: Advice) -> Text {
-  change = "with these slots, "
-  var text = ""
-  if advice.jams > 0 { text += jam_warning(advice.jams, change) }
-  if advice.is_still_filling { text += filling_warning(line, change) }
-  if advice.changes_with_warmup { text += changing_warning(line, change) }
-  text
-}
+fn payback_sentence(line: Line, today: Signs, advice: Advice) -> Text {
+  claim result.is_empty() == (payback.for_advice(line, today, advice) is none)
 
-fn payback_sentence(line: Line, baseline: Baseline, advice: Advice) -> Text {
-  // Nobody is told that slots pay for themselves when their gain could be chance, or may not last.
-  claim result.is_empty()
-    != (line.has_costs()
-      and line.margin is not none
-      and advice.gain.mean > advice.gain.noise
-      and warmup_warnings(line, baseline).is_empty()
-      and slot_warnings(line, advice).is_empty())
-
-  // However the warnings are worded, no sign of a jam or an unsettled line leaves a payback.
-  claim if advice.jams > 0 or advice.changes_with_warmup or baseline.changes_with_warmup {
-    result.is_empty()
-  }
-
-  claim if line.warmup > 0
-      and (advice.is_still_filling
-        or baseline.is_still_filling()
-        or warmup.shortfall(line) is not none) {
-    result.is_empty()
-  }
-
-  if not (warmup_warnings(line, baseline) + slot_warnings(line, advice)).is_empty() { return "" }
-  if not line.has_costs() { return "" }
-  margin = line.margin else return ""
-  shifts = payback.estimate(advice.cost, margin, advice.gain) else return ""
+  shifts = payback.for_advice(line, today, advice) else return ""
   noun = if shifts.expected == 1 { "shift" } else { "shifts" }
   "It pays for itself in {shifts.expected.text().with_commas()} {noun} "
     + "({shifts.soonest.text().with_commas()} to {shifts.latest.text().with_commas()} "

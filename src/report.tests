@@ -4,6 +4,7 @@ import ./helpers { opening_lines, read_line, spending }
 import ./ledger { Ledger }
 import ./line { Breakdowns }
 import ./shift { Tally }
+import ./signs { Subject }
 
 const clear_gain = Estimate { mean: 3.01, noise: 3 }
 const within_noise = Estimate { mean: -2, noise: 2 }
@@ -104,6 +105,14 @@ fn settled_baseline() -> Baseline {
   baseline
 }
 
+const ten_shifts = Trials { seed: 1, shifts: 10 }
+
+// The signs that made-up shifts show. They have no real run to compare with a longer warm-up's, so
+// the caller says how that check came out.
+fn signs_in(subject: Subject, line: Line, shifts: [Shift], changes: Bool = false) -> Signs {
+  Signs { ..signs.find(subject, line, ten_shifts, shifts), changes_with_warmup: changes }
+}
+
 test "each time and count is printed under its own name" {
   expect time(three_stations(), made_up_baseline()) == """
     Where the time goes
@@ -131,10 +140,11 @@ test "every jam and swap is counted, and a line with no warm-up is expected to f
   baseline.shifts[0].is_jammed = true
   baseline.shifts[1].gridlocks = 4
   baseline.shifts[2].gridlocks = 1
-  expect baseline.is_still_filling()
+  expect warmup.is_still_filling(baseline.shifts)
 
   line = Line { ..three_stations(), warmup: 0 }
-  expect output(line, Trials { seed: 1, shifts: 10 }, baseline) == """
+  baseline.signs = signs_in(:today, line, baseline.shifts)
+  expect output(line, ten_shifts, baseline) == """
     Output over 10 shifts of 8h, with seed 1 (± is the trial noise, at 95% confidence)
       45.00 ± 1.50 parts a shift.
       That's 75% of the line's rating, which is 60.00 with no variation, stops, scrap or rework.
@@ -146,10 +156,11 @@ test "every jam and swap is counted, and a line with no warm-up is expected to f
 }
 
 // The warnings after the first section's figures, for a line whose Cut breaks down rarely.
-fn warnings_for(baseline: Baseline) -> List<Text> {
+fn warnings_for(take baseline: Baseline, changes: Bool = false) -> List<Text> {
   var line = three_stations()
   line.stations[0].breakdowns = Breakdowns { uptime: 100 * hour, repair: hour }
-  opening_lines(output(line, Trials { seed: 1, shifts: 10 }, baseline))[2..]
+  baseline.signs = signs_in(:today, line, baseline.shifts, changes)
+  opening_lines(output(line, ten_shifts, baseline))[2..]
 }
 
 test "waiting stations are listed between filling up and a rare stop, unless the whole line jammed" {
@@ -229,19 +240,24 @@ test "a payback needs costs, a margin and a clear total gain" {
   expect sentences_after_conclusion(line, settled_baseline(), billion_slots(gain)) == expected
 }
 
+// The same advice, if the line piles parts up with its slots. It also jams in the first few shifts.
+fn while_filling(line: Line, advice: Advice, jams: Size = 0, changes: Bool = false) -> Advice {
+  var shifts = made_up_baseline().shifts
+  for at in 0..jams { shifts[at].is_jammed = true }
+  Advice { ..advice, signs: signs_in(:with_slots, line, shifts, changes) }
+}
+
 test "a warning takes the payback's place, but a line with no warm-up gets no warning" {
-  settled = billion_slots(clear_gain)
-  filling = Advice { ..settled, is_still_filling: true }
-  expect sentences_after_conclusion(priced_line(), settled_baseline(), filling) == [
+  (line, advice) = (priced_line(), billion_slots(clear_gain))
+  expect sentences_after_conclusion(line, settled_baseline(), while_filling(line, advice)) == [
     largest_cost,
     "Warning: with these slots, the buffers were still filling up after the warm-up. "
       + "Try a `warmup` longer than 8h.",
   ]
-  expect sentences_after_conclusion(
-    Line { ..priced_line(), warmup: 0 },
-    settled_baseline(),
-    filling,
-  ) == sentences_after_conclusion(priced_line(), settled_baseline(), settled)
+
+  cold = Line { ..line, warmup: 0 }
+  expect sentences_after_conclusion(cold, settled_baseline(), while_filling(cold, advice))
+    == sentences_after_conclusion(line, settled_baseline(), advice)
 }
 
 fn one_slot() -> Advice {
@@ -255,10 +271,10 @@ test "of the output's warnings, just those about the warm-up withhold the paybac
   (is_short, is_filling, changes) = (each(false, true), each(false, true), each(false, true))
   line = Line { ..priced_line(), warmup: if is_short { minute } else { 8 * hour } }
   var baseline = if is_filling { made_up_baseline() } else { settled_baseline() }
-  baseline.changes_with_warmup = changes
   baseline.shifts[0].is_jammed = each(false, true)
   baseline.shifts[1].gridlocks = each(0, 1)
   baseline.shifts[2].stations[0] = spending([(:blocked, 8 * hour)])
+  baseline.signs = signs_in(:today, line, baseline.shifts, changes)
 
   payback: Text = "It pays for itself in 100 shifts (50 to 30,000 within the noise)."
   expect sentences_after_conclusion(line, baseline, one_slot())
@@ -269,15 +285,15 @@ test "the warning that the output changes comes just after the one about filling
   filling = "the buffers were still filling up after the warm-up. Try a `warmup` longer than 8h."
   changing =
     "the output changes after a longer warm-up, so the figures may be off. " + "Try `warmup 80h`."
-  var baseline = Baseline { ..made_up_baseline(), changes_with_warmup: true }
+  var baseline = made_up_baseline()
   baseline.shifts[0].stations[0] = spending([(:blocked, 8 * hour)])
-  expect warnings_for(baseline)[..3] == [
+  expect warnings_for(baseline, changes: true)[..3] == [
     "Warning: {filling}",
     "Warning: {changing}",
     "Warning: blocked from start to end of a shift: Cut (1 shift).",
   ]
 
-  advice = Advice { ..one_slot(), is_still_filling: true, changes_with_warmup: true }
+  advice = while_filling(priced_line(), one_slot(), changes: true)
   expect sentences_after_conclusion(priced_line(), settled_baseline(), advice)
     == [small_cost, "Warning: with these slots, {filling}", "Warning: with these slots, {changing}"]
 }
@@ -285,12 +301,17 @@ test "the warning that the output changes comes just after the one about filling
 test "a jam is the slots' first warning, and withholds the payback even with no warm-up" {
   jam: Text = "Warning: with these slots, the line jammed for good in 1 shift, "
     + "with every station starved or blocked."
-  advice = Advice { ..one_slot(), jams: 1, is_still_filling: true }
+  advice = while_filling(priced_line(), one_slot(), jams: 1)
   sentences = sentences_after_conclusion(priced_line(), settled_baseline(), advice)
   expect sentences.size == 3 and sentences[..2] == [small_cost, jam]
   expect sentences[2].contains("still filling up")
-  expect sentences_after_conclusion(Line { ..priced_line(), warmup: 0 }, settled_baseline(), advice)
-    == [small_cost, jam]
+
+  cold = Line { ..priced_line(), warmup: 0 }
+  expect sentences_after_conclusion(
+    cold,
+    settled_baseline(),
+    while_filling(cold, one_slot(), jams: 1),
+  ) == [small_cost, jam]
 }
 
 test "a longer warm-up is advised up to the very limit, and past it only the warning is left" {
@@ -300,7 +321,7 @@ test "a longer warm-up is advised up to the very limit, and past it only the war
   )
   var line = Line { ..three_stations(), warmup: length }
   line.stations[0].cycle = cycle
-  expect warmup_warnings(line, made_up_baseline()).lines() == [
+  expect warmup_warnings(line, signs_in(:today, line, made_up_baseline().shifts), "").lines() == [
     "Warning: the warm-up is too short for Cut's cycle or stops, so the figures may be off."
       + short_advice,
     "Warning: the buffers were still filling up after the warm-up." + filling_advice,

@@ -1,4 +1,4 @@
-// Looks for signs that a warm-up was too short for a line to settle.
+// The checks of whether a warm-up was too short for a line to settle. signs.stet applies them.
 import ./line { Line, Station, Time, max_time }
 import ./noise
 import ./shift { Shift }
@@ -20,8 +20,6 @@ pub fn longer(line: Line) -> Time { min(10 * line.warmup, max_time) }
 // Tells whether the same shifts ship more or less after the longer warm-up. `outputs` is what they
 // ship after the line's own.
 pub fn changes_output(line: Line, trials: Trials, outputs: [Int]) -> Bool {
-  claim if line.warmup == 0 { not result }
-
   if longer(line) == line.warmup { return false }
   later = trials.outputs(Line { ..line, warmup: longer(line) })
   noise.gain(outputs, later, comparisons).verdict() is not :inconclusive
