@@ -1,10 +1,11 @@
 // Places the extra slots that a budget allows, and measures what they add.
 import ./baseline { Baseline }
+import ./budget_search
 import ./line { Count, Line, Money }
 import ./noise { Estimate }
 import ./placement { with_extra_slots }
-import ./purchase
 import ./signs { Signs }
+import ./slot_search
 import ./trials { Trials }
 
 pub type Budget = slots(Count) | money(Money)
@@ -27,13 +28,13 @@ spec fn gains_shown(advice: Advice) -> Int {
 fn search(line: Line, trials: Trials, budget: Budget) -> List<Size> {
   claim placement.is_within_max(line, result) and placement.is_in_modules(line, result)
   claim match budget {
-    :slots(count) => placement.is_complete(line, count, result)
-    :money(amount) => purchase.price_of(line, result) <= amount
+    :slots(count) => slot_search.is_complete(line, count, result)
+    :money(amount) => placement.price_of(line, result) <= amount
   }
 
   match budget {
-    :slots(count) => placement.search(line, trials, count)
-    :money(amount) => purchase.search(line, trials, amount)
+    :slots(count) => slot_search.search(line, trials, count)
+    :money(amount) => budget_search.search(line, trials, amount)
   }
 }
 
@@ -53,11 +54,11 @@ pub fn advise(line: Line, trials: Trials, baseline: Baseline, budget: Budget) ->
 
   // The search favors a placement that was lucky in the shifts that it saw. So it gets shifts of
   // its own, and the gains are measured on those that it never saw.
-  claim before placement.search(_, seen, _) {
+  claim before slot_search.search(_, seen, _) {
     seen.first_shift >= trials.first_shift + trials.shifts
   }
 
-  claim before purchase.search(_, seen, _) {
+  claim before budget_search.search(_, seen, _) {
     seen.first_shift >= trials.first_shift + trials.shifts
   }
 
@@ -84,7 +85,7 @@ fn assess(line: Line, trials: Trials, baseline: Baseline, extra: [Size]) -> Advi
     result.additions[row - 1].buffer < result.additions[row].buffer
   }
 
-  claim result.cost == purchase.price_of(line, extra)
+  claim result.cost == placement.price_of(line, extra)
 
   // Every measured shift that jams with these slots is counted.
   claim result.signs.jams
@@ -143,7 +144,7 @@ fn assess(line: Line, trials: Trials, baseline: Baseline, extra: [Size]) -> Advi
   Advice {
     additions,
     gain: noise.gain(baseline.outputs(), outputs, comparisons),
-    cost: purchase.cost(line, extra),
+    cost: placement.cost(line, extra),
     signs: signs.find(:with_slots, advised, trials, trials.run(advised)),
   }
 }

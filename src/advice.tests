@@ -129,7 +129,7 @@ test "wherever an assembly's buffers stand, the advice is as good as adding to t
   trials = Trials { seed, shifts: 2 }
   for budget in [
     Budget.slots(by_hand.sum() + spare),
-    :money(purchase.cost(line, by_hand) + spare),
+    :money(placement.cost(line, by_hand) + spare),
   ] {
     // The 1% allows for parts that straddle a shift's ends.
     expect 100 * trials.outputs(with_extra_slots(line, search(line, trials, budget))).sum()

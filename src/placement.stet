@@ -1,23 +1,10 @@
-// Searches for the buffers where a budget of extra slots adds the most output.
+// A placement is the number of extra slots for each buffer, which is a whole number of its modules.
+// This module builds and prices placements for both searches, and runs no trials.
 import ./assembly { Purse }
-import ./line { Count, Line, NamedBuffer }
-import ./trials { Trials }
+import ./line { Line, Money, NamedBuffer }
 
 // A large budget is handed out in about this many portions, so it takes no more trials.
 pub const portions = 12
-
-// Remembers each trial's total output, since the search often comes back to a placement.
-type Search {
-  line: read Line,
-  trials: Trials,
-  budget: Size,
-  portion: Count,
-  scores: Map<List<Size>, Int> = Map(),
-}
-  // Every trial runs the same shifts.
-  claim every method {
-    before Trials.outputs(used, _) { used == old @trials }
-  }
 
 // No buffer is taken past its max.
 pub spec fn is_within_max(line: Line, extra: [Size]) -> Bool {
@@ -37,15 +24,21 @@ pub spec fn is_full(buffer: NamedBuffer, slots: Int) -> Bool {
   buffer.max_slots is some(most) and buffer.slots + slots + buffer.module > most
 }
 
-spec fn fits(line: Line, budget: Int, extra: [Size]) -> Bool {
-  is_within_max(line, extra) and is_in_modules(line, extra) and extra.sum() <= budget
+spec fn price_at(line: Line, extra: [Size], at: Int) -> Int {
+  (extra.get(at) else 0) * (line.buffers.get(at)?.cost else 0)
 }
 
-// The placement fits, and no buffer can take another module within its max and the budget.
-pub spec fn is_complete(line: Line, budget: Int, extra: [Size]) -> Bool {
-  fits(line, budget, extra) and every at, buffer in line.buffers {
-    is_full(buffer, extra[at]) or extra.sum() + buffer.module > budget
-  }
+pub spec fn price_of(line: Line, extra: [Size]) -> Int {
+  range_list(0, line.buffers.size).sum(at => price_at(line, extra, at))
+}
+
+// The placement is whole modules within each max and the budget, and has no slot whose price is
+// unknown.
+pub spec fn fits(line: Line, budget: Int, extra: [Size]) -> Bool {
+  is_in_modules(line, extra)
+    and is_within_max(line, extra)
+    and price_of(line, extra) <= budget
+    and every at, slots in extra { slots == 0 or line.buffers[at].cost is not none }
 }
 
 pub fn with_extra_slots(line: Line, extra: [Size]) -> Line {
@@ -59,214 +52,126 @@ pub fn with_extra_slots(line: Line, extra: [Size]) -> Line {
   changed
 }
 
-// Returns the extra slots for each buffer. It's the best placement that was tried, and there may be
-// a better one.
-pub fn search(line: Line, trials: Trials, budget: Size) -> List<Size> {
-  require budget >= 1
-
-  // Whole modules are placed until no buffer can take another, and never more than the budget.
-  claim is_complete(line, budget, result)
-
-  // It sees only the shifts that it's given.
-  claim before Trials.outputs(used, _) { used == trials }
-  claim Trials.run never called
-
-  rooms = line.buffers.map(buffer => buffer.room_for(budget))
-  if rooms.sum() <= budget { return rooms }
-
-  var search = Search { line, trials, budget, portion: budget.ceil_div(portions) }
-  count = line.buffers.size
-  nothing = List.filled(count, Size(0))
-  var best = search.fill(nothing)
-
-  // Adding a little at a time misses a buffer that needs many slots before any help, and buffers
-  // that only help together.
-  var in_one = plus(nothing, 0, rooms[0])
-  for at in 1..count {
-    invariant fits(line, budget, in_one)
-
-    search.keep_better(edit in_one, plus(nothing, at, rooms[at]))
-  }
-
-  search.keep_better(edit best, search.fill(in_one))
-
-  shared_out: List<Size> = line.buffers.map(buffer => buffer.room_for(budget / count))
-  proof sum_bounds(shared_out, slots => slots, 0, budget / count)
-  search.keep_better(edit best, search.fill(shared_out))
-
-  search.try_large_first(edit best, nothing)
-  search.try_assemblies(search.rearrange(best), nothing)
+pub fn plus(extra: [Size], at: Size, slots: Int) -> List<Size> {
+  var changed = copy extra
+  changed[at] += slots
+  changed
 }
 
-// Starts again, with steps that add to all of an assembly's buffers at once. Returns `best` unless
-// that ships more.
-fn Search.try_assemblies(edit self, best: [Size], start: [Size]) -> List<Size> {
-  proved require fits(@line, @budget, start), is_complete(@line, @budget, best)
-  claim is_complete(@line, @budget, result)
+pub fn cost(line: Line, extra: [Size]) -> Int {
+  claim result == price_of(line, extra)
 
-  var found = @fill_with_assemblies(start)
-
-  // Steps that add more for each slot may have used up those that an assembly needs.
-  for other in assembly_steps(@line, @budget, start) {
-    if @score(other) > @score(found) { @keep_better(edit found, @fill_with_assemblies(other)) }
-  }
-
-  if @score(found) > @score(best) { @rearrange(found) } else { best }
+  var total = 0
+  for at, buffer in line.buffers { total += buffer.cost_of(extra[at]) }
+  total
 }
 
-// Like `fill`, but for as long as steps add output, one may go to all of an assembly's buffers.
-fn Search.fill_with_assemblies(edit self, start: [Size]) -> List<Size> {
-  proved require fits(@line, @budget, start)
-  claim is_complete(@line, @budget, result)
+pub fn no_slots(line: Line) -> List<Size> {
+  claim result.size == line.buffers.size and every slots in result { slots == 0 }
+  claim price_of(line, result) == 0
 
-  var extra = copy start
-  while @add_where_best(extra) is some(single) {
-    var next = single
-    for other in assembly_steps(@line, @budget, extra) {
-      if @adds_more_per_slot(extra, other, next) { next = other }
-    }
-
-    if @score(next) <= @score(extra) { break }
-    extra = next
-  }
-
-  @fill(extra)
+  List.filled(line.buffers.size, 0)
 }
 
-// The placements that add to all of one assembly's buffers.
-fn assembly_steps(line: Line, budget: Size, extra: [Size]) -> List<List<Size>> {
+// Adds as many of the wanted slots, in whole modules, as this buffer has room for and the rest of
+// the budget pays for.
+pub fn buy(line: Line, budget: Money, extra: [Size], at: Size, wanted: Size) -> List<Size> {
+  proved require fits(line, budget, extra)
+  claim fits(line, budget, result)
+
+  // It stops only when another module isn't wanted, would pass the max or would cost too much.
+  claim result == extra.with_item_at(at, result[at])
+  claim if line.buffers[at].cost is some(price) {
+    result[at] + line.buffers[at].module > extra[at] + wanted
+      or is_full(line.buffers[at], result[at])
+      or price_of(line, result) + line.buffers[at].module * price > budget
+  }
+
+  buffer = line.buffers[at]
+  price = buffer.cost else return extra
+  slots = min(wanted, (budget - cost(line, extra)) / price)
+  bought = plus(extra, at, buffer.room_for(slots, added: extra[at]))
+  proof price_changes_at(line, extra, bought, at)
+  spec added = bought[at] - extra[at]
+  prove price_of(line, bought) == price_of(line, extra) + added * price
+  prove if added + buffer.module > (budget - price_of(line, extra)) / price {
+    (added + buffer.module) * price > budget - price_of(line, extra)
+  }
+
+  bought
+}
+
+pub fn give_up(line: Line, extra: [Size], at: Size, slots: Size) -> List<Size> {
+  claim result == plus(extra, at, -slots)
+  claim if line.buffers.get(at)?.cost is some(price) {
+    price_of(line, result) == price_of(line, extra) - slots * price
+  }
+
+  fewer = plus(extra, at, -slots)
+  proof price_changes_at(line, extra, fewer, at)
+  fewer
+}
+
+proof fn price_changes_at(line: Line, before: [Size], after: [Size], at: Size) {
+  require at < before.size, after.size == before.size
+  require every other in 0..before.size { other == at or after[other] == before[other] }
+  claim price_of(line, after) - price_at(line, after, at)
+    == price_of(line, before) - price_at(line, before, at)
+
+  if at < line.buffers.size {
+    sum_differs_at(
+      range_list(0, line.buffers.size),
+      at,
+      each => price_at(line, after, each),
+      each => price_at(line, before, each),
+    )
+  }
+}
+
+pub fn all_in_one(line: Line, budget: Money, at: Size) -> List<Size> {
+  claim fits(line, budget, result)
+
+  // Only this buffer gets slots, and one more module wouldn't fit.
+  claim every other, slots in result { other == at or slots == 0 }
+  claim if line.buffers[at].cost is some(price) {
+    is_full(line.buffers[at], result[at]) or (result[at] + line.buffers[at].module) * price > budget
+  }
+
+  buy(line, budget, no_slots(line), at, budget)
+}
+
+// A buffer's step is the slots in the fewest modules that cost a portion of the budget.
+pub fn step(line: Line, budget: Money, at: Size) -> Size {
+  price = line.buffers[at].cost else return 0
+  budget.ceil_div(portions * price).round_up(line.buffers[at].module)
+}
+
+// The placements that add a step to one buffer.
+pub fn buffer_steps(line: Line, budget: Money, extra: [Size]) -> List<List<Size>> {
   proved require fits(line, budget, extra)
   claim every other in result { fits(line, budget, other) }
 
-  prices = List.filled(extra.size, 1)
   var placements = List<List<Size>>()
-  for wanted in assembly.steps(line, Purse { extra, left: budget - extra.sum(), prices }) {
-    var more = copy extra
-    for at in 0..extra.size { more = add(line, budget, more, at, wanted[at]) else continue }
-    placements.push(more)
+  for at in 0..extra.size {
+    other = buy(line, budget, extra, at, step(line, budget, at))
+    if other[at] > extra[at] { placements.push(other) }
   }
 
   placements
 }
 
-// Adds slots a portion at a time, each where it does the most good, until no more will fit.
-fn Search.fill(edit self, start: [Size]) -> List<Size> {
-  proved require fits(@line, @budget, start)
-  claim is_complete(@line, @budget, result)
-
-  var extra = copy start
-  while @add_where_best(extra) is some(next) { extra = next }
-  extra
-}
-
-// Adds the modules that hold a portion to one buffer, or as many of them as fit. Returns none if no
-// buffer can take a module.
-fn Search.add_where_best(edit self, extra: [Size]) -> List<Size>? {
-  proved require fits(@line, @budget, extra)
-  claim match result {
-    some(next) => fits(@line, @budget, next)
-    none => is_complete(@line, @budget, extra)
-  }
-
-  var best: List<Size>? = none
-  for at in 0..extra.size {
-    // There's no leader only while no buffer can take a module.
-    invariant best is not none or every earlier in 0..at {
-      is_full(@line.buffers[earlier], extra[earlier])
-        or extra.sum() + @line.buffers[earlier].module > @budget
-    }
-
-    other = add(@line, @budget, extra, at, @step(at)) else continue
-    if best is some(leader) and not @adds_more_per_slot(extra, other, leader) { continue }
-    best = other
-  }
-
-  best
-}
-
-// The slots in the fewest of this buffer's modules that hold a portion.
-fn Search.step(self, at: Size) -> Size {
-  claim result >= @line.buffers[at].module and result % @line.buffers[at].module == 0
-
-  @portion.round_up(@line.buffers[at].module)
-}
-
-// Adds as many of the wanted slots as fit, in whole modules. Returns none if no module does.
-fn add(line: Line, budget: Size, extra: [Size], at: Size, wanted: Size) -> List<Size>? {
+// The placements that add to all of one assembly's buffers.
+pub fn assembly_steps(line: Line, budget: Money, extra: [Size]) -> List<List<Size>> {
   proved require fits(line, budget, extra)
-  claim match result {
-    some(more) => fits(line, budget, more)
-    none => is_full(line.buffers[at], extra[at])
-      or line.buffers[at].module > min(wanted, budget - extra.sum())
+  claim every other in result { fits(line, budget, other) }
+
+  prices = line.buffers.map(buffer => buffer.cost_of(1))
+  var placements = List<List<Size>>()
+  for wanted in assembly.steps(line, Purse { extra, left: budget - cost(line, extra), prices }) {
+    var more = copy extra
+    for at in 0..extra.size { more = buy(line, budget, more, at, wanted[at]) }
+    placements.push(more)
   }
 
-  slots = line.buffers[at].room_for(min(wanted, budget - extra.sum()), added: extra[at])
-  if slots == 0 { return none }
-  plus(extra, at, slots)
-}
-
-fn Search.adds_more_per_slot(edit self, start: [Size], one: [Size], other: [Size]) -> Bool {
-  if one.sum() == other.sum() { return @score(one) > @score(other) }
-
-  i128(@score(one) - @score(start)) * (other.sum() - start.sum())
-    > i128(@score(other) - @score(start)) * (one.sum() - start.sum())
-}
-
-// Small steps can use up the slots that a large module needs. So for each size that's larger than a
-// portion, this places one such module before it fills the rest.
-fn Search.try_large_first(edit self, edit best: List<Size>, start: [Size]) {
-  proved require fits(@line, @budget, start), is_complete(@line, @budget, best)
-  claim is_complete(@line, @budget, best)
-
-  for module in Set.of(@line.buffers.map(buffer => buffer.module)) {
-    if module <= @portion or start.sum() + module > @budget { continue }
-
-    var first = copy start
-    for at in 0..start.size {
-      if @line.buffers[at].module == module
-          and add(@line, @budget, start, at, module) is some(other) {
-        @keep_better(edit first, other)
-      }
-    }
-
-    @keep_better(edit best, @fill(first))
-  }
-}
-
-// Moves portions between buffers until no move helps.
-fn Search.rearrange(edit self, start: [Size]) -> List<Size> {
-  proved require is_complete(@line, @budget, start)
-  claim is_complete(@line, @budget, result)
-
-  var best = copy start
-  loop {
-    before = @score(best)
-    for at in 0..best.size {
-      if best[at] == 0 { continue }
-      @keep_better(edit best, @fill(plus(best, at, -min(@step(at), best[at]))))
-      @try_large_first(edit best, plus(best, at, -best[at]))
-    }
-
-    if @score(best) == before { return best }
-  }
-}
-
-fn Search.keep_better(edit self, edit best: List<Size>, take other: List<Size>) {
-  claim best == old best or best == old other
-
-  if @score(other) > @score(best) { best = other }
-}
-
-fn Search.score(edit self, extra: [Size]) -> Int {
-  if @scores.get(extra) is some(known) { return known }
-
-  total = @trials.outputs(with_extra_slots(@line, extra)).sum()
-  @scores[extra] = total
-  total
-}
-
-pub fn plus(extra: [Size], at: Size, slots: Int) -> List<Size> {
-  var changed = copy extra
-  changed[at] += slots
-  changed
+  placements
 }

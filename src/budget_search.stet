@@ -1,8 +1,7 @@
-// Searches for the extra slots that add the most output for a budget in money. A placement is the
-// number of extra slots for each buffer, which is a whole number of its modules.
-import ./assembly { Purse }
+// Searches for the extra slots that add the most output for a budget in money.
 import ./line { Line, Money }
-import ./placement { is_full, is_in_modules, is_within_max, plus, portions, with_extra_slots }
+import ./placement { all_in_one, assembly_steps, buffer_steps, buy, cost, fits, give_up, no_slots }
+import ./placement { plus, price_of, step, with_extra_slots }
 import ./trials { Trials }
 
 // If no more placements than this fit the budget, each one is tried.
@@ -28,31 +27,6 @@ type Search {
   claim every method {
     before Trials.outputs(used, _) { used == old @trials }
   }
-
-spec fn price_at(line: Line, extra: [Size], at: Int) -> Int {
-  (extra.get(at) else 0) * (line.buffers.get(at)?.cost else 0)
-}
-
-pub spec fn price_of(line: Line, extra: [Size]) -> Int {
-  range_list(0, line.buffers.size).sum(at => price_at(line, extra, at))
-}
-
-// The placement is whole modules within each max and the budget, and has no slot whose price is
-// unknown.
-spec fn fits(line: Line, budget: Int, extra: [Size]) -> Bool {
-  is_in_modules(line, extra)
-    and is_within_max(line, extra)
-    and price_of(line, extra) <= budget
-    and every at, slots in extra { slots == 0 or line.buffers[at].cost is not none }
-}
-
-pub fn cost(line: Line, extra: [Size]) -> Int {
-  claim result == price_of(line, extra)
-
-  var total = 0
-  for at, buffer in line.buffers { total += buffer.cost_of(extra[at]) }
-  total
-}
 
 // Returns the best placement that was tried, which has no slots if none of the others ships more.
 pub fn search(line: Line, trials: Trials, budget: Money) -> List<Size> {
@@ -107,116 +81,6 @@ fn every_placement(line: Line, budget: Money) -> List<List<Size>>? {
         placements.push(buy(line, budget, earlier, at, modules * buffer.module))
       }
     }
-  }
-
-  placements
-}
-
-fn no_slots(line: Line) -> List<Size> {
-  claim result.size == line.buffers.size and every slots in result { slots == 0 }
-  claim price_of(line, result) == 0
-
-  List.filled(line.buffers.size, 0)
-}
-
-// Adds as many of the wanted slots, in whole modules, as this buffer has room for and the rest of
-// the budget pays for.
-fn buy(line: Line, budget: Money, extra: [Size], at: Size, wanted: Size) -> List<Size> {
-  proved require fits(line, budget, extra)
-  claim fits(line, budget, result)
-
-  // It stops only when another module isn't wanted, would pass the max or would cost too much.
-  claim result == extra.with_item_at(at, result[at])
-  claim if line.buffers[at].cost is some(price) {
-    result[at] + line.buffers[at].module > extra[at] + wanted
-      or is_full(line.buffers[at], result[at])
-      or price_of(line, result) + line.buffers[at].module * price > budget
-  }
-
-  buffer = line.buffers[at]
-  price = buffer.cost else return extra
-  slots = min(wanted, (budget - cost(line, extra)) / price)
-  bought = plus(extra, at, buffer.room_for(slots, added: extra[at]))
-  proof price_changes_at(line, extra, bought, at)
-  spec added = bought[at] - extra[at]
-  prove price_of(line, bought) == price_of(line, extra) + added * price
-  prove if added + buffer.module > (budget - price_of(line, extra)) / price {
-    (added + buffer.module) * price > budget - price_of(line, extra)
-  }
-
-  bought
-}
-
-fn give_up(line: Line, extra: [Size], at: Size, slots: Size) -> List<Size> {
-  claim result == plus(extra, at, -slots)
-  claim if line.buffers.get(at)?.cost is some(price) {
-    price_of(line, result) == price_of(line, extra) - slots * price
-  }
-
-  fewer = plus(extra, at, -slots)
-  proof price_changes_at(line, extra, fewer, at)
-  fewer
-}
-
-proof fn price_changes_at(line: Line, before: [Size], after: [Size], at: Size) {
-  require at < before.size, after.size == before.size
-  require every other in 0..before.size { other == at or after[other] == before[other] }
-  claim price_of(line, after) - price_at(line, after, at)
-    == price_of(line, before) - price_at(line, before, at)
-
-  if at < line.buffers.size {
-    sum_differs_at(
-      range_list(0, line.buffers.size),
-      at,
-      each => price_at(line, after, each),
-      each => price_at(line, before, each),
-    )
-  }
-}
-
-fn all_in_one(line: Line, budget: Money, at: Size) -> List<Size> {
-  claim fits(line, budget, result)
-
-  // Only this buffer gets slots, and one more module wouldn't fit.
-  claim every other, slots in result { other == at or slots == 0 }
-  claim if line.buffers[at].cost is some(price) {
-    is_full(line.buffers[at], result[at]) or (result[at] + line.buffers[at].module) * price > budget
-  }
-
-  buy(line, budget, no_slots(line), at, budget)
-}
-
-// A buffer's step is the slots in the fewest modules that cost a portion of the budget.
-fn step(line: Line, budget: Money, at: Size) -> Size {
-  price = line.buffers[at].cost else return 0
-  budget.ceil_div(portions * price).round_up(line.buffers[at].module)
-}
-
-// The placements that add a step to one buffer.
-fn buffer_steps(line: Line, budget: Money, extra: [Size]) -> List<List<Size>> {
-  proved require fits(line, budget, extra)
-  claim every other in result { fits(line, budget, other) }
-
-  var placements = List<List<Size>>()
-  for at in 0..extra.size {
-    other = buy(line, budget, extra, at, step(line, budget, at))
-    if other[at] > extra[at] { placements.push(other) }
-  }
-
-  placements
-}
-
-// The placements that add to all of one assembly's buffers.
-fn assembly_steps(line: Line, budget: Money, extra: [Size]) -> List<List<Size>> {
-  proved require fits(line, budget, extra)
-  claim every other in result { fits(line, budget, other) }
-
-  prices = line.buffers.map(buffer => buffer.cost_of(1))
-  var placements = List<List<Size>>()
-  for wanted in assembly.steps(line, Purse { extra, left: budget - cost(line, extra), prices }) {
-    var more = copy extra
-    for at in 0..extra.size { more = buy(line, budget, more, at, wanted[at]) }
-    placements.push(more)
   }
 
   placements
