@@ -34,7 +34,7 @@ fn search(line: Line, trials: Trials, budget: Budget) -> List<Size> {
 
   match budget {
     :slots(count) => slot_search.search(line, trials, count)
-    :money(amount) => budget_search.search(line, trials, amount)
+    :money(amount) => budget_search.run(line, trials, amount)
   }
 }
 
@@ -58,7 +58,7 @@ pub fn advise(line: Line, trials: Trials, baseline: Baseline, budget: Budget) ->
     seen.first_shift >= trials.first_shift + trials.shifts
   }
 
-  claim before budget_search.search(_, seen, _) {
+  claim before budget_search.run(_, seen, _) {
     seen.first_shift >= trials.first_shift + trials.shifts
   }
 

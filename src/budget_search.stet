@@ -1,35 +1,16 @@
-// Searches for the extra slots that add the most output for a budget in money.
+// The search for --budget, which finds the extra slots that add the most output for the money. It
+// only tries placements, and the Search keeps the best. search.stet compares it with --slots.
 import ./line { Line, Money }
-import ./placement { all_in_one, assembly_steps, buffer_steps, buy, cost, fits, give_up, no_slots }
-import ./placement { plus, price_of, step, with_extra_slots }
+import ./placement { all_in_one, assembly_steps, buy, cost, fits, give_up, no_slots, plus, step }
+import ./placement { with_extra_slots }
+import ./search { Search, output }
 import ./trials { Trials }
 
 // If no more placements than this fit the budget, each one is tried.
 const few_placements = 100
 
-// Remembers the total output of each placement that it has tried, and which of them is best.
-type Search {
-  line: read Line,
-  trials: Trials,
-  budget: Money,
-  scores: Map<List<Size>, Int> = Map(),
-  best: List<Size>,
-  best_score: Int,
-}
-  claim fits(@line, @budget, @best) and @best_score == output(@line, @trials, @best)
-  claim every extra, total in @scores {
-    total == output(@line, @trials, extra)
-      and total <= @best_score
-      and if total == @best_score { price_of(@line, extra) >= price_of(@line, @best) }
-  }
-  // The best placement never gets worse, and every trial runs the same shifts.
-  claim every method { @best_score >= old @best_score }
-  claim every method {
-    before Trials.outputs(used, _) { used == old @trials }
-  }
-
 // Returns the best placement that was tried, which has no slots if none of the others ships more.
-pub fn search(line: Line, trials: Trials, budget: Money) -> List<Size> {
+pub fn run(line: Line, trials: Trials, budget: Money) -> List<Size> {
   claim fits(line, budget, result)
 
   // No money is spent on a module that adds nothing.
@@ -49,7 +30,7 @@ pub fn search(line: Line, trials: Trials, budget: Money) -> List<Size> {
   claim before Trials.outputs(used, _) { used == trials }
   claim Trials.run never called
 
-  var search = Search(line, trials, budget)
+  var search = Search(line, trials, budget, :as_floats)
   for at in 0..line.buffers.size {
     invariant every earlier in 0..at {
       output(line, trials, all_in_one(line, budget, earlier)) <= search.best_score
@@ -60,10 +41,10 @@ pub fn search(line: Line, trials: Trials, budget: Money) -> List<Size> {
 
   match every_placement(line, budget) {
     some(placements) => search.score_each(placements)
-    none => search.explore()
+    none => explore(edit search)
   }
 
-  search.trim()
+  trim(edit search)
   search.best
 }
 
@@ -101,113 +82,64 @@ fn shared_out(line: Line, budget: Money) -> List<Size> {
   extra
 }
 
-fn output(line: Line, trials: Trials, extra: [Size]) -> Int {
-  trials.outputs(with_extra_slots(line, extra)).sum()
-}
+fn explore(edit search: Search) {
+  claim search.best_score >= old search.best_score
 
-fn Search.new(line: Line, trials: Trials, budget: Money) -> Search {
-  best = no_slots(line)
-  best_score = output(line, trials, best)
-  Search { line, trials, budget, scores: Map.of_pairs([(best, best_score)]), best, best_score }
-}
-
-// Returns a placement's total output, and keeps that placement if it's the best so far.
-fn Search.score(edit self, extra: [Size]) -> Int {
-  proved require fits(@line, @budget, extra)
-  claim result == output(@line, @trials, extra) and result <= @best_score
-  claim @best == old @best or @best == extra
-  claim if result == @best_score { price_of(@line, extra) >= price_of(@line, @best) }
-
-  if @scores.get(extra) is some(known) { return known }
-
-  // Ties go to the cheaper, and then to more slots in the earlier buffer.
-  total = output(@line, @trials, extra)
-  if (total, -cost(@line, extra), extra) > (@best_score, -cost(@line, @best), @best[..]) {
-    @best = extra
-    @best_score = total
-  }
-
-  @scores[extra] = total
-  total
-}
-
-fn Search.score_each(edit self, placements: [List<Size>]) {
-  proved require every extra in placements { fits(@line, @budget, extra) }
-
-  for extra in placements { _ = @score(extra) }
-}
-
-fn Search.explore(edit self) {
   // Buying a step at a time misses buffers that only help together, so it also starts from an even
   // share of the money for each. If those shares fill all the room, there are no prices to weigh.
-  shares = shared_out(@line, @budget)
-  has_room_left = with_extra_slots(@line, shares).has_room_for_module()
-  if has_room_left { @fill(no_slots(@line)) }
-  @fill(shares)
-  @improve()
-  if has_room_left { @try_assemblies() }
+  shares = shared_out(search.line, search.budget)
+  has_room_left = with_extra_slots(search.line, shares).has_room_for_module()
+  if has_room_left { _ = search.climb(no_slots(search.line), :to_buffers) }
+  _ = search.climb(shares, :to_buffers)
+  improve(edit search)
+  if has_room_left { try_assemblies(edit search) }
 }
 
 // Starts again, with steps that add to all of an assembly's buffers at once.
-fn Search.try_assemblies(edit self) {
-  @fill(no_slots(@line), with_assemblies: true)
+fn try_assemblies(edit search: Search) {
+  claim search.best_score >= old search.best_score
+
+  _ = search.climb(no_slots(search.line), :to_buffers_or_assemblies)
   loop {
-    @improve()
-    before = copy @best
-    @score_each(assembly_steps(@line, @budget, before))
-    if @best == before { return }
+    improve(edit search)
+    before = copy search.best
+    search.score_each(assembly_steps(search.line, search.budget, before))
+    if search.best == before { return }
   }
 }
 
 // Makes small changes to the best placement until none helps.
-fn Search.improve(edit self) {
+fn improve(edit search: Search) {
+  claim search.best_score >= old search.best_score
+
   loop {
-    @trim()
-    before = copy @best
-    @spend_rest()
-    @trade()
-    if @best == before { return }
+    trim(edit search)
+    before = copy search.best
+    spend_rest(edit search)
+    trade(edit search)
+    if search.best == before { return }
   }
-}
-
-// Buys a step at a time, each where it adds the most for its price, while any step adds output.
-fn Search.fill(edit self, start: [Size], with_assemblies: Bool = false) {
-  proved require fits(@line, @budget, start)
-
-  var extra = copy start
-  while @best_step(extra, with_assemblies) is some(next) { extra = next }
-}
-
-fn Search.best_step(edit self, extra: [Size], with_assemblies: Bool) -> List<Size>? {
-  proved require fits(@line, @budget, extra)
-  claim if result is some(next) { fits(@line, @budget, next) }
-
-  var others = buffer_steps(@line, @budget, extra)
-  if with_assemblies { others.append(assembly_steps(@line, @budget, extra)) }
-
-  now = @score(extra)
-  var next: List<Size>? = none, best_rate = 0.0
-  for other in others {
-    rate = F64(@score(other) - now) / F64(cost(@line, other) - cost(@line, extra))
-    if rate > best_rate { (next, best_rate) = (other, rate) }
-  }
-
-  next
 }
 
 // Tries the money that's left over in each buffer.
-fn Search.spend_rest(edit self) {
-  for at in 0..@best.size {
-    _ = @score(buy(@line, @budget, @best, at, @budget))
-    _ = @trim_buffer(at)
+fn spend_rest(edit search: Search) {
+  claim search.best_score >= old search.best_score
+
+  for at in 0..search.best.size {
+    _ = search.score(buy(search.line, search.budget, search.best, at, search.budget))
+    _ = trim_buffer(edit search, at)
   }
 }
 
 // For each buffer that's short of money for its next step, tries giving up modules in another.
-fn Search.trade(edit self) {
-  for to in 0..@best.size {
-    for from in 0..@best.size {
-      if from != to and traded(@line, @budget, @best, from, to) is some(other) { _ = @score(other) }
+fn trade(edit search: Search) {
+  claim search.best_score >= old search.best_score
+
+  for to in 0..search.best.size {
+    for from in 0..search.best.size {
+      if from != to and traded(search.line, search.budget, search.best, from, to) is some(other) {
+        _ = search.score(other)
+      }
     }
   }
 }
@@ -227,24 +159,30 @@ fn traded(line: Line, budget: Money, extra: [Size], from: Size, to: Size) -> Lis
   buy(line, budget, give_up(line, extra, from, slots), to, budget)
 }
 
+// What the best placement would ship with this many slots fewer in one buffer.
+fn output_without(search: Search, at: Size, slots: Size) -> Int {
+  output(search.line, search.trials, plus(search.best, at, -slots))
+}
+
 // Takes modules from the best placement, until taking one more from any buffer lowers its output.
-fn Search.trim(edit self) {
-  claim every at in 0..@best.size {
-    if @best[at] > 0 {
-      output(@line, @trials, plus(@best, at, -@line.buffers[at].module)) < @best_score
+fn trim(edit search: Search) {
+  claim search.best_score >= old search.best_score
+  claim every at, buffer in search.line.buffers {
+    if search.best[at] > 0 {
+      output_without(search, at, buffer.module) < search.best_score
     }
   }
 
   loop {
     var is_changed = false
-    for at in 0..@line.buffers.size {
+    for at in 0..search.line.buffers.size {
       invariant is_changed or every earlier in 0..at {
-        if @best[earlier] > 0 {
-          output(@line, @trials, plus(@best, earlier, -@line.buffers[earlier].module)) < @best_score
+        if search.best[earlier] > 0 {
+          output_without(search, earlier, search.line.buffers[earlier].module) < search.best_score
         }
       }
 
-      if @trim_buffer(at) { is_changed = true }
+      if trim_buffer(edit search, at) { is_changed = true }
     }
 
     if not is_changed { return }
@@ -252,33 +190,35 @@ fn Search.trim(edit self) {
 }
 
 // Tells whether the buffer had any modules to spare.
-fn Search.trim_buffer(edit self, at: Size) -> Bool {
-  claim if not result { @best == old @best }
-  claim if not result and @best[at] > 0 {
-    output(@line, @trials, plus(@best, at, -@line.buffers[at].module)) < @best_score
+fn trim_buffer(edit search: Search, at: Size) -> Bool {
+  claim search.best_score >= old search.best_score
+  claim if not result { search.best == old search.best }
+  claim if not result and search.best[at] > 0 {
+    output_without(search, at, search.line.buffers[at].module) < search.best_score
   }
 
-  module = @line.buffers[at].module
-  if @best[at] == 0 or not @can_spare(at, module) { return false }
+  module = search.line.buffers[at].module
+  if search.best[at] == 0 or not can_spare(edit search, at, module) { return false }
 
   // Few of a billion slots are ever used, so this tries 0, and then bisects by the geometric mean.
   var least = 0
-  while least < @best[at] {
-    middle = (least * @best[at]).isqrt().round_down(module)
-    if not @can_spare(at, @best[at] - middle) { least = middle + module }
+  while least < search.best[at] {
+    middle = (least * search.best[at]).isqrt().round_down(module)
+    if not can_spare(edit search, at, search.best[at] - middle) { least = middle + module }
   }
 
   true
 }
 
 // Takes these slots from one buffer of the best placement, unless that would lower its output.
-fn Search.can_spare(edit self, at: Size, slots: Size) -> Bool {
-  require 1 <= slots <= @best[at], slots % @line.buffers[at].module == 0
+fn can_spare(edit search: Search, at: Size, slots: Size) -> Bool {
+  require 1 <= slots <= search.best[at], slots % search.line.buffers[at].module == 0
+  claim search.best_score >= old search.best_score
   claim if not result {
-    @best == old @best and output(@line, @trials, plus(@best, at, -slots)) < @best_score
+    search.best == old search.best and output_without(search, at, slots) < search.best_score
   }
 
-  fewer = give_up(@line, @best, at, slots)
-  _ = @score(fewer)
-  @best == fewer
+  fewer = give_up(search.line, search.best, at, slots)
+  _ = search.score(fewer)
+  search.best == fewer
 }

@@ -60,7 +60,7 @@ test "with at most 100 placements, the advice is the best, then the cheapest, th
   line = row_of(short_shifts, [erratic, erratic, erratic, erratic], settings)
   for seed in 0..15 {
     trials = Trials { seed: u64(seed), shifts: 2 }
-    expect search(line, trials, budget) == best_of_all(line, trials, budget)
+    expect run(line, trials, budget) == best_of_all(line, trials, budget)
   }
 }
 
@@ -101,7 +101,7 @@ test "with more placements, the advice fits, beats any one buffer, and has no mo
   expect every_placement(line, budget) is none
   for seed in 0..15 {
     trials = Trials { seed: u64(seed), shifts: 2 }
-    extra = search(line, trials, budget)
+    extra = run(line, trials, budget)
     expect is_allowed(line, budget, extra)
 
     total = shipped(line, trials, extra)
@@ -117,7 +117,7 @@ test "with more placements, the advice fits, beats any one buffer, and has no mo
 
 test "nothing is bought for a steady line, whatever the budget" {
   line = row_of(short_shifts, [steady, steady, steady, steady], ["cost 2", "cost 2", "cost 2"])
-  expect search(line, two_shifts, each(1, 4, 1_000_000_000)) == [0, 0, 0]
+  expect run(line, two_shifts, each(1, 4, 1_000_000_000)) == [0, 0, 0]
 }
 
 test "with more placements, it comes within 1% of the best of them all" {
@@ -133,7 +133,7 @@ test "with more placements, it comes within 1% of the best of them all" {
   line = row_of("shift 2h, warmup 10m", stations, settings)
   trials = Trials { seed: 1, shifts: 4 }
   expect every_placement(line, budget) is none
-  expect shipped(line, trials, search(line, trials, budget)) * 100
+  expect shipped(line, trials, run(line, trials, budget)) * 100
     >= shipped(line, trials, best_of_all(line, trials, budget)) * 99
 }
 
@@ -146,7 +146,7 @@ test "slots that only help together are bought together" {
     station B, gives b, {feeder}
     station Fit, takes a, takes b, ships, cycle 1m
     """)
-  extra = search(line, two_shifts, each(20, 1_000_000_000))
+  extra = run(line, two_shifts, each(20, 1_000_000_000))
   expect output(line, two_shifts, extra) == 2 * 120
 }
 
@@ -160,8 +160,8 @@ test "a billion to spend takes under 40 trials for each buffer" {
     [setting, setting, setting],
   )
   for seed in 0..10 {
-    var search = Search(line, Trials { seed: u64(seed), shifts: 2 }, 1_000_000_000)
-    search.explore()
+    var search = Search(line, Trials { seed: u64(seed), shifts: 2 }, 1_000_000_000, :as_floats)
+    explore(edit search)
     expect search.scores.size < 40 * 3
   }
 }
@@ -177,7 +177,7 @@ test "a budget that fills all the room takes only a few trials for each buffer" 
   }
 
   line = read_line(text)
-  var search = Search(line, Trials { seed: 1, shifts: 10 }, 1_000_000_000)
-  search.explore()
+  var search = Search(line, Trials { seed: 1, shifts: 10 }, 1_000_000_000, :as_floats)
+  explore(edit search)
   expect search.scores.size < 4 * 19
 }

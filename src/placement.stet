@@ -41,6 +41,20 @@ pub spec fn fits(line: Line, budget: Int, extra: [Size]) -> Bool {
     and every at, slots in extra { slots == 0 or line.buffers[at].cost is not none }
 }
 
+// Another module in this buffer has no price, or would pass its max or the budget.
+spec fn takes_no_module(line: Line, budget: Int, extra: [Size], at: Int) -> Bool {
+  buffer = line.buffers[at]
+  if buffer.cost is some(price) {
+    is_full(buffer, extra[at]) or price_of(line, extra) + buffer.module * price > budget
+  } else {
+    true
+  }
+}
+
+pub spec fn is_spent(line: Line, budget: Int, extra: [Size]) -> Bool {
+  every at in 0..line.buffers.size { takes_no_module(line, budget, extra, at) }
+}
+
 pub fn with_extra_slots(line: Line, extra: [Size]) -> Line {
   // Each buffer gets its own extra slots, and nothing else changes.
   claim result == Line { ..line, buffers: result.buffers }
@@ -142,6 +156,8 @@ pub fn all_in_one(line: Line, budget: Money, at: Size) -> List<Size> {
 
 // A buffer's step is the slots in the fewest modules that cost a portion of the budget.
 pub fn step(line: Line, budget: Money, at: Size) -> Size {
+  claim if line.buffers[at].cost is not none { result >= line.buffers[at].module }
+
   price = line.buffers[at].cost else return 0
   budget.ceil_div(portions * price).round_up(line.buffers[at].module)
 }
@@ -150,9 +166,14 @@ pub fn step(line: Line, budget: Money, at: Size) -> Size {
 pub fn buffer_steps(line: Line, budget: Money, extra: [Size]) -> List<List<Size>> {
   proved require fits(line, budget, extra)
   claim every other in result { fits(line, budget, other) }
+  claim if result.is_empty() { is_spent(line, budget, extra) }
 
   var placements = List<List<Size>>()
   for at in 0..extra.size {
+    // There's no step only while no buffer can take a module.
+    invariant not placements.is_empty()
+      or every earlier in 0..at { takes_no_module(line, budget, extra, earlier) }
+
     other = buy(line, budget, extra, at, step(line, budget, at))
     if other[at] > extra[at] { placements.push(other) }
   }
