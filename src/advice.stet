@@ -33,7 +33,7 @@ fn search(line: Line, trials: Trials, budget: Budget) -> List<Size> {
   }
 
   match budget {
-    :slots(count) => slot_search.search(line, trials, count)
+    :slots(count) => slot_search.run(line, trials, count)
     :money(amount) => budget_search.run(line, trials, amount)
   }
 }
@@ -54,7 +54,7 @@ pub fn advise(line: Line, trials: Trials, baseline: Baseline, budget: Budget) ->
 
   // The search favors a placement that was lucky in the shifts that it saw. So it gets shifts of
   // its own, and the gains are measured on those that it never saw.
-  claim before slot_search.search(_, seen, _) {
+  claim before slot_search.run(_, seen, _) {
     seen.first_shift >= trials.first_shift + trials.shifts
   }
 

@@ -2,7 +2,7 @@
 // only tries placements, and the Search keeps the best. search.stet compares it with --slots.
 import ./line { Line, Money }
 import ./placement { all_in_one, assembly_steps, buy, cost, fits, give_up, no_slots, plus, step }
-import ./placement { with_extra_slots }
+import ./placement { shared_out, with_extra_slots }
 import ./search { Search, output }
 import ./trials { Trials }
 
@@ -67,27 +67,13 @@ fn every_placement(line: Line, budget: Money) -> List<List<Size>>? {
   placements
 }
 
-// Gives the same money to each buffer in which the budget could buy a module.
-fn shared_out(line: Line, budget: Money) -> List<Size> {
-  claim fits(line, budget, result)
-
-  buyers = line.buffers.count(buffer => buffer.can_buy_module(budget))
-  var extra = no_slots(line)
-  for at, buffer in line.buffers {
-    if buffer.cost is some(price) {
-      extra = buy(line, budget, extra, at, budget / buyers / price)
-    }
-  }
-
-  extra
-}
-
 fn explore(edit search: Search) {
   claim search.best_score >= old search.best_score
 
   // Buying a step at a time misses buffers that only help together, so it also starts from an even
   // share of the money for each. If those shares fill all the room, there are no prices to weigh.
-  shares = shared_out(search.line, search.budget)
+  buyers = search.line.buffers.count(buffer => buffer.can_buy_module(search.budget))
+  shares = shared_out(search.line, search.budget, among: buyers)
   has_room_left = with_extra_slots(search.line, shares).has_room_for_module()
   if has_room_left { _ = search.climb(no_slots(search.line), :to_buffers) }
   _ = search.climb(shares, :to_buffers)

@@ -117,6 +117,10 @@ pub fn buy(line: Line, budget: Money, extra: [Size], at: Size, wanted: Size) -> 
 
 pub fn give_up(line: Line, extra: [Size], at: Size, slots: Size) -> List<Size> {
   claim result == plus(extra, at, -slots)
+  claim if is_in_modules(line, extra) and slots % line.buffers[at].module == 0 {
+    is_in_modules(line, result)
+  }
+
   claim if line.buffers.get(at)?.cost is some(price) {
     price_of(line, result) == price_of(line, extra) - slots * price
   }
@@ -154,9 +158,22 @@ pub fn all_in_one(line: Line, budget: Money, at: Size) -> List<Size> {
   buy(line, budget, no_slots(line), at, budget)
 }
 
+// Gives each buffer the same share of the budget, which is divided among this many.
+pub fn shared_out(line: Line, budget: Money, among: Size) -> List<Size> {
+  claim fits(line, budget, result)
+
+  var extra = no_slots(line)
+  for at, buffer in line.buffers {
+    if buffer.cost is some(price) { extra = buy(line, budget, extra, at, budget / among / price) }
+  }
+
+  extra
+}
+
 // A buffer's step is the slots in the fewest modules that cost a portion of the budget.
 pub fn step(line: Line, budget: Money, at: Size) -> Size {
   claim if line.buffers[at].cost is not none { result >= line.buffers[at].module }
+  claim result % line.buffers[at].module == 0
 
   price = line.buffers[at].cost else return 0
   budget.ceil_div(portions * price).round_up(line.buffers[at].module)

@@ -1,235 +1,162 @@
-// Searches for the buffers where a budget of extra slots adds the most output.
-import ./assembly { Purse }
-import ./line { Count, Line }
-import ./placement { is_full, is_in_modules, is_within_max, plus, portions, with_extra_slots }
+// The search for --slots, which places a number of extra slots where they add the most output.
+// search.stet compares it with --budget.
+import ./line { Count, Line, NamedBuffer }
+import ./placement { all_in_one, assembly_steps, buy, cost, fits, give_up, is_full, is_in_modules }
+import ./placement { is_spent, is_within_max, no_slots, portions, price_of, shared_out, step }
+import ./search { Search }
 import ./trials { Trials }
 
-// Remembers each trial's total output, since the search often comes back to a placement.
-type Search {
-  line: read Line,
-  trials: Trials,
-  budget: Size,
-  portion: Count,
-  scores: Map<List<Size>, Int> = Map(),
-}
-  // Every trial runs the same shifts.
-  claim every method {
-    before Trials.outputs(used, _) { used == old @trials }
-  }
-
-spec fn fits(line: Line, budget: Int, extra: [Size]) -> Bool {
-  is_within_max(line, extra) and is_in_modules(line, extra) and extra.sum() <= budget
+// The placement is whole modules within each max and the count, and no buffer can take another.
+pub spec fn is_complete(line: Line, count: Int, extra: [Size]) -> Bool {
+  is_within_max(line, extra)
+    and is_in_modules(line, extra)
+    and extra.sum() <= count
+    and every at, buffer in line.buffers {
+      is_full(buffer, extra[at]) or extra.sum() + buffer.module > count
+    }
 }
 
-// The placement fits, and no buffer can take another module within its max and the budget.
-pub spec fn is_complete(line: Line, budget: Int, extra: [Size]) -> Bool {
-  fits(line, budget, extra) and every at, buffer in line.buffers {
-    is_full(buffer, extra[at]) or extra.sum() + buffer.module > budget
-  }
-}
-
-// Returns the extra slots for each buffer. It's the best placement that was tried, and there may be
-// a better one.
-pub fn search(line: Line, trials: Trials, budget: Size) -> List<Size> {
-  require budget >= 1
-
-  // Whole modules are placed until no buffer can take another, and never more than the budget.
-  claim is_complete(line, budget, result)
+// Returns the best placement that was tried, and there may be a better one.
+pub fn run(line: Line, trials: Trials, count: Count) -> List<Size> {
+  // Whole modules are placed until no buffer can take another, and never more than the count.
+  claim is_complete(line, count, result)
 
   // It sees only the shifts that it's given.
   claim before Trials.outputs(used, _) { used == trials }
   claim Trials.run never called
 
-  rooms = line.buffers.map(buffer => buffer.room_for(budget))
-  if rooms.sum() <= budget { return rooms }
+  rooms = line.buffers.map(buffer => buffer.room_for(count))
+  if rooms.sum() <= count { return rooms }
 
-  var search = Search { line, trials, budget, portion: budget.ceil_div(portions) }
-  count = line.buffers.size
-  nothing = List.filled(count, Size(0))
-  var best = search.fill(nothing)
-
-  // Adding a little at a time misses a buffer that needs many slots before any help, and buffers
-  // that only help together.
-  var in_one = plus(nothing, 0, rooms[0])
-  for at in 1..count {
-    invariant fits(line, budget, in_one)
-
-    search.keep_better(edit in_one, plus(nothing, at, rooms[at]))
-  }
-
-  search.keep_better(edit best, search.fill(in_one))
-
-  shared_out: List<Size> = line.buffers.map(buffer => buffer.room_for(budget / count))
-  proof sum_bounds(shared_out, slots => slots, 0, budget / count)
-  search.keep_better(edit best, search.fill(shared_out))
-
-  search.try_large_first(edit best, nothing)
-  search.try_assemblies(search.rearrange(best), nothing)
-}
-
-// Starts again, with steps that add to all of an assembly's buffers at once. Returns `best` unless
-// that ships more.
-fn Search.try_assemblies(edit self, best: [Size], start: [Size]) -> List<Size> {
-  proved require fits(@line, @budget, start), is_complete(@line, @budget, best)
-  claim is_complete(@line, @budget, result)
-
-  var found = @fill_with_assemblies(start)
-
-  // Steps that add more for each slot may have used up those that an assembly needs.
-  for other in assembly_steps(@line, @budget, start) {
-    if @score(other) > @score(found) { @keep_better(edit found, @fill_with_assemblies(other)) }
-  }
-
-  if @score(found) > @score(best) { @rearrange(found) } else { best }
-}
-
-// Like `fill`, but for as long as steps add output, one may go to all of an assembly's buffers.
-fn Search.fill_with_assemblies(edit self, start: [Size]) -> List<Size> {
-  proved require fits(@line, @budget, start)
-  claim is_complete(@line, @budget, result)
-
-  var extra = copy start
-  while @add_where_best(extra) is some(single) {
-    var next = single
-    for other in assembly_steps(@line, @budget, extra) {
-      if @adds_more_per_slot(extra, other, next) { next = other }
-    }
-
-    if @score(next) <= @score(extra) { break }
-    extra = next
-  }
-
-  @fill(extra)
-}
-
-// The placements that add to all of one assembly's buffers.
-fn assembly_steps(line: Line, budget: Size, extra: [Size]) -> List<List<Size>> {
-  proved require fits(line, budget, extra)
-  claim every other in result { fits(line, budget, other) }
-
-  prices = List.filled(extra.size, 1)
-  var placements = List<List<Size>>()
-  for wanted in assembly.steps(line, Purse { extra, left: budget - extra.sum(), prices }) {
-    var more = copy extra
-    for at in 0..extra.size { more = add(line, budget, more, at, wanted[at]) else continue }
-    placements.push(more)
-  }
-
-  placements
-}
-
-// Adds slots a portion at a time, each where it does the most good, until no more will fit.
-fn Search.fill(edit self, start: [Size]) -> List<Size> {
-  proved require fits(@line, @budget, start)
-  claim is_complete(@line, @budget, result)
-
-  var extra = copy start
-  while @add_where_best(extra) is some(next) { extra = next }
-  extra
-}
-
-// Adds the modules that hold a portion to one buffer, or as many of them as fit. Returns none if no
-// buffer can take a module.
-fn Search.add_where_best(edit self, extra: [Size]) -> List<Size>? {
-  proved require fits(@line, @budget, extra)
-  claim match result {
-    some(next) => fits(@line, @budget, next)
-    none => is_complete(@line, @budget, extra)
-  }
-
-  var best: List<Size>? = none
-  for at in 0..extra.size {
-    // There's no leader only while no buffer can take a module.
-    invariant best is not none or every earlier in 0..at {
-      is_full(@line.buffers[earlier], extra[earlier])
-        or extra.sum() + @line.buffers[earlier].module > @budget
-    }
-
-    other = add(@line, @budget, extra, at, @step(at)) else continue
-    if best is some(leader) and not @adds_more_per_slot(extra, other, leader) { continue }
-    best = other
-  }
-
+  // With every slot at a price of 1, the count is a budget.
+  priced = Line { ..line, buffers: line.buffers.map(buffer => NamedBuffer { ..buffer, cost: 1 }) }
+  var search = Search(priced, trials, count, :exact)
+  best = explore(edit search)
+  proof price_is_count(priced, best)
   best
 }
 
-// The slots in the fewest of this buffer's modules that hold a portion.
-fn Search.step(self, at: Size) -> Size {
-  claim result >= @line.buffers[at].module and result % @line.buffers[at].module == 0
-
-  @portion.round_up(@line.buffers[at].module)
+proof fn price_is_count(line: Line, extra: [Size]) {
+  require extra.size == line.buffers.size, every buffer in line.buffers { buffer.cost == 1 }
+  claim price_of(line, extra) == extra.sum()
 }
 
-// Adds as many of the wanted slots as fit, in whole modules. Returns none if no module does.
-fn add(line: Line, budget: Size, extra: [Size], at: Size, wanted: Size) -> List<Size>? {
-  proved require fits(line, budget, extra)
-  claim match result {
-    some(more) => fits(line, budget, more)
-    none => is_full(line.buffers[at], extra[at])
-      or line.buffers[at].module > min(wanted, budget - extra.sum())
+// The same as `is_complete`, in terms of the search's prices.
+spec fn is_filled(search: Search, extra: [Size]) -> Bool {
+  fits(search.line, search.budget, extra) and is_spent(search.line, search.budget, extra)
+}
+
+// Fills up from several starts, since adding a little at a time misses a buffer that needs many
+// slots before any help, and buffers that only help together. It then improves on the best of them.
+fn explore(edit search: Search) -> List<Size> {
+  claim is_filled(search, result)
+  claim before Trials.outputs(used, _) { used == old search.trials }
+
+  nothing = no_slots(search.line)
+  even = shared_out(search.line, search.budget, among: search.line.buffers.size)
+  var leader = fill(edit search, nothing)
+  try_from(edit search, edit leader, best_in_one(edit search))
+  try_from(edit search, edit leader, even)
+  try_large_first(edit search, edit leader, nothing)
+  leader = rearrange(edit search, leader)
+
+  found = start_with_assemblies(edit search)
+  if search.score(found) > search.score(leader) { rearrange(edit search, found) } else { leader }
+}
+
+// Adds a step at a time, each where it does the most good, until no more will fit.
+fn fill(edit search: Search, start: [Size]) -> List<Size> {
+  proved require fits(search.line, search.budget, start)
+  claim is_filled(search, result)
+
+  var extra = copy start
+  while search.best_step(extra, :to_buffers) is some(next) { extra = next }
+  extra
+}
+
+// Fills up from this start, which then leads if it ships more.
+fn try_from(edit search: Search, edit leader: List<Size>, start: [Size]) {
+  proved require fits(search.line, search.budget, start), is_filled(search, leader)
+  claim is_filled(search, leader)
+
+  keep_better(edit search, edit leader, fill(edit search, start))
+}
+
+fn keep_better(edit search: Search, edit leader: List<Size>, take other: List<Size>) {
+  proved require fits(search.line, search.budget, leader), fits(search.line, search.budget, other)
+  claim leader == old leader or leader == old other
+
+  if search.score(other) > search.score(leader) { leader = other }
+}
+
+// The best of the placements that put all that fits in one buffer.
+fn best_in_one(edit search: Search) -> List<Size> {
+  claim fits(search.line, search.budget, result)
+
+  var leader = all_in_one(search.line, search.budget, 0)
+  for at in 1..search.line.buffers.size {
+    keep_better(edit search, edit leader, all_in_one(search.line, search.budget, at))
   }
 
-  slots = line.buffers[at].room_for(min(wanted, budget - extra.sum()), added: extra[at])
-  if slots == 0 { return none }
-  plus(extra, at, slots)
-}
-
-fn Search.adds_more_per_slot(edit self, start: [Size], one: [Size], other: [Size]) -> Bool {
-  if one.sum() == other.sum() { return @score(one) > @score(other) }
-
-  i128(@score(one) - @score(start)) * (other.sum() - start.sum())
-    > i128(@score(other) - @score(start)) * (one.sum() - start.sum())
+  leader
 }
 
 // Small steps can use up the slots that a large module needs. So for each size that's larger than a
 // portion, this places one such module before it fills the rest.
-fn Search.try_large_first(edit self, edit best: List<Size>, start: [Size]) {
-  proved require fits(@line, @budget, start), is_complete(@line, @budget, best)
-  claim is_complete(@line, @budget, best)
+fn try_large_first(edit search: Search, edit leader: List<Size>, start: [Size]) {
+  proved require fits(search.line, search.budget, start), is_filled(search, leader)
+  claim is_filled(search, leader)
+  claim before Trials.outputs(used, _) { used == old search.trials }
 
-  for module in Set.of(@line.buffers.map(buffer => buffer.module)) {
-    if module <= @portion or start.sum() + module > @budget { continue }
+  (portion, left) = (search.budget.ceil_div(portions), search.budget - cost(search.line, start))
+  for module in Set.of(search.line.buffers.map(buffer => buffer.module)) {
+    if module <= portion or module > left { continue }
 
     var first = copy start
     for at in 0..start.size {
-      if @line.buffers[at].module == module
-          and add(@line, @budget, start, at, module) is some(other) {
-        @keep_better(edit first, other)
-      }
+      if search.line.buffers[at].module != module { continue }
+      other = buy(search.line, search.budget, start, at, module)
+      if other[at] > start[at] { keep_better(edit search, edit first, other) }
     }
 
-    @keep_better(edit best, @fill(first))
+    try_from(edit search, edit leader, first)
   }
 }
 
-// Moves portions between buffers until no move helps.
-fn Search.rearrange(edit self, start: [Size]) -> List<Size> {
-  proved require is_complete(@line, @budget, start)
-  claim is_complete(@line, @budget, result)
+// Takes a step or all of its slots from each buffer and places them again, until that doesn't help.
+fn rearrange(edit search: Search, start: [Size]) -> List<Size> {
+  proved require is_filled(search, start)
+  claim is_filled(search, result)
+  claim before Trials.outputs(used, _) { used == old search.trials }
 
-  var best = copy start
+  var leader = copy start
   loop {
-    before = @score(best)
-    for at in 0..best.size {
-      if best[at] == 0 { continue }
-      @keep_better(edit best, @fill(plus(best, at, -min(@step(at), best[at]))))
-      @try_large_first(edit best, plus(best, at, -best[at]))
+    before = search.score(leader)
+    for at in 0..leader.size {
+      if leader[at] == 0 { continue }
+      slots = min(step(search.line, search.budget, at), leader[at])
+      try_from(edit search, edit leader, give_up(search.line, leader, at, slots))
+      try_large_first(edit search, edit leader, give_up(search.line, leader, at, leader[at]))
     }
 
-    if @score(best) == before { return best }
+    if search.score(leader) == before { return leader }
   }
 }
 
-fn Search.keep_better(edit self, edit best: List<Size>, take other: List<Size>) {
-  claim best == old best or best == old other
+// Starts again from nothing, and lets a step go to all of an assembly's buffers while steps help.
+fn start_with_assemblies(edit search: Search) -> List<Size> {
+  claim is_filled(search, result)
+  claim before Trials.outputs(used, _) { used == old search.trials }
 
-  if @score(other) > @score(best) { best = other }
-}
+  nothing = no_slots(search.line)
+  var leader = fill(edit search, search.climb(nothing, :to_buffers_or_assemblies))
 
-fn Search.score(edit self, extra: [Size]) -> Int {
-  if @scores.get(extra) is some(known) { return known }
+  // Steps that add more for each slot may have used up those that an assembly needs.
+  for start in assembly_steps(search.line, search.budget, nothing) {
+    if search.score(start) > search.score(leader) {
+      try_from(edit search, edit leader, search.climb(start, :to_buffers_or_assemblies))
+    }
+  }
 
-  total = @trials.outputs(with_extra_slots(@line, extra)).sum()
-  @scores[extra] = total
-  total
+  leader
 }

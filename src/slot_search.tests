@@ -1,4 +1,5 @@
 import ./helpers { row_of }
+import ./placement { plus, with_extra_slots }
 
 const few_shifts = Trials { seed: 1, shifts: 6 }
 const long_shifts = "shift 4h, warmup 1h"
@@ -7,12 +8,12 @@ const quick = "cycle 5s"
 const unsteady = "cycle 60s, variation 60%"
 
 test "slots go between the two stations that hold each other up" {
-  expect search(row_of(long_shifts, [quick, unsteady, unsteady, quick]), few_shifts, 3) == [0, 3, 0]
-  expect search(row_of(long_shifts, [quick, quick, unsteady, unsteady]), few_shifts, 3)[0] == 0
+  expect run(row_of(long_shifts, [quick, unsteady, unsteady, quick]), few_shifts, 3) == [0, 3, 0]
+  expect run(row_of(long_shifts, [quick, quick, unsteady, unsteady]), few_shifts, 3)[0] == 0
 }
 
 test "slots are shared out along a balanced line" {
-  expect search(row_of(long_shifts, [unsteady, unsteady, unsteady, unsteady]), few_shifts, 3)
+  expect run(row_of(long_shifts, [unsteady, unsteady, unsteady, unsteady]), few_shifts, 3)
     == [1, 1, 1]
 }
 
@@ -23,7 +24,7 @@ test "it comes within 1% of the best of all placements" {
     each(quick, unsteady),
     unsteady,
   ])
-  output = few_shifts.outputs(with_extra_slots(line, search(line, few_shifts, 5))).sum()
+  output = few_shifts.outputs(with_extra_slots(line, run(line, few_shifts, 5))).sum()
   for first in 0..=5 {
     for second in 0..=5 - first {
       other = with_extra_slots(line, [first, second, 5 - first - second])
@@ -35,7 +36,7 @@ test "it comes within 1% of the best of all placements" {
 test "a budget of any size is placed in full" {
   budget = each(1, 2, 13, 1_000_000_000)
   line = row_of(long_shifts, [quick, unsteady, unsteady, unsteady])
-  expect search(line, few_shifts, budget).sum() == budget
+  expect run(line, few_shifts, budget).sum() == budget
 }
 
 // Short, noisy shifts give the search many false summits to get past.
@@ -45,7 +46,7 @@ test "no simple placement beats the search, and nor does moving one slot" {
   budget = each(3, 6, 12)
   for seed in 0..40 {
     two_shifts = Trials { seed: u64(seed), shifts: 2 }
-    best = search(line, two_shifts, budget)
+    best = run(line, two_shifts, budget)
 
     var others: List<List<Size>> = [List.filled(3, budget / 3)]
     for to in 0..3 {
@@ -70,13 +71,13 @@ fn with_rooms(take line: Line, rooms: [Size?]) -> Line {
 
 test "slots go elsewhere once the best buffer is at its max" {
   line = row_of(long_shifts, [quick, unsteady, unsteady, unsteady])
-  expect search(with_rooms(line, [none, 1, none]), few_shifts, 4) == [0, 1, 3]
-  expect search(with_rooms(line, [none, 0, 0]), few_shifts, 4) == [4, 0, 0]
+  expect run(with_rooms(line, [none, 1, none]), few_shifts, 4) == [0, 1, 3]
+  expect run(with_rooms(line, [none, 0, 0]), few_shifts, 4) == [4, 0, 0]
 }
 
 test "a buffer with room for less than a portion still gets its slots" {
   line = with_rooms(row_of(long_shifts, [quick, unsteady, unsteady, unsteady]), [none, 2, none])
-  expect search(line, few_shifts, each(60, 1_000_000_000))[1] == 2
+  expect run(line, few_shifts, each(60, 1_000_000_000))[1] == 2
 }
 
 test "the budget is placed within each max, or else all the room is filled" {
@@ -86,7 +87,7 @@ test "the budget is placed within each max, or else all the room is filled" {
     rooms.map(room => some(room)),
   )
   budget = each(1, 3, 9, 29, 1_000_000_000)
-  extra = search(line, few_shifts, budget)
+  extra = run(line, few_shifts, budget)
   expect extra.sum() == min(budget, rooms.sum())
   expect every at, slots in extra { slots <= rooms[at] }
 }
@@ -98,7 +99,7 @@ test "costs don't change where slots go" {
     buffer.cost = if at == 0 { 1 } else { 1_000_000 }
   }
 
-  expect search(priced, few_shifts, 4) == search(line, few_shifts, 4)
+  expect run(priced, few_shifts, 4) == run(line, few_shifts, 4)
 }
 
 fn with_modules(take line: Line, modules: [Size]) -> Line {
@@ -121,12 +122,12 @@ test "whole modules are placed until no buffer can take another" {
   row = row_of("shift 20m, warmup 0s", [unsteady, unsteady, unsteady, unsteady])
   line = with_modules(with_rooms(row, rooms), modules)
   budget = each(1, 3, 5, 13, 29, 1_000_000_000)
-  expect is_finished(line, budget, search(line, few_shifts, budget))
+  expect is_finished(line, budget, run(line, few_shifts, budget))
 }
 
 test "a module goes where it helps, even if others would use more of the slots" {
   line = with_modules(row_of(long_shifts, [quick, unsteady, unsteady, quick]), [5, 3, 5])
-  expect search(line, few_shifts, 5) == [0, 3, 0]
+  expect run(line, few_shifts, 5) == [0, 3, 0]
 }
 
 // Single slots can add the most at first, but soon leave too few for a module.
@@ -136,7 +137,7 @@ test "with modules of several sizes, it comes within 1% of the best of all place
   modules: List<Size> = each([1, 5, 6], [3, 8, 1], [6, 1, 4])
   line = with_modules(stations, modules)
   budget = each(7, 10, 13)
-  output = few_shifts.outputs(with_extra_slots(line, search(line, few_shifts, budget))).sum()
+  output = few_shifts.outputs(with_extra_slots(line, run(line, few_shifts, budget))).sum()
   for first in 0..=budget {
     for second in 0..=budget - first {
       for third in 0..=budget - first - second {

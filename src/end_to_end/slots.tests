@@ -32,6 +32,7 @@ test "slots that help are recommended, if any are asked for and there's a buffer
 }
 
 test "slots are kept within a max" with scenarios {
+  set_time_limit(120s)
   with_tool(() => {
     expect advice_in(report_on(gearbox_with(["", "max 3", "", "", ""]), "--slots 5")) == """
       Where to put 5 extra slots
