@@ -153,7 +153,7 @@ pub fn Floor.load(edit self, station: Size) -> Bool {
 
 // Frees a ring of blocked stations that are each waiting for the next to make room. They all put
 // their parts down and take new ones at the same moment, or else nothing changes.
-pub fn Floor.pass_around(edit self, ring: [Size]) -> Bool {
+pub fn Floor.swap_parts(edit self, ring: [Size]) -> Bool {
   claim if result {
     every station in ring, buffer in @buffers { not buffer.blocked.has(station) }
   }

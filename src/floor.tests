@@ -69,31 +69,31 @@ fn Floor.fill_loop(edit self) {
   @finish(repairer, :buffer(0))
 }
 
-fn gridlocked_floor() -> Floor {
+fn floor_with_ring() -> Floor {
   var floor = Floor([0, 0], [[], [Need { buffer: 0, count: 1 }], [Need { buffer: 1, count: 1 }]])
   floor.fill_loop()
   floor
 }
 
 test "a ring of blocked machines swaps parts, and a machine outside it stays blocked" {
-  var floor = gridlocked_floor()
+  var floor = floor_with_ring()
   expect not floor.load(tester) and not floor.load(repairer)
-  expect floor.pass_around([tester, repairer])
+  expect floor.swap_parts([tester, repairer])
   expect floor.machines.map(machine => machine.is_loaded) == [false, true, true]
   expect floor.buffers[0].blocked == [cutter] and floor.ledger.closing == 3
 }
 
 test "blocked machines that aren't a ring can't get rid of their parts" {
-  var floor = gridlocked_floor()
-  expect not floor.pass_around([each(cutter, tester, repairer)])
+  var floor = floor_with_ring()
+  expect not floor.swap_parts([each(cutter, tester, repairer)])
   expect floor.buffers[0].blocked == [cutter, repairer] and floor.buffers[1].blocked == [tester]
 }
 
 test "a ring can't include a machine that isn't blocked" {
-  var floor = gridlocked_floor()
-  expect floor.pass_around([tester, repairer])
+  var floor = floor_with_ring()
+  expect floor.swap_parts([tester, repairer])
   floor.finish(tester, :shipping)
-  expect not floor.pass_around([tester])
+  expect not floor.swap_parts([tester])
   expect floor.buffers[0].blocked == [cutter]
 }
 
@@ -111,11 +111,11 @@ test "two assemblies in a ring each need a side part of their own" {
 
   before = copy floor
   expect floor.has_parts_for(tester) and floor.has_parts_for(repairer)
-  expect not floor.pass_around([tester, repairer])
+  expect not floor.swap_parts([tester, repairer])
   expect floor == before and floor.buffers[seals].parts == 1
 
   floor.make(sealer, :buffer(seals))
-  expect floor.pass_around([tester, repairer])
+  expect floor.swap_parts([tester, repairer])
   expect floor.buffers[seals].parts == 0
 }
 
@@ -134,6 +134,6 @@ test "the machines that a ring goes ahead of keep their order" {
   expect floor.load(3)
   for station in [2, 0, 1] { floor.make(station, :buffer(0)) }
   floor.finish(3, :buffer(0))
-  expect floor.pass_around([3])
+  expect floor.swap_parts([3])
   expect floor.buffers[0].blocked == [2, 0, 1]
 }

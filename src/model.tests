@@ -215,7 +215,7 @@ fn expect_same_as_model(line: Line, seed: u64) {
   expect (ledger.opening, ledger.closing) == (opening, model.on_line())
   expect (ledger.started, ledger.joined) == (model.counts.started, model.counts.joined)
   expect (ledger.shipped, ledger.scrapped) == (model.counts.shipped, model.counts.scrapped)
-  expect found.gridlocks == model.counts.swaps
+  expect found.swaps == model.counts.swaps
   for at, station in found.stations {
     expect station.tally == model.machines[at].tally
     expect Activity.all.map(activity => station.timesheet.time_spent(activity))

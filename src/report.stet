@@ -51,9 +51,9 @@ fn warnings(line: Line, baseline: Baseline) -> Text {
   }
 
   var text = jam_warning(baseline.signs, "")
-  gridlocks = baseline.shifts.sum(shift => shift.gridlocks)
-  if gridlocks > 0 {
-    text += "Warning: a loop filled up {gridlocks.with_noun("time", "times")} in these shifts, "
+  swaps = baseline.shifts.sum(shift => shift.swaps)
+  if swaps > 0 {
+    text += "Warning: a loop filled up {swaps.with_noun("time", "times")} in these shifts, "
       + "and its machines had to swap parts.\n"
       + "A line that can't do that would have waited, and might have stopped for good.\n"
   }

@@ -90,7 +90,7 @@ fn made_up_baseline() -> Baseline {
   tally = Tally { good: 11, scrapped: 2, reworked: 3 }
   stations = List.filled(3, spending([(:working, 8 * hour)]))
   Baseline {
-    shifts: List.filled(10, Shift { ledger, stations, gridlocks: 0, is_jammed: false }),
+    shifts: List.filled(10, Shift { ledger, stations, swaps: 0, is_jammed: false }),
     output: Estimate { mean: 45, noise: 1.5 },
     rating: Estimate { mean: 60, noise: 0 },
     stations: [StationSummary { shares: [40, 30, 15.5, 10, 4.5], tally }],
@@ -138,8 +138,8 @@ test "each time and count is printed under its own name" {
 test "every jam and swap is counted, and a line with no warm-up is expected to fill" {
   var baseline = made_up_baseline()
   baseline.shifts[0].is_jammed = true
-  baseline.shifts[1].gridlocks = 4
-  baseline.shifts[2].gridlocks = 1
+  baseline.shifts[1].swaps = 4
+  baseline.shifts[2].swaps = 1
   expect warmup.is_still_filling(baseline.shifts)
 
   line = Line { ..three_stations(), warmup: 0 }
@@ -272,7 +272,7 @@ test "of the output's warnings, just those about the warm-up withhold the paybac
   line = Line { ..priced_line(), warmup: if is_short { minute } else { 8 * hour } }
   var baseline = if is_filling { made_up_baseline() } else { settled_baseline() }
   baseline.shifts[0].is_jammed = each(false, true)
-  baseline.shifts[1].gridlocks = each(0, 1)
+  baseline.shifts[1].swaps = each(0, 1)
   baseline.shifts[2].stations[0] = spending([(:blocked, 8 * hour)])
   baseline.signs = signs_in(:today, line, baseline.shifts, changes)
 

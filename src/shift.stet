@@ -19,7 +19,7 @@ pub data StationResult { timesheet: Timesheet, tally: Tally }
 pub data Shift {
   ledger: Ledger,
   stations: List<StationResult>,
-  gridlocks: Int,   // how often a full loop had to pass all its parts on at once
+  swaps: Int,       // how often a full loop had to pass all its parts on at once
   is_jammed: Bool,  // No station could ever have moved again.
 }
 
@@ -61,7 +61,7 @@ type Simulation {
   floor: Floor,
   states: List<StationState>,
   now: Int = 0,
-  gridlocks: Int = 0,
+  swaps: Int = 0,
   // When each busy station's work, repair or changeover ends.
   timers: Heap<Turn> = Heap(),
   // The starved stations that may be able to start now, with when they began to wait.
@@ -206,7 +206,7 @@ fn Simulation.run_until(edit self, end: Int) {
 
 fn Simulation.restart_counts(edit self) {
   @floor.restart_ledger()
-  @gridlocks = 0
+  @swaps = 0
   for edit state in @states { state.tally = Tally {} }
 }
 
@@ -214,7 +214,7 @@ fn Simulation.restart_counts(edit self) {
 fn Simulation.start_stations(edit self) {
   loop {
     @start_free_stations()
-    @clear_gridlock(@next_ring() else return)
+    @swap_ring(@next_ring() else return)
   }
 }
 
@@ -229,12 +229,12 @@ fn Simulation.start_free_stations(edit self) {
 }
 
 // Frees a ring of stations that block each other.
-fn Simulation.clear_gridlock(edit self, ring: [Size]) {
-  if not @floor.pass_around(ring) { panic("a ring that has its parts can move") }
+fn Simulation.swap_ring(edit self, ring: [Size]) {
+  if not @floor.swap_parts(ring) { panic("a ring that has its parts can move") }
 
   for station in ring { @begin_job(station) }
   for station in ring { @release_feeders(station) }
-  @gridlocks += 1
+  @swaps += 1
 }
 
 // A search is slow, so it's only made if stations wait for each other, and something has changed.
@@ -493,7 +493,7 @@ fn Simulation.result(edit self) -> Shift {
   claim every station in result.stations { station.timesheet.spent.sum() == @now - @warmup }
   claim agrees_with_ledger(@line, result)
 
-  (ledger, gridlocks) = (@floor.ledger, @gridlocks)
+  (ledger, swaps) = (@floor.ledger, @swaps)
   @start_stations()  // If nothing can start now and nothing is under way, the line is jammed.
   for edit state in @states { state.timesheet.close(@now) }
 
@@ -503,7 +503,7 @@ fn Simulation.result(edit self) -> Shift {
       timesheet: state.timesheet,
       tally: state.tally,
     }),
-    gridlocks,
+    swaps,
     is_jammed: @timers.is_empty(),
   }
 }

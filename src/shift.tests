@@ -89,7 +89,7 @@ test "a full rework loop keeps moving, and its parts are tested again" {
   tester = Station { ..machine(10, [0], none), rework: 25, rework_to: 1 }
   stations = [machine(1, [], 0), tester, machine(8, [1], 0)]
   shift = run(line_of([each(0, 2), each(0, 2)], stations, 100 * hour), 1, 0)
-  expect shift.gridlocks > 0 and not shift.is_jammed
+  expect shift.swaps > 0 and not shift.is_jammed
 
   // The repairer is quicker than the tester, so the tester never waits.
   expect shift.minutes(1)[0] == 6000.0
@@ -242,7 +242,7 @@ test "skipping searches never changes which ring moves next" (seed: u64) {
         simulation.start_free_stations()
         ring = simulation.next_ring()
         expect ring == simulation.plain_next_ring()
-        simulation.clear_gridlock(ring else break)
+        simulation.swap_ring(ring else break)
       }
     }
   }

@@ -9,7 +9,7 @@ fn found_for(subject: Subject, length: Str) -> Signs {
   var ledger = Ledger(0)
   for _ in 0..9 { ledger.start() }
 
-  shifts = List.filled(10, Shift { ledger, stations: [], gridlocks: 0, is_jammed: true })
+  shifts = List.filled(10, Shift { ledger, stations: [], swaps: 0, is_jammed: true })
   find(subject, line, Trials { seed: 1, shifts: 10 }, shifts)
 }
 

@@ -31,7 +31,7 @@ test "however seldom a station stops, the noise covers its true output or comes 
 // A shift in which each station works for its own time, and is then broken for an hour.
 fn shift_of(working: [Int]) -> Shift {
   stations = working.map(time => spending([(:working, time), (:broken, hour)]))
-  Shift { ledger: Ledger(0), stations, gridlocks: 0, is_jammed: false }
+  Shift { ledger: Ledger(0), stations, swaps: 0, is_jammed: false }
 }
 
 // Each station has a cycle of an hour, its own stops, and its own working time.

@@ -16,7 +16,7 @@ grep -qx 'Bottleneck: S25' out
 grep -qx 'Where to put 2 extra slots' out
 
 # A loop of sixteen pairs of assemblies, which share ten scarce parts. There are 65,536 ways around
-# it, and a search that tried them all at each gridlock would stall the run.
+# it, and a search that tried them all at each swap would stall the run.
 awk 'BEGIN {
   print "station Start\nstarts\ncycle 20s\ngives b0\nbuffer b0 1"
   for (i = 0; i < 16; i++) {
