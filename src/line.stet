@@ -82,6 +82,20 @@ pub data Line {
   margin: Margin? = none,  // what one more shipped part earns
 }
 
+// The stations on each side of a buffer.
+pub data Neighbors { feeders: List<Size> = [], takers: List<Size> = [] }
+
+// Returns each buffer's.
+pub fn Line.neighbors(self) -> List<Neighbors> {
+  var neighbors = List.filled(@buffers.size, Neighbors {})
+  for at, station in @stations {
+    for need in station.needs { neighbors[need.buffer].takers.push(at) }
+    for buffer in station.outlets() { neighbors[buffer].feeders.push(at) }
+  }
+
+  neighbors
+}
+
 pub fn Line.has_room(self) -> Bool { @buffers.any(buffer => buffer.has_room()) }
 
 // Returns none if some buffer has no max.

@@ -217,20 +217,6 @@ test "among tangled loops and assemblies, nothing waits when it could move" (see
   }
 }
 
-// Searches from every outlet that leads to the same station or an earlier one, in file order.
-fn Simulation.plain_next_ring(self) -> List<Size>? {
-  for at in 0..@line.stations.size {
-    buffer = @only_obstacle(at) else continue
-    if not @line.stations[..at + 1].any(taker => taker.needs.any(need => need.buffer == buffer)) {
-      continue
-    }
-
-    if @find_ring(LoopEnd { station: at, buffer }) is :found(ring) { return ring }
-  }
-
-  none
-}
-
 test "skipping searches never changes which ring moves next" (seed: u64) {
   var rng = random.new(seed)
   for _ in 0..10 {
@@ -240,8 +226,8 @@ test "skipping searches never changes which ring moves next" (seed: u64) {
       simulation.run_until(tick)
       loop {
         simulation.start_free_stations()
-        ring = simulation.next_ring()
-        expect ring == simulation.plain_next_ring()
+        ring = simulation.rings.next(simulation.floor, simulation.neighbors)
+        expect ring == rings.plain_next_ring(simulation.floor, simulation.neighbors)
         simulation.swap_ring(ring else break)
       }
     }
