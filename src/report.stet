@@ -3,7 +3,7 @@ import unicode { Align }
 import ./advice { Advice, Budget }
 import ./baseline { Baseline }
 import ./bottleneck { Finding, speedup_percent }
-import ./line { Line, Time, hour, max_time, minute, second }
+import ./line { Count, Line, Money, Time, hour, max_time, minute, second }
 import ./noise { Amount, Estimate, Verdict }
 import ./payback
 import ./shift { Shift }
@@ -220,25 +220,41 @@ pub fn slots(line: Line, baseline: Baseline, budget: Budget, advice: Advice) -> 
 }
 
 pub fn no_advice(line: Line, budget: Budget) -> Text {
-  section(slots_heading(budget, 0), reason_for_no_advice(line, budget))
+  reason = match budget {
+    :slots(count) => why_nothing_is_placed(line, count)
+    :money(amount) => why_nothing_is_bought(line, amount)
+  }
+
+  section(slots_heading(budget, 0), reason)
 }
 
-fn reason_for_no_advice(line: Line, budget: Budget) -> Text {
-  // If a buffer has room for a module and got none, then that module is too large.
-  if budget is :slots(count)
-      and (line.has_room_for_module() or line.buffers.all(buffer => buffer.module > count)) {
-    return "No whole module fits in {count.with_noun("slot", "slots")}."
+// --slots places any module that fits, so either there's no room, or the modules that have room are
+// too large. If every module is too large, room wouldn't help, so it isn't blamed.
+fn why_nothing_is_placed(line: Line, count: Count) -> Text {
+  has_small_module = line.buffers.any(buffer => buffer.module <= count)
+  if has_small_module and lack_of_room(line) is some(reason) { return reason }
+  "No whole module fits in {count.with_noun("slot", "slots")}."
+}
+
+// A purchase needs room, then money, and then a gain. The reason is the first that's missing.
+fn why_nothing_is_bought(line: Line, amount: Money) -> Text {
+  if lack_of_room(line) is some(reason) { return reason }
+  if not line.buffers.any(buffer => buffer.can_buy_slot(amount)) {
+    return "No slot fits the budget."
   }
 
-  match budget {
-    :money(amount) if line.buffers.any(buffer => buffer.can_buy_module(amount)) =>
-      "No placement that was tried adds any output."
-    _ if not line.has_room() => "No buffer has room for another slot."
-    _ if not line.has_room_for_module() => "No buffer has room for a whole module."
-    :money(amount) if line.buffers.any(buffer => buffer.can_buy_slot(amount)) =>
-      "No whole module fits the budget."
-    else => "No slot fits the budget."
+  if not line.buffers.any(buffer => buffer.can_buy_module(amount)) {
+    return "No whole module fits the budget."
   }
+
+  "No placement that was tried adds any output."
+}
+
+// Returns none if some buffer has room for a module.
+fn lack_of_room(line: Line) -> Text? {
+  if not line.has_room() { return "No buffer has room for another slot." }
+  if not line.has_room_for_module() { return "No buffer has room for a whole module." }
+  none
 }
 
 fn slots_heading(budget: Budget, placed: Int) -> Text {
