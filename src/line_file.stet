@@ -35,24 +35,12 @@ pub fn parse(text: Str) -> Line {
 
   var shift: PositiveTime? = none, warmup: Time? = none, margin: Margin? = none
   var buffers = List<NamedBuffer>(), sections = List<Section>()
-  var buffer_statements = List<Statement>()
+  var buffer_statements = List<Statement>(), given = Set<Text>()
   for statement in statements(text) {
     match statement.keyword {
-      "shift" => {
-        [word] = statement.words else fail statement.mistake("expected `shift 8h`")
-        if shift is not none { fail statement.mistake("`shift` is given twice") }
-        shift = statement.positive_time(word)
-      }
-      "warmup" => {
-        [word] = statement.words else fail statement.mistake("expected `warmup 2h`")
-        if warmup is not none { fail statement.mistake("`warmup` is given twice") }
-        warmup = statement.time(word)
-      }
-      "margin" => {
-        [word] = statement.words else fail statement.mistake("expected `margin 12.50`")
-        if margin is not none { fail statement.mistake("`margin` is given twice") }
-        margin = statement.margin(word)
-      }
+      "shift" => shift = statement.positive_time(statement.only_value("8h", edit given))
+      "warmup" => warmup = statement.time(statement.only_value("2h", edit given))
+      "margin" => margin = statement.margin(statement.only_value("12.50", edit given))
       "buffer" => {
         buffers.push(read_buffer(statement, buffers))
         buffer_statements.push(statement)
@@ -119,25 +107,17 @@ fn read_buffer(statement: Statement, earlier: [NamedBuffer]) -> NamedBuffer {
     fail statement.mistake("there's already a buffer named {name}")
   }
 
-  var buffer = NamedBuffer { name, slots: statement.slots(slots, least: 0) }, has_module = false
+  var buffer = NamedBuffer { name, slots: statement.slots(slots, least: 0) }, given = Set<Text>()
   for setting in statement.words[2..].chunks(2) {
-    match setting {
-      ["max", most] => {
-        if buffer.max_slots is not none {
-          fail statement.mistake("`max` is given twice for {name}")
-        }
+    [keyword, value] = setting else fail statement.mistake(expected)
+    if not given.add(keyword) {
+      fail statement.mistake("`{keyword}` is given twice for {name}")
+    }
 
-        buffer.max_slots = statement.slots(most, least: buffer.slots)
-      }
-      ["cost", price] => {
-        if buffer.cost is not none { fail statement.mistake("`cost` is given twice for {name}") }
-        buffer.cost = statement.price(price)
-      }
-      ["module", size] => {
-        if has_module { fail statement.mistake("`module` is given twice for {name}") }
-        buffer.module = statement.slots(size, least: 1)
-        has_module = true
-      }
+    match keyword {
+      "max" => buffer.max_slots = statement.slots(value, least: buffer.slots)
+      "cost" => buffer.cost = statement.price(value)
+      "module" => buffer.module = statement.slots(value, least: 1)
       else => fail statement.mistake(expected)
     }
   }
@@ -227,6 +207,14 @@ fn Statement.not_a(self, word: Str, wanted: Str) -> Mistake {
 fn Statement.unknown_keyword(self) -> Mistake {
   settings = Setting.all.map(setting => setting.name).join(", ")
   @mistake("`{@keyword}` isn't one of shift, warmup, margin, buffer, station, {settings}")
+}
+
+// Returns the value of a statement that takes one, and that a file may give only once. `given` has
+// the keywords of those that came before.
+fn Statement.only_value(self, example: Str, edit given: Set<Text>) -> Text {
+  [value] = @words else fail @mistake("expected `{@keyword} {example}`")
+  if not given.add(@keyword) { fail @mistake("`{@keyword}` is given twice") }
+  value
 }
 
 fn Statement.buffer(self, name: Str, buffers: [NamedBuffer]) -> Size {

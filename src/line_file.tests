@@ -79,6 +79,8 @@ test "a line that's missing, repeated or misspelled is refused" {
   expect after("variation 10%", "cycle 3s") == "8: `cycle` is given twice for Press #2"
   expect after("warmup 0s", "shift 1h") == "3: `shift` is given twice"
   expect after("shift 7.5h", "warmup 1h") == "3: `warmup` is given twice"
+  expect after("shift 7.5h", "shift") == "2: expected `shift 8h`"
+  expect after("warmup 0s", "warmup 1h 2h") == "3: expected `warmup 2h`"
   expect after("station Assemble", "station") == "16: expected `station NAME`"
   expect after("warmup 0s", "cycle 1s") == "3: `cycle` belongs below a `station` line"
   expect after("for 6m", "6m") == "9: expected `breaks every 90m for 6m`"
