@@ -10,6 +10,10 @@ const clear_gain = Estimate { mean: 3.01, noise: 3 }
 const within_noise = Estimate { mean: -2, noise: 2 }
 const clear_loss = Estimate { mean: -1.51, noise: 1.5 }
 
+const ten_shifts = Trials { seed: 1, shifts: 10 }
+const largest_cost: Text = "It costs 1,000,000,000,000,000,000."
+const small_cost: Text = "It costs 3."
+
 fn three_stations() -> Line {
   read_line("""
     buffer blanks 1, buffer frames 2, buffer rejects 3
@@ -19,22 +23,95 @@ fn three_stations() -> Line {
     """)
 }
 
-test "each buffer's row has its own gain and verdict, and the total decides the advice" {
-  additions: List<Addition> = [
-    Addition { buffer: 0, slots: 4, gain: clear_loss },
-    Addition { buffer: 2, slots: 5, gain: clear_gain },
-  ]
-  advice = Advice { additions, gain: within_noise }
-  expect slots(three_stations(), settled_baseline(), :slots(9), advice) == """
-    Where to put 9 extra slots
-      Inconclusive: the best placement found changes output by -2.00 a shift, within the noise of ± 2.00.
-      More --shifts would lower the noise.
+fn priced_line() -> Line {
+  var line = Line { ..three_stations(), margin: 0.01 }
+  for edit buffer in line.buffers { buffer.cost = 1_000_000_000 }
+  line
+}
 
-      Buffer   Slots now  Add  Gain a shift   Noise
-      blanks           1   +4         -1.51  ± 1.50  clear loss
-      rejects          3   +5         +3.01  ± 3.00  clear gain
+// One station, with figures that differ, so that none can be printed in another's place.
+fn made_up_baseline() -> Baseline {
+  var ledger = Ledger(7)
+  for _ in 0..20 { ledger.start() }
+  for _ in 0..11 { ledger.ship() }
+  for _ in 0..2 { ledger.scrap() }
+  ledger.join(6)
 
-      A buffer's gain is with the other slots in place.
+  tally = Tally { good: 11, scrapped: 2, reworked: 3 }
+  stations = List.filled(3, spending([(:working, 8 * hour)]))
+  Baseline {
+    shifts: List.filled(10, Shift { ledger, stations, swaps: 0, is_jammed: false }),
+    output: Estimate { mean: 45, noise: 1.5 },
+    rating: Estimate { mean: 60, noise: 0 },
+    stations: [StationSummary { shares: [40, 30, 15.5, 10, 4.5], tally }],
+    ledger,
+  }
+}
+
+// The same, but each shift ends with as many parts on the line as it began with.
+fn settled_baseline() -> Baseline {
+  var baseline = made_up_baseline()
+  for edit shift in baseline.shifts { shift.ledger = Ledger(7) }
+  baseline
+}
+
+fn one_slot() -> Advice {
+  additions: List<Addition> = [Addition { buffer: 1, slots: 1, gain: clear_gain }]
+  Advice { additions, gain: clear_gain, cost: 3 }
+}
+
+fn billion_slots(total_gain: Estimate) -> Advice {
+  additions: List<Addition> = [Addition { buffer: 1, slots: 1_000_000_000, gain: clear_gain }]
+  Advice { additions, gain: total_gain, cost: 1_000_000_000 * 1_000_000_000 }
+}
+
+// The signs that made-up shifts show. They have no real run to compare with a longer warm-up's, so
+// the caller says how that check came out.
+fn signs_in(subject: Subject, line: Line, shifts: [Shift], changes: Bool = false) -> Signs {
+  Signs { ..signs.find(subject, line, ten_shifts, shifts), changes_with_warmup: changes }
+}
+
+// The same advice, if the line piles parts up with its slots. It also jams in the first few shifts.
+fn while_filling(line: Line, advice: Advice, jams: Size = 0, changes: Bool = false) -> Advice {
+  var shifts = made_up_baseline().shifts
+  for at in 0..jams { shifts[at].is_jammed = true }
+  Advice { ..advice, signs: signs_in(:with_slots, line, shifts, changes) }
+}
+
+// The warnings after the first section's figures, for a line whose Cut breaks down rarely.
+fn warnings_for(take baseline: Baseline, changes: Bool = false) -> List<Text> {
+  var line = three_stations()
+  line.stations[0].breakdowns = Breakdowns { uptime: 100 * hour, repair: hour }
+  baseline.signs = signs_in(:today, line, baseline.shifts, changes)
+  opening_lines(output(line, ten_shifts, baseline))[2..]
+}
+
+// The sentences between the advice's conclusion and its table, when it uses all of its budget.
+fn sentences_after_conclusion(line: Line, baseline: Baseline, advice: Advice) -> List<Text> {
+  budget = Budget.slots(advice.additions.sum(addition => addition.slots))
+  opening_lines(slots(line, baseline, budget, advice))[1..]
+}
+
+// The tables, and the sentences that go with them.
+
+test "each time and count is printed under its own name" {
+  expect time(three_stations(), made_up_baseline()) == """
+    Where the time goes
+      Station  Working  Starved  Blocked  Changeover  Broken
+      Cut        40.0%    30.0%    15.5%       10.0%    4.5%
+
+    """
+  expect parts(three_stations(), made_up_baseline()) == """
+    Where the parts go, in all the shifts together
+      Station  Good  Scrapped  Reworked
+      Cut        11         2         3
+
+        On the line as shifts began   7
+      + Started from raw material    20
+      - Built into another part       5
+      - Scrapped                      2
+      - Shipped                      11
+      = On the line as shifts ended   9
 
     """
 }
@@ -79,61 +156,27 @@ test "a station that's only the busiest isn't said to add output" {
   ]
 }
 
-// One station, with figures that differ, so that none can be printed in another's place.
-fn made_up_baseline() -> Baseline {
-  var ledger = Ledger(7)
-  for _ in 0..20 { ledger.start() }
-  for _ in 0..11 { ledger.ship() }
-  for _ in 0..2 { ledger.scrap() }
-  ledger.join(6)
+test "each buffer's row has its own gain and verdict, and the total decides the advice" {
+  additions: List<Addition> = [
+    Addition { buffer: 0, slots: 4, gain: clear_loss },
+    Addition { buffer: 2, slots: 5, gain: clear_gain },
+  ]
+  advice = Advice { additions, gain: within_noise }
+  expect slots(three_stations(), settled_baseline(), :slots(9), advice) == """
+    Where to put 9 extra slots
+      Inconclusive: the best placement found changes output by -2.00 a shift, within the noise of ± 2.00.
+      More --shifts would lower the noise.
 
-  tally = Tally { good: 11, scrapped: 2, reworked: 3 }
-  stations = List.filled(3, spending([(:working, 8 * hour)]))
-  Baseline {
-    shifts: List.filled(10, Shift { ledger, stations, swaps: 0, is_jammed: false }),
-    output: Estimate { mean: 45, noise: 1.5 },
-    rating: Estimate { mean: 60, noise: 0 },
-    stations: [StationSummary { shares: [40, 30, 15.5, 10, 4.5], tally }],
-    ledger,
-  }
-}
+      Buffer   Slots now  Add  Gain a shift   Noise
+      blanks           1   +4         -1.51  ± 1.50  clear loss
+      rejects          3   +5         +3.01  ± 3.00  clear gain
 
-// The same, but each shift ends with as many parts on the line as it began with.
-fn settled_baseline() -> Baseline {
-  var baseline = made_up_baseline()
-  for edit shift in baseline.shifts { shift.ledger = Ledger(7) }
-  baseline
-}
-
-const ten_shifts = Trials { seed: 1, shifts: 10 }
-
-// The signs that made-up shifts show. They have no real run to compare with a longer warm-up's, so
-// the caller says how that check came out.
-fn signs_in(subject: Subject, line: Line, shifts: [Shift], changes: Bool = false) -> Signs {
-  Signs { ..signs.find(subject, line, ten_shifts, shifts), changes_with_warmup: changes }
-}
-
-test "each time and count is printed under its own name" {
-  expect time(three_stations(), made_up_baseline()) == """
-    Where the time goes
-      Station  Working  Starved  Blocked  Changeover  Broken
-      Cut        40.0%    30.0%    15.5%       10.0%    4.5%
-
-    """
-  expect parts(three_stations(), made_up_baseline()) == """
-    Where the parts go, in all the shifts together
-      Station  Good  Scrapped  Reworked
-      Cut        11         2         3
-
-        On the line as shifts began   7
-      + Started from raw material    20
-      - Built into another part       5
-      - Scrapped                      2
-      - Shipped                      11
-      = On the line as shifts ended   9
+      A buffer's gain is with the other slots in place.
 
     """
 }
+
+// The warnings.
 
 test "every jam and swap is counted, and a line with no warm-up is expected to fill" {
   var baseline = made_up_baseline()
@@ -153,14 +196,6 @@ test "every jam and swap is counted, and a line with no warm-up is expected to f
       A line that can't do that would have waited, and might have stopped for good.
 
     """
-}
-
-// The warnings after the first section's figures, for a line whose Cut breaks down rarely.
-fn warnings_for(take baseline: Baseline, changes: Bool = false) -> List<Text> {
-  var line = three_stations()
-  line.stations[0].breakdowns = Breakdowns { uptime: 100 * hour, repair: hour }
-  baseline.signs = signs_in(:today, line, baseline.shifts, changes)
-  opening_lines(output(line, ten_shifts, baseline))[2..]
 }
 
 test "waiting stations are listed between filling up and a rare stop, unless the whole line jammed" {
@@ -198,24 +233,38 @@ test "a station that works for a microsecond of a shift hasn't waited from start
   expect not warnings_for(baseline).any(row => row.contains("from start to end"))
 }
 
-fn priced_line() -> Line {
-  var line = Line { ..three_stations(), margin: 0.01 }
-  for edit buffer in line.buffers { buffer.cost = 1_000_000_000 }
-  line
+test "the warning that the output changes comes just after the one about filling up" {
+  filling = "the buffers were still filling up after the warm-up. Try a `warmup` longer than 8h."
+  changing =
+    "the output changes after a longer warm-up, so the figures may be off. " + "Try `warmup 80h`."
+  var baseline = made_up_baseline()
+  baseline.shifts[0].stations[0] = spending([(:blocked, 8 * hour)])
+  expect warnings_for(baseline, changes: true)[..3] == [
+    "Warning: {filling}",
+    "Warning: {changing}",
+    "Warning: blocked from start to end of a shift: Cut (1 shift).",
+  ]
+
+  advice = while_filling(priced_line(), one_slot(), changes: true)
+  expect sentences_after_conclusion(priced_line(), settled_baseline(), advice)
+    == [small_cost, "Warning: with these slots, {filling}", "Warning: with these slots, {changing}"]
 }
 
-// The sentences between the advice's conclusion and its table, when it uses all of its budget.
-fn sentences_after_conclusion(line: Line, baseline: Baseline, advice: Advice) -> List<Text> {
-  budget = Budget.slots(advice.additions.sum(addition => addition.slots))
-  opening_lines(slots(line, baseline, budget, advice))[1..]
+test "a longer warm-up is advised up to the very limit, and past it only the warning is left" {
+  (cycle, length, short_advice, filling_advice) = each(
+    (20_000 * hour, 99_999 * hour, " Try `warmup 100000h`.", " Try a `warmup` longer than 99999h."),
+    (20_000 * hour + 1, max_time, "", ""),
+  )
+  var line = Line { ..three_stations(), warmup: length }
+  line.stations[0].cycle = cycle
+  expect warmup_warnings(line, signs_in(:today, line, made_up_baseline().shifts), "").lines() == [
+    "Warning: the warm-up is too short for Cut's cycle or stops, so the figures may be off."
+      + short_advice,
+    "Warning: the buffers were still filling up after the warm-up." + filling_advice,
+  ]
 }
 
-fn billion_slots(total_gain: Estimate) -> Advice {
-  additions: List<Addition> = [Addition { buffer: 1, slots: 1_000_000_000, gain: clear_gain }]
-  Advice { additions, gain: total_gain, cost: 1_000_000_000 * 1_000_000_000 }
-}
-
-const largest_cost: Text = "It costs 1,000,000,000,000,000,000."
+// The payback.
 
 test "the longest payback is given exactly" {
   expect sentences_after_conclusion(priced_line(), settled_baseline(), billion_slots(clear_gain))
@@ -240,13 +289,6 @@ test "a payback needs costs, a margin and a clear total gain" {
   expect sentences_after_conclusion(line, settled_baseline(), billion_slots(gain)) == expected
 }
 
-// The same advice, if the line piles parts up with its slots. It also jams in the first few shifts.
-fn while_filling(line: Line, advice: Advice, jams: Size = 0, changes: Bool = false) -> Advice {
-  var shifts = made_up_baseline().shifts
-  for at in 0..jams { shifts[at].is_jammed = true }
-  Advice { ..advice, signs: signs_in(:with_slots, line, shifts, changes) }
-}
-
 test "a warning takes the payback's place, but a line with no warm-up gets no warning" {
   (line, advice) = (priced_line(), billion_slots(clear_gain))
   expect sentences_after_conclusion(line, settled_baseline(), while_filling(line, advice)) == [
@@ -260,13 +302,6 @@ test "a warning takes the payback's place, but a line with no warm-up gets no wa
     == sentences_after_conclusion(line, settled_baseline(), advice)
 }
 
-fn one_slot() -> Advice {
-  additions: List<Addition> = [Addition { buffer: 1, slots: 1, gain: clear_gain }]
-  Advice { additions, gain: clear_gain, cost: 3 }
-}
-
-const small_cost: Text = "It costs 3."
-
 test "of the output's warnings, just those about the warm-up withhold the payback" {
   (is_short, is_filling, changes) = (each(false, true), each(false, true), each(false, true))
   line = Line { ..priced_line(), warmup: if is_short { minute } else { 8 * hour } }
@@ -279,23 +314,6 @@ test "of the output's warnings, just those about the warm-up withhold the paybac
   payback: Text = "It pays for itself in 100 shifts (50 to 30,000 within the noise)."
   expect sentences_after_conclusion(line, baseline, one_slot())
     == if is_short or is_filling or changes { [small_cost] } else { [small_cost, payback] }
-}
-
-test "the warning that the output changes comes just after the one about filling up" {
-  filling = "the buffers were still filling up after the warm-up. Try a `warmup` longer than 8h."
-  changing =
-    "the output changes after a longer warm-up, so the figures may be off. " + "Try `warmup 80h`."
-  var baseline = made_up_baseline()
-  baseline.shifts[0].stations[0] = spending([(:blocked, 8 * hour)])
-  expect warnings_for(baseline, changes: true)[..3] == [
-    "Warning: {filling}",
-    "Warning: {changing}",
-    "Warning: blocked from start to end of a shift: Cut (1 shift).",
-  ]
-
-  advice = while_filling(priced_line(), one_slot(), changes: true)
-  expect sentences_after_conclusion(priced_line(), settled_baseline(), advice)
-    == [small_cost, "Warning: with these slots, {filling}", "Warning: with these slots, {changing}"]
 }
 
 test "a jam is the slots' first warning, and withholds the payback even with no warm-up" {
@@ -312,18 +330,4 @@ test "a jam is the slots' first warning, and withholds the payback even with no 
     settled_baseline(),
     while_filling(cold, one_slot(), jams: 1),
   ) == [small_cost, jam]
-}
-
-test "a longer warm-up is advised up to the very limit, and past it only the warning is left" {
-  (cycle, length, short_advice, filling_advice) = each(
-    (20_000 * hour, 99_999 * hour, " Try `warmup 100000h`.", " Try a `warmup` longer than 99999h."),
-    (20_000 * hour + 1, max_time, "", ""),
-  )
-  var line = Line { ..three_stations(), warmup: length }
-  line.stations[0].cycle = cycle
-  expect warmup_warnings(line, signs_in(:today, line, made_up_baseline().shifts), "").lines() == [
-    "Warning: the warm-up is too short for Cut's cycle or stops, so the figures may be off."
-      + short_advice,
-    "Warning: the buffers were still filling up after the warm-up." + filling_advice,
-  ]
 }
