@@ -106,7 +106,7 @@ pub fn RingFinder.next(edit self, floor: Floor, neighbors: [Neighbors]) -> List<
 fn RingFinder.suspects(self, scene: Scene, ruled_out: [Size]) -> List<Size> {
   var suspects = List<Size>()
   for end in @watched_ends {
-    if scene.only_obstacle(end.station) != end.buffer { continue }
+    if not scene.is_held_up_at(end) { continue }
     stations = scene.held_up_after(end.buffer, ruled_out)
     if stations.has(end.station) { suspects.append(stations) }
   }
@@ -119,7 +119,7 @@ fn RingFinder.suspects(self, scene: Scene, ruled_out: [Size]) -> List<Size> {
 fn RingFinder.first_ring(self, scene: Scene, take suspects: List<Size>) -> List<Size>? {
   var ruled_out = List<Size>()
   for end in @loop_ends {
-    if not suspects.has(end.station) or scene.only_obstacle(end.station) != end.buffer { continue }
+    if not suspects.has(end.station) or not scene.is_held_up_at(end) { continue }
     match scene.find_ring(end) {
       :found(ring) => return ring
       :gave_up => {}
@@ -137,6 +137,12 @@ fn RingFinder.first_ring(self, scene: Scene, take suspects: List<Size>) -> List<
 fn Scene.only_obstacle(self, station: Size) -> Size? {
   buffer = try @floor.blocked_on(station)
   if @floor.has_parts_for(station) { buffer } else { none }
+}
+
+// Tells whether the end's buffer is its station's only obstacle. This is asked at every event, so
+// it looks first at that buffer's queue, which is usually empty.
+fn Scene.is_held_up_at(self, end: LoopEnd) -> Bool {
+  @floor.buffers[end.buffer].blocked.has(end.station) and @floor.has_parts_for(end.station)
 }
 
 // Returns the blocked stations that keep this buffer full, and those that they're waiting for.
