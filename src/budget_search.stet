@@ -9,7 +9,8 @@ import ./trials { Trials }
 // If no more placements than this fit the budget, each one is tried.
 const few_placements = 100
 
-// Returns the best placement that was tried, which has no slots if none of the others ships more.
+// Tries the whole budget in each buffer, and then every placement, or explores if there are too
+// many. Returns the best of them, less any modules that add nothing, so it may have no slots.
 pub fn run(line: Line, trials: Trials, budget: Money) -> List<Size> {
   claim fits(line, budget, result)
 
@@ -67,6 +68,7 @@ fn every_placement(line: Line, budget: Money) -> List<List<Size>>? {
   placements
 }
 
+// Climbs from two starts, improves on the best so far, and then gives assemblies their turn.
 fn explore(edit search: Search) {
   claim search.best_score >= old search.best_score
 
