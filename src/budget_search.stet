@@ -71,6 +71,7 @@ fn every_placement(line: Line, budget: Money) -> List<List<Size>>? {
 // Climbs from two starts, improves on the best so far, and then gives assemblies their turn.
 fn explore(edit search: Search) {
   claim search.best_score >= old search.best_score
+  claim before Trials.outputs(used, _) { used == old search.trials }
 
   // Buying a step at a time misses buffers that only help together, so it also starts from an even
   // share of the money for each. If those shares fill all the room, there are no prices to weigh.
@@ -99,6 +100,7 @@ fn try_assemblies(edit search: Search) {
 // Makes small changes to the best placement until none helps.
 fn improve(edit search: Search) {
   claim search.best_score >= old search.best_score
+  claim before Trials.outputs(used, _) { used == old search.trials }
 
   loop {
     trim(edit search)
@@ -155,6 +157,7 @@ fn output_without(search: Search, at: Size, slots: Size) -> Int {
 // Takes modules from the best placement, until taking one more from any buffer lowers its output.
 fn trim(edit search: Search) {
   claim search.best_score >= old search.best_score
+  claim before Trials.outputs(used, _) { used == old search.trials }
   claim every at, buffer in search.line.buffers {
     if search.best[at] > 0 {
       output_without(search, at, buffer.module) < search.best_score
